@@ -1,0 +1,108 @@
+// These tests play the part of the network for one node, whose identifier is 50.
+import ./outbox { max_sends }
+
+// The requests that the node has sent since its actions were last taken.
+fn Node.requests(edit self) -> List<(Id, Serial, Request)> {
+  @take_actions().filter_map(action => {
+    if action is :send(to, :request(serial, request)) { (to, serial, request) } else { none }
+  })
+}
+
+// Expects that the node has just probed this peer and no other.
+fn Node.probe_of(edit self, peer: Id) -> Serial {
+  probes = @requests().filter(sent => sent.2 is :probe)
+  expect probes.map(sent => sent.0) == [peer]
+  probes[0].1
+}
+
+fn Node.hear_neighbors(edit self, from: Id, serial: Serial, predecessor: Id?, list: List<Id>) {
+  @handle(:message(from, :reply(serial, :neighbors(predecessor, list))))
+}
+
+fn Node.hear(edit self, from: Id, request: Request) {
+  @handle(:message(from, :request(Serial { life: 9, count: 9 }, request)))
+}
+
+fn Node.wait_in_vain(edit self, serial: Serial) {
+  for _ in 1..max_sends { @handle(:timer(:reply_due(serial))) }
+  _ = @take_actions()
+  @handle(:timer(:reply_due(serial)))
+}
+
+// A node whose successors are 60, 70 and 80, and whose predecessor is 60.
+fn linked_node() -> Node {
+  var node = Node.new(Settings {}, 50, 1, none)
+  node.hear(60, :probe)
+  serial = node.probe_of(60)
+  node.hear_neighbors(60, serial, 50, [70, 80, 90])
+  node
+}
+
+fn Node.next_round(edit self, expected: Id) -> Serial {
+  @handle(:timer(:round))
+  @probe_of(expected)
+}
+
+test "a founder takes its first peer as successor and predecessor" {
+  node = linked_node()
+  expect node.successors.list == [60, 70, 80] and node.predecessor == 60
+}
+
+test "a newcomer that the successor mentions is adopted only once it answers" {
+  var node = linked_node()
+  to_60 = node.next_round(60)
+  node.hear_neighbors(60, to_60, 55, [70, 80])
+  to_55 = node.probe_of(55)
+  expect node.successors.list == [60, 70, 80]
+
+  node.hear_neighbors(55, to_55, 50, [60, 70, 80])
+  expect node.successors.list == [55, 60, 70]
+}
+
+test "a newcomer that never answers is never adopted" {
+  var node = linked_node()
+  to_60 = node.next_round(60)
+  node.hear_neighbors(60, to_60, 55, [70, 80])
+  to_55 = node.probe_of(55)
+  node.wait_in_vain(to_55)
+  expect node.successors == linked_node().successors
+}
+
+test "an answer that nobody asked for is ignored" {
+  var node = linked_node()
+  to_60 = node.next_round(60)
+  node.hear_neighbors(55, to_60, 50, [60])
+  expect node.successors == linked_node().successors
+}
+
+test "a node works down its list until someone answers" {
+  var node = linked_node()
+  to_60 = node.next_round(60)
+  node.wait_in_vain(to_60)
+  to_70 = node.probe_of(70)
+  node.wait_in_vain(to_70)
+  to_80 = node.probe_of(80)
+  expect node.successors.list == [60, 70, 80]
+
+  node.hear_neighbors(80, to_80, 50, [90, 10])
+  expect node.successors.list == [80, 90, 10]
+}
+
+test "the closest prober is the predecessor, until it goes quiet" {
+  var node = linked_node()
+  node.hear(40, :probe)
+  node.hear(30, :probe)
+  for _ in 0..3 { node.handle(:timer(:round)) }
+  expect node.predecessor == 40
+
+  node.handle(:timer(:round))
+  node.hear(30, :probe)
+  expect node.predecessor == 30
+}
+
+test "a node that's still joining doesn't answer probes" {
+  var node = Node.new(Settings {}, 50, 1, 10)
+  _ = node.take_actions()
+  node.hear(40, :probe)
+  expect node.take_actions().is_empty()
+}
