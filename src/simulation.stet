@@ -1,0 +1,104 @@
+// Runs nodes on the simulated network, in simulated time. Unlike them, it knows who is alive, but
+// it never tells them.
+import ./circle { Id }
+import ./network { Network }
+import ./node { Node, Settings }
+import ./protocol { Event, Message, Timer }
+
+type Occurrence = delivery(from: Id, Message) | alarm(life: Int, Timer) | crash(life: Int)
+
+// `order` makes things that are due together happen in the order that they were scheduled.
+data Scheduled { at: Duration, order: Int, node: Id, occurrence: Occurrence }
+
+fn is_earlier(a: Scheduled, b: Scheduled) -> Bool { (a.at, a.order) < (b.at, b.order) }
+
+data Process { life: Int, node: Node }
+
+pub type Simulation {
+  pub readonly settings: Settings,
+  pub readonly now: Duration = 0s,
+  pub network: Network,
+  running: Map<Id, Process> = Map(),
+  lives: Int = 0,
+  agenda: Heap<Scheduled> = Heap(),
+  scheduled_count: Int = 0,
+}
+
+pub fn Simulation.new(settings: Settings, seed: u64) -> Simulation {
+  Simulation { settings, network: Network.new(seed) }
+}
+
+pub fn Simulation.is_running(self, id: Id) -> Bool { @running.has(id) }
+
+// The running nodes, in ascending order.
+pub fn Simulation.live_ids(self) -> List<Id> { @running.keys().sorted() }
+
+pub fn Simulation.node(self, id: Id) -> read Node {
+  require @is_running(id)
+
+  @running[id].node
+}
+
+// Starts a node, which remembers nothing of any that had its identifier before.
+pub fn Simulation.start(edit self, id: Id, contact: Id?) {
+  require not @is_running(id), @settings.circle.has(id)
+
+  @lives += 1
+  @running[id] = Process { life: @lives, node: Node.new(@settings, id, @lives, contact) }
+  @carry_out_actions(id)
+}
+
+// The node says no goodbye, though what it has already sent may still arrive.
+pub fn Simulation.crash(edit self, id: Id) {
+  require @is_running(id)
+
+  @running.swap_remove(id)
+}
+
+pub fn Simulation.crash_later(edit self, id: Id, after: Duration) {
+  require @is_running(id)
+
+  @schedule(after, id, :crash(@running[id].life))
+}
+
+pub fn Simulation.wait(edit self, length: Duration) {
+  until = @now + length
+  while @agenda.peek() is some(next) and next.at <= until { @step() }
+  @now = until
+}
+
+fn Simulation.schedule(edit self, after: Duration, node: Id, take occurrence: Occurrence) {
+  @scheduled_count += 1
+  @agenda.push(
+    Scheduled { at: @now + after, order: @scheduled_count, node, occurrence },
+    is_earlier,
+  )
+}
+
+fn Simulation.step(edit self) {
+  next = @agenda.pop(is_earlier) else panic("a step is only taken when something is scheduled")
+  @now = next.at
+  current_life = @running.get(next.node)?.life else return
+  match take next.occurrence {
+    :delivery(from, message) => @deliver(next.node, :message(from, message))
+    :alarm(life, timer) => if life == current_life { @deliver(next.node, :timer(timer)) }
+    :crash(life) => if life == current_life { @crash(next.node) }
+  }
+}
+
+fn Simulation.deliver(edit self, id: Id, event: Event) {
+  @running[id].node.handle(event)
+  @carry_out_actions(id)
+}
+
+fn Simulation.carry_out_actions(edit self, id: Id) {
+  actions = @running[id].node.take_actions()
+  for action in actions {
+    match action {
+      :send(to, message) => for delay in @network.transmit(id, to) {
+        @schedule(delay, to, :delivery(id, message))
+      }
+      :set_timer(after, timer) => @schedule(after, id, :alarm(@running[id].life, timer))
+    }
+  }
+}
