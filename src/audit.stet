@@ -1,0 +1,53 @@
+// Finds the gaps and splits in a ring. It's correct when each live node points to the next one.
+import graph
+import ./circle { Id }
+import ./members { Members }
+import ./routing { is_next }
+
+// The successor of each live node, which is none while it's joining.
+pub type Links = Map<Id, Id?>
+
+pub type Gap =
+  | joining(node: Id)
+  | dead_successor(node: Id, successor: Id)
+  | skips(node: Id, successor: Id, missed: Id)
+
+fn gap_after(members: Members, node: Id, successor: Id?) -> Gap? {
+  require not members.ids.is_empty()
+  claim (result is none) == (successor is some(next) and is_next(members.ids, node, next))
+
+  next = successor else return :joining(node)
+  expected = members.next(node)
+  if next == expected { return none }
+  if members.has(next) { :skips(node, next, expected) } else { :dead_successor(node, next) }
+}
+
+pub fn gaps(members: Members, links: Links) -> List<Gap> {
+  require members.ids.all(node => links.has(node))
+  claim result.is_empty() == every node in members.ids {
+    links[node] is some(next) and is_next(members.ids, node, next)
+  }
+
+  var found = List<Gap>()
+  for at, node in members.ids {
+    invariant found.is_empty() == every seen in members.ids[..at] {
+      links[seen] is some(next) and is_next(members.ids, seen, next)
+    }
+
+    if gap_after(members, node, links[node]) is some(gap) { found.push(gap) }
+  }
+
+  found
+}
+
+// The closed rings that the successors form, each in ascending order. More than one is a split.
+pub fn rings(links: Links) -> List<List<Id>> {
+  edges = links.filter_map((node, successor) => {
+    if successor is some(next) and links.has(next) { (node, next) } else { none }
+  })
+
+  graph.strongly_connected_components(links.keys(), edges)
+    .filter(group => group.size > 1 or links[group[0]] == group[0])
+    .map(group => group.sorted())
+    .sorted()
+}
