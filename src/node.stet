@@ -1,7 +1,10 @@
 // The rules that each node follows. A node knows only its own pointers and what it's told.
+part node_lookups
+
 import ./circle { Circle, Id, is_between }
 import ./outbox { Outbox, Pending }
-import ./protocol { Action, Event, Reply, Request, Serial }
+import ./protocol { Action, Event, Lookup, Note, Reply, Request, Serial, Ticket }
+import ./routing { decide, gets_closer }
 import ./successors { Capacity, Successors }
 
 // How often a node checks its pointers.
@@ -20,8 +23,11 @@ pub type Node {
   contact: Id?,
   rounds: Int = 0,
   probing: Set<Id> = Set(),
+  asked: Map<Ticket, Asked> = Map(),
+  seen: Seen = Seen {},
   outbox: Outbox,
 }
+  claim @outbox.node == @successors.node
 
 // A node that joins the ring that `contact` is in, or starts a ring if there's no contact.
 pub fn Node.new(settings: Settings, id: Id, life: Int, contact: Id?) -> Node {
@@ -31,7 +37,7 @@ pub fn Node.new(settings: Settings, id: Id, life: Int, contact: Id?) -> Node {
     Successors.joining(id, settings.successor_count)
   }
 
-  var outbox = Outbox.new(life)
+  var outbox = Outbox.new(id, life)
   outbox.set_timer(0s, :round)
   Node { successors, contact, outbox }
 }
@@ -43,6 +49,13 @@ fn Node.is_joining(self) -> Bool { @successors.standing is :joining }
 // Returns what the node wants done, since this was last called.
 pub fn Node.take_actions(edit self) -> List<Action> {
   claim @successors == old @successors
+
+  // Every lookup that's handed on gets strictly closer to its key, on a circle of any size.
+  claim every action in result {
+    if action is :send(to, :request(_, :forward(lookup))) {
+      every size: i128 { gets_closer(size, @id(), to, lookup.key) }
+    }
+  }
 
   @outbox.take_actions()
 }
@@ -68,12 +81,15 @@ pub fn Node.handle(edit self, event: Event) {
     :timer(:reply_due(serial)) => if @outbox.on_reply_due(serial) is some(ignored) {
       @on_silence(ignored)
     }
+    :timer(:answer_due(ticket)) => @on_answer_due(ticket)
+    :look_up(key, ticket) => @attempt(ticket, Asked { key })
   }
 }
 
 fn Node.on_round(edit self) {
   @outbox.set_timer(round, :round)
   @rounds += 1
+  @seen.age()
   if @rounds - @predecessor_heard_in > predecessor_patience { @predecessor = none }
 
   if @successors.awaited() is some(peer) {
@@ -89,6 +105,14 @@ fn Node.on_request(edit self, from: Id, serial: Serial, request: Request) {
 
   match request {
     :probe => @answer_probe(from, serial)
+    :forward(lookup) => {
+      @outbox.reply(from, serial, :received)
+      if @seen.add(lookup) { @route(Lookup { ..lookup, hops: lookup.hops + 1 }, []) }
+    }
+    :answer(lookup, owner) => {
+      @outbox.reply(from, serial, :received)
+      @on_found(lookup, owner)
+    }
   }
 
   @consider(from)
@@ -101,6 +125,7 @@ fn Node.on_reply(edit self, from: Id, reply: Reply) {
       @successors.on_answer(from, theirs)
       if predecessor is some(peer) { @consider(peer) }
     }
+    :received => {}
   }
 }
 
@@ -112,6 +137,11 @@ fn Node.on_silence(edit self, ignored: Pending) {
       @successors.on_silence(ignored.to, @other_peers())
       if @successors.awaited() is some(peer) { @probe(peer) }
     }
+    :forward(lookup) => {
+      @note(lookup, :hop_ignored(ignored.to))
+      @route(lookup, ignored.passed_over + [ignored.to])
+    }
+    :answer(lookup, _) => @note(lookup, :answer_ignored(ignored.to))
   }
 }
 

@@ -1,24 +1,41 @@
 // Everything that a node sends. The network loses messages, so a request is sent again and again
 // until its reply comes, or the peer is given up as silent.
-import ./circle { Id }
-import ./protocol { Action, Reply, Request, Serial, Timer }
+import ./circle { Id, is_between }
+import ./protocol { Action, Note, Reply, Request, Serial, Ticket, Timer }
 
 pub const max_sends = 6
 const resend_after = 200ms
 
 // A request that has had no reply yet.
-pub data Pending { to: Id, request: Request, sends: Int = 1 }
+pub data Pending {
+  to: Id,
+  request: Request,
+  passed_over: List<Id> = [],  // The peers that ignored the same request before this one.
+  sends: Int = 1,
+}
+
+// If the request hands a lookup on, it's to a peer on the way from `node` to the key.
+pub spec fn is_onward(node: Id, to: Id, request: Request) -> Bool {
+  if request is :forward(lookup) { node != lookup.key and is_between(node, to, lookup.key) }
+}
 
 pub type Outbox {
+  pub readonly node: Id,
   life: Int,
   count: Int = 0,
   pending: Map<Serial, Pending> = Map(),
   actions: List<Action> = [],
 }
+  claim every _, each in @pending { is_onward(@node, each.to, each.request) }
+  claim every action in @actions {
+    if action is :send(to, :request(_, request)) { is_onward(@node, to, request) }
+  }
 
-pub fn Outbox.new(life: Int) -> Outbox { Outbox { life } }
+pub fn Outbox.new(node: Id, life: Int) -> Outbox { Outbox { node, life } }
 
 pub fn Outbox.take_actions(edit self) -> List<Action> { replace(edit @actions, []) }
+
+pub fn Outbox.note(edit self, ticket: Ticket, note: Note) { @actions.push(:note(ticket, note)) }
 
 pub fn Outbox.new_serial(edit self) -> Serial {
   @count += 1
@@ -33,12 +50,16 @@ pub fn Outbox.reply(edit self, to: Id, serial: Serial, take reply: Reply) {
   @actions.push(:send(to, :reply(serial, reply)))
 }
 
-pub fn Outbox.request(edit self, to: Id, take request: Request) {
+pub fn Outbox.request(edit self, to: Id, take request: Request, take passed_over: List<Id> = []) {
+  proved require is_onward(@node, to, request)
+
   serial = @new_serial()
-  @send(serial, Pending { to, request })
+  @send(serial, Pending { to, request, passed_over })
 }
 
 fn Outbox.send(edit self, serial: Serial, take pending: Pending) {
+  proved require is_onward(@node, pending.to, pending.request)
+
   @actions.push(:send(pending.to, :request(serial, pending.request)))
   @set_timer(resend_after, :reply_due(serial))
   @pending[serial] = pending

@@ -1,7 +1,7 @@
 const first = Serial { life: 1, count: 1 }
 
 fn probing_7() -> Outbox {
-  var outbox = Outbox.new(1)
+  var outbox = Outbox.new(3, 1)
   outbox.request(7, :probe)
   outbox
 }

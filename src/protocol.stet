@@ -1,20 +1,39 @@
 // All that goes into a node and comes out of it. A node has no clock and no socket, so whoever
 // runs it delivers its events and carries out its actions.
 import ./circle { Id }
+import ./routing { Decision }
 
 // Tells a node's requests apart. `life` differs each time that an identifier is started, so that a
 // reply to a node that crashed means nothing to its replacement.
 pub data Serial { life: Int, count: Int }
 
-pub type Request =
-  | probe  // Asks for a peer's neighbors, and offers to be its predecessor.
+// Tells apart the lookups that users ask for.
+pub type Ticket = Int
 
-pub type Reply = | neighbors(predecessor: Id?, successors: List<Id>)
+// One attempt to find a key's owner. It's passed from node to node, and the one that can name the
+// owner tells the origin.
+pub data Lookup { origin: Id, serial: Serial, key: Id, ticket: Ticket, hops: Int = 0 }
+
+pub type Request =
+  | probe                      // Asks for a peer's neighbors, and offers to be its predecessor.
+  | forward(Lookup)            // Hands a lookup on.
+  | answer(Lookup, owner: Id)  // Tells a lookup's origin what was found.
+
+pub type Reply = neighbors(predecessor: Id?, successors: List<Id>) | received
 
 pub type Message = request(Serial, Request) | reply(Serial, Reply)
 
-pub type Timer = round | reply_due(Serial)
+pub type Timer = round | reply_due(Serial) | answer_due(Ticket)
 
-pub type Event = message(from: Id, Message) | timer(Timer)
+pub type Event = message(from: Id, Message) | timer(Timer) | look_up(key: Id, Ticket)
 
-pub type Action = send(to: Id, Message) | set_timer(after: Duration, Timer)
+// What a node says about its part in a user's lookup.
+pub type Note =
+  | decided(Decision)
+  | hop_ignored(by: Id)
+  | answer_ignored(by: Id)
+  | retried(attempt: Int)
+  | found(owner: Id, hops: Int)
+  | gave_up
+
+pub type Action = send(to: Id, Message) | set_timer(after: Duration, Timer) | note(Ticket, Note)

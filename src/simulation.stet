@@ -3,7 +3,7 @@
 import ./circle { Id }
 import ./network { Network }
 import ./node { Node, Settings }
-import ./protocol { Event, Message, Timer }
+import ./protocol { Event, Message, Note, Ticket, Timer }
 
 type Occurrence = delivery(from: Id, Message) | alarm(life: Int, Timer) | crash(life: Int)
 
@@ -14,6 +14,16 @@ fn is_earlier(a: Scheduled, b: Scheduled) -> Bool { (a.at, a.order) < (b.at, b.o
 
 data Process { life: Int, node: Node }
 
+// What a node said about a lookup, and how long after the lookup began.
+pub data Step { after: Duration, node: Id, note: Note }
+
+pub type Outcome = found(owner: Id, hops: Int) | gave_up | origin_crashed
+
+pub data Trace { steps: List<Step>, outcome: Outcome, took: Duration }
+
+// The lookup that's being followed.
+data Watch { ticket: Ticket, began: Duration, steps: List<Step> = [], outcome: Outcome? = none }
+
 pub type Simulation {
   pub readonly settings: Settings,
   pub readonly now: Duration = 0s,
@@ -22,6 +32,8 @@ pub type Simulation {
   lives: Int = 0,
   agenda: Heap<Scheduled> = Heap(),
   scheduled_count: Int = 0,
+  tickets: Ticket = 0,
+  watch: Watch? = none,
 }
 
 pub fn Simulation.new(settings: Settings, seed: u64) -> Simulation {
@@ -67,6 +79,32 @@ pub fn Simulation.wait(edit self, length: Duration) {
   @now = until
 }
 
+// Runs everything until the lookup has ended, one way or another.
+pub fn Simulation.look_up(edit self, origin: Id, key: Id) -> Trace {
+  require @is_running(origin), @settings.circle.has(key)
+
+  @tickets += 1
+  @watch = Watch { ticket: @tickets, began: @now }
+  @deliver(origin, :look_up(key, @tickets))
+  while @is_running(origin) and @watch?.outcome is none { @step() }
+
+  watch = @watch.take() else panic("only this function ends a watch")
+  Trace {
+    steps: watch.steps,
+    outcome: watch.outcome else :origin_crashed,
+    took: @now - watch.began,
+  }
+}
+
+fn Simulation.record(edit self, node: Id, ticket: Ticket, note: Note) {
+  // Stray copies of earlier lookups may still be about.
+  if edit @watch is some(watch) and watch.ticket == ticket {
+    watch.steps.push(Step { after: @now - watch.began, node, note })
+    if note is :found(owner, hops) { watch.outcome = :found(owner, hops) }
+    if note is :gave_up { watch.outcome = :gave_up }
+  }
+}
+
 fn Simulation.schedule(edit self, after: Duration, node: Id, take occurrence: Occurrence) {
   @scheduled_count += 1
   @agenda.push(
@@ -99,6 +137,7 @@ fn Simulation.carry_out_actions(edit self, id: Id) {
         @schedule(delay, to, :delivery(id, message))
       }
       :set_timer(after, timer) => @schedule(after, id, :alarm(@running[id].life, timer))
+      :note(ticket, note) => @record(id, ticket, note)
     }
   }
 }

@@ -48,3 +48,48 @@ test "a crash comes on time, and spares a later node with the same identifier" {
   simulation.wait(1ms)
   expect not simulation.is_running(14) and simulation.is_running(21)
 }
+
+fn hops_of(trace: Trace) -> List<(Id, Id)> {
+  trace.steps.filter_map(step => {
+    if step.note is :decided(:forward(to, _)) { (step.node, to) } else { none }
+  })
+}
+
+test "a lookup is handed on across zero" {
+  var simulation = paper_ring()
+  trace = simulation.look_up(48, 10)
+  expect hops_of(trace) == [(48, 1), (1, 8)] and trace.outcome == :found(14, 2)
+}
+
+test "a lookup steps round a node that has just crashed" {
+  var simulation = paper_ring()
+  simulation.crash(1)
+  trace = simulation.look_up(48, 10)
+  expect hops_of(trace) == [(48, 1), (48, 56), (56, 8)] and trace.outcome == :found(14, 2)
+}
+
+test "duplicated messages don't multiply a lookup" {
+  var simulation = paper_ring()
+  simulation.network.duplication = 100
+  expect hops_of(simulation.look_up(48, 10)) == [(48, 1), (1, 8)]
+}
+
+test "a lookup that's lost with a node is tried again" {
+  var simulation = paper_ring()
+  simulation.crash(8)
+  simulation.crash_later(1, 100ms)  // By then it has taken the lookup, and is waiting for 8.
+  trace = simulation.look_up(48, 10)
+  expect trace.steps.any(step => step.note == :retried(2))
+  expect trace.outcome is :found(14, _)
+}
+
+test "a lookup ends if its origin crashes, or never gets into the ring" {
+  var simulation = paper_ring()
+  simulation.crash_later(48, 1ms)
+  expect simulation.look_up(48, 10).outcome == :origin_crashed
+
+  simulation.network.partition([60])
+  simulation.start(60, 8)
+  trace = simulation.look_up(60, 10)
+  expect trace.outcome == :gave_up and trace.took == 75s
+}

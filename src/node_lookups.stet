@@ -1,0 +1,62 @@
+// A node's part in lookups: starting them, handing them on and answering them.
+part of node
+
+// A lookup can vanish with a node that crashes, so its origin tries again, and waits twice as long
+// each time. An answer to any of the attempts will do.
+const max_attempts = 4
+const first_patience = 5s
+
+// A user's lookup that has had no answer yet.
+data Asked { key: Id, attempt: Int = 1, patience: Duration = first_patience }
+
+// The lookups that were taken lately. Without this, each lost reply would make another copy of a
+// lookup, and they'd multiply at every hop.
+type Seen { rounds_left: Map<(Id, Serial), Int> = Map() }
+
+// This has to outlast the resending of a request.
+const rounds_seen = 3
+
+// Returns false if it was there already.
+fn Seen.add(edit self, lookup: Lookup) -> Bool {
+  @rounds_left.put((lookup.origin, lookup.serial), rounds_seen) is none
+}
+
+fn Seen.age(edit self) {
+  for _, edit left in @rounds_left { left -= 1 }
+  @rounds_left.retain((_, left) => left > 0)
+}
+
+fn Node.attempt(edit self, ticket: Ticket, asked: Asked) {
+  @asked[ticket] = asked
+  @outbox.set_timer(asked.patience, :answer_due(ticket))
+  serial = @outbox.new_serial()
+  @route(Lookup { origin: @id(), serial, key: asked.key, ticket }, [])
+}
+
+fn Node.on_answer_due(edit self, ticket: Ticket) {
+  asked = @asked.swap_remove(ticket) else return
+  if asked.attempt >= max_attempts { return @outbox.note(ticket, :gave_up) }
+  @outbox.note(ticket, :retried(asked.attempt + 1))
+  @attempt(ticket, Asked { ..asked, attempt: asked.attempt + 1, patience: asked.patience * 2 })
+}
+
+// Answers a lookup or hands it on. If the node is stuck, it leaves the origin to try again.
+fn Node.route(edit self, lookup: Lookup, passed_over: [Id]) {
+  decision = decide(@successors, [], lookup.key, passed_over)
+  @note(lookup, :decided(decision))
+  if decision is :forward(to, _) {
+    @outbox.request(to, :forward(lookup), passed_over)
+  } else if decision.owner(@id()) is some(owner) {
+    if lookup.origin == @id() {
+      @on_found(lookup, owner)
+    } else {
+      @outbox.request(lookup.origin, :answer(lookup, owner))
+    }
+  }
+}
+
+fn Node.on_found(edit self, lookup: Lookup, owner: Id) {
+  if @asked.swap_remove(lookup.ticket) is not none { @note(lookup, :found(owner, lookup.hops)) }
+}
+
+fn Node.note(edit self, lookup: Lookup, note: Note) { @outbox.note(lookup.ticket, note) }
