@@ -3,8 +3,9 @@ part node_lookups
 
 import ./circle { Circle, Id, is_between }
 import ./outbox { Outbox, Pending }
-import ./protocol { Action, Event, Lookup, Note, Reply, Request, Serial, Ticket }
+import ./protocol { Action, Event, Lookup, Note, Purpose, Reply, Request, Serial, Ticket }
 import ./routing { decide, gets_closer }
+import ./shortcuts { Shortcuts }
 import ./successors { Capacity, Successors }
 
 // How often a node checks its pointers.
@@ -18,6 +19,7 @@ pub data Settings { circle: Circle = Circle { bits: 8 }, successor_count: Capaci
 
 pub type Node {
   pub readonly successors: Successors,
+  pub readonly shortcuts: Shortcuts,
   pub readonly predecessor: Id? = none,
   predecessor_heard_in: Int = 0,
   contact: Id?,
@@ -39,7 +41,7 @@ pub fn Node.new(settings: Settings, id: Id, life: Int, contact: Id?) -> Node {
 
   var outbox = Outbox.new(id, life)
   outbox.set_timer(0s, :round)
-  Node { successors, contact, outbox }
+  Node { successors, shortcuts: Shortcuts.new(settings.circle, id), contact, outbox }
 }
 
 pub fn Node.id(self) -> Id { @successors.node }
@@ -97,6 +99,8 @@ fn Node.on_round(edit self) {
   } else {
     for peer in @successors.list + @other_peers() { @consider(peer) }
   }
+
+  if not @is_joining() { @refresh_shortcut() }
 }
 
 fn Node.on_request(edit self, from: Id, serial: Serial, request: Request) {
@@ -130,6 +134,7 @@ fn Node.on_reply(edit self, from: Id, reply: Reply) {
 }
 
 fn Node.on_silence(edit self, ignored: Pending) {
+  @shortcuts.forget(ignored.to)
   match ignored.request {
     :probe => {
       @probing.swap_remove(ignored.to)
@@ -167,4 +172,6 @@ fn Node.answer_probe(edit self, from: Id, serial: Serial) {
 }
 
 // The peers that the node knows of, apart from its successors.
-fn Node.other_peers(self) -> List<Id> { [@predecessor, @contact].filter_map(peer => peer) }
+fn Node.other_peers(self) -> List<Id> {
+  @shortcuts.peers() + [@predecessor, @contact].filter_map(peer => peer)
+}

@@ -29,8 +29,19 @@ fn Seen.age(edit self) {
 fn Node.attempt(edit self, ticket: Ticket, asked: Asked) {
   @asked[ticket] = asked
   @outbox.set_timer(asked.patience, :answer_due(ticket))
-  serial = @outbox.new_serial()
-  @route(Lookup { origin: @id(), serial, key: asked.key, ticket }, [])
+  lookup = @new_lookup(asked.key, :user(ticket))
+  @route(lookup, [])
+}
+
+// If this lookup is lost, the shortcut just waits for its next turn.
+fn Node.refresh_shortcut(edit self) {
+  power = @shortcuts.take_due()
+  lookup = @new_lookup(@shortcuts.target(power), :shortcut(power))
+  @route(lookup, [])
+}
+
+fn Node.new_lookup(edit self, key: Id, purpose: Purpose) -> Lookup {
+  Lookup { origin: @id(), serial: @outbox.new_serial(), key, purpose }
 }
 
 fn Node.on_answer_due(edit self, ticket: Ticket) {
@@ -42,7 +53,7 @@ fn Node.on_answer_due(edit self, ticket: Ticket) {
 
 // Answers a lookup or hands it on. If the node is stuck, it leaves the origin to try again.
 fn Node.route(edit self, lookup: Lookup, passed_over: [Id]) {
-  decision = decide(@successors, [], lookup.key, passed_over)
+  decision = decide(@successors, @shortcuts.by_power, lookup.key, passed_over)
   @note(lookup, :decided(decision))
   if decision is :forward(to, _) {
     @outbox.request(to, :forward(lookup), passed_over)
@@ -56,7 +67,14 @@ fn Node.route(edit self, lookup: Lookup, passed_over: [Id]) {
 }
 
 fn Node.on_found(edit self, lookup: Lookup, owner: Id) {
-  if @asked.swap_remove(lookup.ticket) is not none { @note(lookup, :found(owner, lookup.hops)) }
+  match lookup.purpose {
+    :user(ticket) => if @asked.swap_remove(ticket) is not none {
+      @outbox.note(ticket, :found(owner, lookup.hops))
+    }
+    :shortcut(power) => @shortcuts.on_found(power, owner)
+  }
 }
 
-fn Node.note(edit self, lookup: Lookup, note: Note) { @outbox.note(lookup.ticket, note) }
+fn Node.note(edit self, lookup: Lookup, note: Note) {
+  if lookup.purpose is :user(ticket) { @outbox.note(ticket, note) }
+}

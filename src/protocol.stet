@@ -10,9 +10,11 @@ pub data Serial { life: Int, count: Int }
 // Tells apart the lookups that users ask for.
 pub type Ticket = Int
 
+pub type Purpose = user(Ticket) | shortcut(power: Size)
+
 // One attempt to find a key's owner. It's passed from node to node, and the one that can name the
 // owner tells the origin.
-pub data Lookup { origin: Id, serial: Serial, key: Id, ticket: Ticket, hops: Int = 0 }
+pub data Lookup { origin: Id, serial: Serial, key: Id, purpose: Purpose, hops: Int = 0 }
 
 pub type Request =
   | probe                      // Asks for a peer's neighbors, and offers to be its predecessor.

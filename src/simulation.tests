@@ -1,6 +1,8 @@
+import ./circle { Circle }
+
 // The ring in the Chord paper, whose nodes all join at once.
 fn paper_ring() -> Simulation {
-  var simulation = Simulation.new(Settings {}, 1)
+  var simulation = Simulation.new(Settings { circle: Circle { bits: 6 } }, 1)
   simulation.start(8, none)
   for id in [Id(1), 14, 21, 32, 38, 42, 48, 51, 56] { simulation.start(id, 8) }
   simulation.wait(20s)
@@ -47,6 +49,23 @@ test "a crash comes on time, and spares a later node with the same identifier" {
 
   simulation.wait(1ms)
   expect not simulation.is_running(14) and simulation.is_running(21)
+}
+
+test "shortcuts are found, and repaired after a crash and a join" {
+  var simulation = paper_ring()
+  expect simulation.node(8).shortcuts.by_power == [14, 14, 14, 21, 32, 42]
+  expect simulation.node(42).shortcuts.by_power == [48, 48, 48, 51, 1, 14]
+
+  simulation.crash(42)
+  simulation.start(26, 1)
+  simulation.wait(20s)
+  expect simulation.node(8).shortcuts.by_power == [14, 14, 14, 21, 26, 48]
+}
+
+test "a lookup takes the longest shortcut that stops short of the key" {
+  var simulation = paper_ring()
+  trace = simulation.look_up(8, 54)
+  expect hops_of(trace) == [(8, 42), (42, 51)] and trace.outcome == :found(56, 2)
 }
 
 fn hops_of(trace: Trace) -> List<(Id, Id)> {
