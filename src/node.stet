@@ -14,6 +14,12 @@ pub const round = 1s
 // A predecessor probes every round, so one that misses this many is forgotten.
 const predecessor_patience = 3
 
+// A node in a ring checks its place once in this many rounds.
+const place_period = 4
+
+// How many of the successors that fell silent a node keeps trying.
+const max_lost = 4
+
 // What all the nodes of an overlay agree on.
 pub data Settings { circle: Circle = Circle { bits: 8 }, successor_count: Capacity = 3 }
 
@@ -23,6 +29,7 @@ pub type Node {
   pub readonly predecessor: Id? = none,
   predecessor_heard_in: Int = 0,
   contact: Id?,
+  lost: List<Id> = [],  // Successors that fell silent, oldest first. They may just be cut off.
   rounds: Int = 0,
   probing: Set<Id> = Set(),
   asked: Map<Ticket, Asked> = Map(),
@@ -94,21 +101,38 @@ fn Node.on_round(edit self) {
   @seen.age()
   if @rounds - @predecessor_heard_in > predecessor_patience { @predecessor = none }
 
+  if @is_joining() {
+    if @contact is some(peer) { @find_place(peer) }
+    return
+  }
+
   if @successors.awaited() is some(peer) {
     @probe(peer)
   } else {
     for peer in @successors.list + @other_peers() { @consider(peer) }
   }
 
-  if not @is_joining() { @refresh_shortcut() }
+  @refresh_shortcut()
+  if @rounds % place_period == 0 { @check_place() }
+}
+
+// Probing can't mend a ring that has split, or that goes twice round the circle, since each node's
+// neighbors look right to it. So a node keeps joining again, through each of these peers in turn.
+fn Node.check_place(edit self) {
+  guides = @lost + [@contact, @successors.list.first()].filter_map(peer => peer)
+  if not guides.is_empty() { @find_place(guides[@rounds / place_period % guides.size]) }
 }
 
 fn Node.on_request(edit self, from: Id, serial: Serial, request: Request) {
   // Until it has a successor, a node mustn't become anyone else's, or the ring would end at it.
-  if @is_joining() { return }
+  if @is_joining() and request is not :answer(_, _) { return }
 
   match request {
     :probe => @answer_probe(from, serial)
+    :begin(lookup) => {
+      @outbox.reply(from, serial, :received)
+      if @seen.add(lookup) { @route(lookup, []) }
+    }
     :forward(lookup) => {
       @outbox.reply(from, serial, :received)
       if @seen.add(lookup) { @route(Lookup { ..lookup, hops: lookup.hops + 1 }, []) }
@@ -119,7 +143,7 @@ fn Node.on_request(edit self, from: Id, serial: Serial, request: Request) {
     }
   }
 
-  @consider(from)
+  @notice(from)
 }
 
 fn Node.on_reply(edit self, from: Id, reply: Reply) {
@@ -129,7 +153,7 @@ fn Node.on_reply(edit self, from: Id, reply: Reply) {
       @successors.on_answer(from, theirs)
       if predecessor is some(peer) { @consider(peer) }
     }
-    :received => {}
+    :received => @notice(from)
   }
 }
 
@@ -139,15 +163,28 @@ fn Node.on_silence(edit self, ignored: Pending) {
     :probe => {
       @probing.swap_remove(ignored.to)
       if @successors.awaited() != ignored.to { return }
+      if @successors.list.has(ignored.to) { @remember_lost(ignored.to) }
       @successors.on_silence(ignored.to, @other_peers())
       if @successors.awaited() is some(peer) { @probe(peer) }
     }
+    :begin(_) => {}
     :forward(lookup) => {
       @note(lookup, :hop_ignored(ignored.to))
       @route(lookup, ignored.passed_over + [ignored.to])
     }
     :answer(lookup, _) => @note(lookup, :answer_ignored(ignored.to))
   }
+}
+
+fn Node.remember_lost(edit self, peer: Id) {
+  @lost.push_unique(peer)
+  if @lost.size > max_lost { @lost.remove(0) }
+}
+
+// Any sender may be a neighbor that the node has missed. But a node that's joining would take
+// anyone at all, so it waits to be told where it belongs.
+fn Node.notice(edit self, sender: Id) {
+  if not @is_joining() { @consider(sender) }
 }
 
 // Probes a peer if it would make a better successor. Only its answer can make it one.
@@ -173,5 +210,5 @@ fn Node.answer_probe(edit self, from: Id, serial: Serial) {
 
 // The peers that the node knows of, apart from its successors.
 fn Node.other_peers(self) -> List<Id> {
-  @shortcuts.peers() + [@predecessor, @contact].filter_map(peer => peer)
+  @shortcuts.peers() + @lost + [@predecessor, @contact].filter_map(peer => peer)
 }

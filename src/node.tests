@@ -106,3 +106,18 @@ test "a node that's still joining doesn't answer probes" {
   node.hear(40, :probe)
   expect node.take_actions().is_empty()
 }
+
+test "a node joins by looking itself up, and then probing the owner" {
+  var node = Node.new(Settings {}, 50, 1, 10)
+  node.handle(:timer(:round))
+  sent = node.requests()
+  [(10, _, :begin(lookup))] = sent else panic("the node didn't ask its contact")
+  expect lookup.key == 50
+
+  node.hear(40, :answer(lookup, 60))
+  to_60 = node.probe_of(60)
+  expect node.successors.next() is none
+
+  node.hear_neighbors(60, to_60, 50, [70])
+  expect node.successors.list == [60, 70]
+}

@@ -40,6 +40,13 @@ fn Node.refresh_shortcut(edit self) {
   @route(lookup, [])
 }
 
+// The lookup ends at the node that `guide`'s ring has before this one. That node names a successor
+// for this one, and hears of it by doing so.
+fn Node.find_place(edit self, guide: Id) {
+  lookup = @new_lookup(@id(), :place)
+  @outbox.request(guide, :begin(lookup))
+}
+
 fn Node.new_lookup(edit self, key: Id, purpose: Purpose) -> Lookup {
   Lookup { origin: @id(), serial: @outbox.new_serial(), key, purpose }
 }
@@ -72,6 +79,7 @@ fn Node.on_found(edit self, lookup: Lookup, owner: Id) {
       @outbox.note(ticket, :found(owner, lookup.hops))
     }
     :shortcut(power) => @shortcuts.on_found(power, owner)
+    :place => @consider(owner)
   }
 }
 

@@ -10,7 +10,10 @@ pub data Serial { life: Int, count: Int }
 // Tells apart the lookups that users ask for.
 pub type Ticket = Int
 
-pub type Purpose = user(Ticket) | shortcut(power: Size)
+pub type Purpose =
+  | user(Ticket)
+  | shortcut(power: Size)
+  | place  // The origin is finding where it belongs, by looking up its own identifier.
 
 // One attempt to find a key's owner. It's passed from node to node, and the one that can name the
 // owner tells the origin.
@@ -18,6 +21,7 @@ pub data Lookup { origin: Id, serial: Serial, key: Id, purpose: Purpose, hops: I
 
 pub type Request =
   | probe                      // Asks for a peer's neighbors, and offers to be its predecessor.
+  | begin(Lookup)              // Asks a peer to look a key up, from wherever that peer is.
   | forward(Lookup)            // Hands a lookup on.
   | answer(Lookup, owner: Id)  // Tells a lookup's origin what was found.
 

@@ -112,3 +112,18 @@ test "a lookup ends if its origin crashes, or never gets into the ring" {
   trace = simulation.look_up(60, 10)
   expect trace.outcome == :gave_up and trace.took == 75s
 }
+
+test "the two rings that a partition leaves become one again" {
+  var simulation = paper_ring()
+  simulation.network.partition([1, 21, 38, 42, 56])
+  simulation.wait(1m)
+  expect simulation.node(1).successors.list == [21, 38, 42]
+  expect simulation.node(8).successors.list == [14, 32, 48]
+
+  simulation.network.heal()
+  simulation.wait(30s)
+  ids = simulation.live_ids()
+  for at, id in ids {
+    expect simulation.node(id).successors.next() == ids[(at + 1) % ids.size]
+  }
+}
