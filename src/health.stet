@@ -1,0 +1,68 @@
+// Compares every node's pointers with what they should be.
+import ./audit { Gap }
+import ./circle { Id }
+import ./members { Members }
+import ./node { Node }
+import ./simulation { Simulation }
+
+pub data Health {
+  size: Size,
+  rings: List<List<Id>>,
+  gaps: List<Gap>,
+  stale_lists: Size,
+  stale_shortcuts: Int,
+}
+
+// Lookups are right. A split ring always has gaps as well.
+pub fn Health.is_correct(self) -> Bool { @gaps.is_empty() }
+
+// There's nothing left to repair.
+pub fn Health.is_settled(self) -> Bool {
+  @is_correct() and @stale_lists == 0 and @stale_shortcuts == 0
+}
+
+pub fn survey(simulation: Simulation) -> Health {
+  members = Members.new(simulation.live_ids())
+  links = Map.of(members.ids, id => (id, simulation.node(id).successors.next()))
+  Health {
+    size: members.ids.size,
+    rings: audit.rings(links),
+    gaps: audit.gaps(members, links),
+    stale_lists: members.ids.count(id => not has_right_list(members, simulation.node(id))),
+    stale_shortcuts: members.ids.sum(id => count_stale_shortcuts(members, simulation.node(id))),
+  }
+}
+
+// Runs the simulation until it has settled, or for as long as `limit`.
+pub fn settle(edit simulation: Simulation, limit: Duration) -> Health {
+  deadline = simulation.now + limit
+  loop {
+    health = survey(simulation)
+    if health.is_settled() or simulation.now >= deadline { return health }
+    simulation.wait(min(node.round, deadline - simulation.now))
+  }
+}
+
+fn has_right_list(members: Members, member: Node) -> Bool {
+  successors = member.successors
+
+  // The last survivor is right to keep its old list.
+  if members.ids.size == 1 { return successors.standing is :alone }
+
+  var expected = List<Id>(), next = members.next(member.id())
+  while next != member.id() and expected.size < successors.capacity {
+    expected.push(next)
+    next = members.next(next)
+  }
+
+  successors.standing is :linked and successors.list == expected
+}
+
+fn count_stale_shortcuts(members: Members, member: Node) -> Int {
+  var stale = 0
+  for power, peer in member.shortcuts.by_power {
+    if peer != members.owner(member.shortcuts.target(power)) { stale += 1 }
+  }
+
+  stale
+}
