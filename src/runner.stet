@@ -1,0 +1,120 @@
+// Carries out a script's commands on a simulation.
+import ./circle { Id }
+import ./health
+import ./members { Members }
+import ./report { id_list }
+import ./script { Command, Mistake, Script, ScriptError }
+import ./simulation { Simulation }
+
+// A Duration stops growing at about 36,000 years, and timers would stop with it.
+const end_of_time = 24h * 365 * 10_000
+
+// Passes the output to `print` as it comes, and returns whether the ring ends up correct.
+pub fn run<E>(script: Script, seed: u64, print: fn(Str) fails E) -> Bool {
+  var world = Simulation.new(script.settings, seed)
+  for line in script.lines {
+    text = perform(edit world, line.command) catch mistake {
+      fail ScriptError { line: line.number, message: mistake.message }
+    }
+
+    print(text)
+  }
+
+  // No script can end with a broken ring that hasn't been flagged.
+  if script.lines.last()?.command is not some(:check | :settle(_)) { print(check(world, "end")) }
+
+  health.survey(world).is_correct()
+}
+
+fn perform(edit world: Simulation, command: Command) -> Text {
+  match command {
+    :start(id) => {
+      start(edit world, id, none)
+      stamped(world, "start {id}\n")
+    }
+    :join(ids, contact) => {
+      require_running(world, contact)
+      for id in ids { start(edit world, id, contact) }
+      stamped(world, "join {id_list(ids)} via {contact}\n")
+    }
+    :crash(ids, after) => crash(edit world, ids, after)
+    :look_up(key, origin) => look_up(edit world, key, origin)
+    :wait(length) => {
+      if world.now + length > end_of_time {
+        fail Mistake { message: "the simulated clock ends after 10,000 years" }
+      }
+
+      world.wait(length)
+      ""
+    }
+    :settle(limit) => settle(edit world, limit)
+    :check => check(world, "check")
+    :show => {
+      rows = world.live_ids().map(id => report.pointer_row(world.node(id)))
+      stamped(world, "show\n{report.pointer_table(rows)}")
+    }
+    :loss(chance) => {
+      world.network.loss = chance
+      stamped(world, "loss {chance}%\n")
+    }
+    :duplicate(chance) => {
+      world.network.duplication = chance
+      stamped(world, "duplicate {chance}%\n")
+    }
+    :delay(range) => {
+      world.network.delay = range
+      stamped(world, "delay {range.shortest} {range.longest}\n")
+    }
+    :partition(ids) => {
+      world.network.partition(ids)
+      stamped(world, "partition {id_list(ids)}\n")
+    }
+    :heal => {
+      world.network.heal()
+      stamped(world, "heal\n")
+    }
+  }
+}
+
+fn stamped(world: Simulation, text: Str) -> Text {
+  "[{world.now.seconds()}.{(world.now.ms() % 1000).zero_pad(3)}s] {text}"
+}
+
+fn require_running(world: Simulation, id: Id) {
+  if not world.is_running(id) { fail Mistake { message: "node {id} isn't running" } }
+}
+
+fn start(edit world: Simulation, id: Id, contact: Id?) {
+  if world.is_running(id) { fail Mistake { message: "node {id} is already running" } }
+  world.start(id, contact)
+}
+
+fn crash(edit world: Simulation, ids: [Id], after: Duration?) -> Text {
+  for id in ids {
+    require_running(world, id)
+    if after is some(delay) { world.crash_later(id, delay) } else { world.crash(id) }
+  }
+
+  timing = if after is some(delay) { " in {delay}" } else { "" }
+  stamped(world, "crash {id_list(ids)}{timing}\n")
+}
+
+fn look_up(edit world: Simulation, key: Id, origin: Id) -> Text {
+  require_running(world, origin)
+  heading = stamped(world, "lookup {key} from {origin}\n")
+  trace = world.look_up(origin, key)
+  members = Members.new(world.live_ids())
+  owner: Id? = if members.ids.is_empty() { none } else { members.owner(key) }
+  heading + report.lookup(world.settings.circle, key, trace, owner)
+}
+
+fn settle(edit world: Simulation, limit: Duration) -> Text {
+  began = world.now
+  found = health.settle(edit world, limit)
+  outcome = if found.is_settled() { "settled" } else { "not settled" }
+  stamped(world, "{outcome} after {world.now - began}: {report.ring(found)}")
+}
+
+fn check(world: Simulation, label: Str) -> Text {
+  stamped(world, "{label}: {report.ring(health.survey(world))}")
+}
