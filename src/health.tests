@@ -1,5 +1,5 @@
 import ./circle { Circle }
-import ./network { Percent }
+import ./network { Delay, Percent }
 import ./node { Settings }
 
 fn settled_ring(ids: [Id], seed: u64 = 1) -> Simulation {
@@ -60,6 +60,7 @@ type Upset =
   | cut_off(List<Point>)
   | heal
   | loss(Percent)
+  | delay(Seconds)
   | wait(Seconds)
 
 // Walks clockwise until it meets a live node.
@@ -96,13 +97,17 @@ test "after any upsets, peace brings one correct ring" (seed: u64, upsets: List<
       :cut_off(near) => simulation.network.partition(near.map(key => first_live(simulation, key)))
       :heal => simulation.network.heal()
       :loss(percent) => simulation.network.loss = percent
+      :delay(most) => simulation.network.delay = Delay { shortest: 0s, longest: most * 250ms }
       :wait(seconds) => simulation.wait(seconds * 1s)
     }
   }
 
   simulation.network.heal()
   simulation.network.loss = 0
-  simulation.wait(5s)  // Requests that were being ignored still have to run out.
+  simulation.network.delay = Delay { shortest: 10ms, longest: 50ms }
+
+  // Late messages, and requests that were being ignored, still have to run out.
+  simulation.wait(5s)
   expect settle(edit simulation, 2m).is_settled()
   expect_right_lookups(edit simulation)
 }

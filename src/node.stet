@@ -168,10 +168,7 @@ fn Node.on_silence(edit self, ignored: Pending) {
       if @successors.awaited() is some(peer) { @probe(peer) }
     }
     :begin(_) => {}
-    :forward(lookup) => {
-      @note(lookup, :hop_ignored(ignored.to))
-      @route(lookup, ignored.passed_over + [ignored.to])
-    }
+    :forward(lookup) => @on_hop_ignored(lookup, ignored)
     :answer(lookup, _) => @note(lookup, :answer_ignored(ignored.to))
   }
 }

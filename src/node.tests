@@ -121,3 +121,16 @@ test "a node joins by looking itself up, and then probing the owner" {
   node.hear_neighbors(60, to_60, 50, [70])
   expect node.successors.list == [60, 70]
 }
+
+test "only a user's lookup is offered to a second peer" {
+  purpose = each(Purpose.user(1), :shortcut(3), :place)
+  var node = linked_node()
+  lookup = Lookup { origin: 10, serial: Serial { life: 2, count: 1 }, key: 99, purpose }
+  node.hear(10, :forward(lookup))
+  sent = node.requests()
+  expect sent.map(request => request.0) == [80]
+
+  node.wait_in_vain(sent[0].1)
+  offered_to = node.requests().map(request => request.0)
+  expect if purpose is :user(_) { offered_to == [70] } else { offered_to.is_empty() }
+}

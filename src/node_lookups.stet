@@ -73,6 +73,14 @@ fn Node.route(edit self, lookup: Lookup, passed_over: [Id]) {
   }
 }
 
+// A peer that seems silent may have taken the lookup, so trying another can make two of it. Only a
+// user's lookup is worth that. If upkeep did it too, a bad network would be flooded with copies.
+fn Node.on_hop_ignored(edit self, lookup: Lookup, ignored: Pending) {
+  if lookup.purpose is not :user(_) { return }
+  @note(lookup, :hop_ignored(ignored.to))
+  @route(lookup, ignored.passed_over + [ignored.to])
+}
+
 fn Node.on_found(edit self, lookup: Lookup, owner: Id) {
   match lookup.purpose {
     :user(ticket) => if @asked.swap_remove(ticket) is not none {
