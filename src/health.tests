@@ -2,8 +2,10 @@ import ./circle { Circle }
 import ./network { Delay, Percent }
 import ./node { Settings }
 
-fn settled_ring(ids: [Id], seed: u64 = 1) -> Simulation {
-  var simulation = Simulation.new(Settings { circle: Circle { bits: 5 } }, seed)
+type ListSize = Int where 1 <= it <= 12
+
+fn settled_ring(ids: [Id], seed: u64 = 1, successor_count: ListSize = 3) -> Simulation {
+  var simulation = Simulation.new(Settings { circle: Circle { bits: 5 }, successor_count }, seed)
   simulation.start(ids[0], none)
   for id in ids[1..] { simulation.start(id, ids[0]) }
   expect settle(edit simulation, 1m).is_settled()
@@ -84,8 +86,12 @@ fn expect_right_lookups(edit simulation: Simulation) {
 }
 
 // Node 0 is everyone's contact and never crashes, so no group can lose all trace of the others.
-test "after any upsets, peace brings one correct ring" (seed: u64, upsets: List<Upset>) {
-  var simulation = settled_ring([0, 3, 7, 12, 13, 18, 22, 27, 31], seed)
+test "after any upsets, peace brings one correct ring" (
+  seed: u64,
+  list_size: ListSize,
+  upsets: List<Upset>,
+) {
+  var simulation = settled_ring([0, 3, 7, 12, 13, 18, 22, 27, 31], seed, list_size)
   simulation.network.duplication = 10
   for upset in upsets {
     match upset {

@@ -78,6 +78,13 @@ pub fn Node.handle(edit self, event: Event) {
       and @successors.list.first() == from
   }
 
+  // Nor does it come to rely on anyone else without such an answer, unless that's itself.
+  claim if @successors.next() != (old @successors).next() and @successors.next() != @id() {
+    event is :message(from, :reply(serial, :neighbors(_, _)))
+      and (old @outbox).is_waiting_for(from, serial)
+      and @successors.next() == from
+  }
+
   // A node that has a successor is never left without one.
   claim if old @successors.list.size > 0 { @successors.list.size > 0 }
 
