@@ -60,3 +60,48 @@ test "the seed decides the run" with scenarios {
     expect run_command("--seed 8", input: input) != first
   })
 }
+
+const tour: [u8] = embed "../examples/tour.ring"
+const tour_output: [u8] = embed "../examples/tour.out"
+const split: [u8] = embed "../examples/split.ring"
+const split_output: [u8] = embed "../examples/split.out"
+
+test "the examples print what's kept beside them" with scenarios {
+  with_tool(() => {
+    expect run_command("", input: tour.utf8_lossy())
+      == CommandResult { stdout: tour_output.utf8_lossy() }
+    expect run_command("", input: split.utf8_lossy())
+      == CommandResult { stdout: split_output.utf8_lossy() }
+  })
+}
+
+test "a crash can strike in the middle of a lookup" with scenarios {
+  ring = "start 10\njoin 20 30 via 10\nsettle\nduplicate 50%\ndelay 20ms 20ms\n"
+  with_tool(() => {
+    stdout = run_command("", input: ring + "crash 10 in 30ms\nlookup 25 from 10").stdout
+    expect stdout.contains("+20ms  20 names its successor 30, as 25 is in (20, 30]\n")
+    expect stdout.contains("+30ms  FAILED: the node that asked has crashed\n")
+  })
+}
+
+test "a lookup that nobody can help with says so at each attempt" with scenarios {
+  with_tool(() => {
+    stdout = run_command("", input: "start 1\nloss 100%\njoin 2 via 1\nlookup 9 from 2").stdout
+    expect stdout.count("2 is stuck") == 4 and stdout.contains("begins attempt 4")
+    expect stdout.contains("+75000ms  FAILED: no attempt got an answer\n")
+    expect stdout.contains("GAP: 2 is still joining")
+  })
+}
+
+test "a lone node answers for itself, and one that's cut off never settles" with scenarios {
+  input = "start 1\nlookup 1 from 1\nlookup 2 from 1\npartition 2\njoin 2 via 1\nsettle 3s\nshow"
+  with_tool(() => {
+    stdout = run_command("", input: input).stdout
+    expect stdout.contains("1 names itself, as the key is its own identifier\n")
+    expect stdout.contains("1 names itself, as it's in touch with no other node\n")
+    expect stdout.contains("[3.000s] not settled after 3s: the ring of 2 nodes is BROKEN")
+    expect stdout.ends_with("  GAP: 2 is still joining, and has no successor\n")
+    expect stdout.contains("  1     alone    -            -           +1:1\n")
+    expect stdout.contains("  2     joining  -            -           +1:-\n")
+  })
+}
