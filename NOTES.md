@@ -17,3 +17,22 @@
 4. Left in peace after joins and crashes, the nodes repair their successor lists and shortcuts.
 5. A ring with a gap or a split is never called correct, and a correct one is never flagged.
 6. The same script and seed always print the same thing.
+
+## Other rules
+- A request is sent up to 6 times, 200ms apart, and then the peer counts as silent. So where a round
+  trip takes over 1.2s, live nodes look dead.
+- A lookup is tried 4 times, with waits of 5s, 10s, 20s and 40s, and then fails. Even a correct ring
+  can fail one if the network loses enough.
+- A lookup is judged by who is alive when its answer arrives. A wrong or failed one doesn't change
+  the exit code.
+- A node counts as live from its `join`, so the ring has a gap until it's in. It answers no probes
+  until then, and if its contact crashes first, it never gets in.
+- A split heals only if some node still knows one on the other side. A node remembers its contact,
+  and the last 4 successors that fell silent. Rings from separate `start`s never merge.
+- A split is flagged when the successors form more than one closed ring. Any other fault is a gap.
+- A message that's on its way when its sender crashes, or when a partition begins, still arrives.
+- A partition holds identifiers, so it applies to a node that joins later with one of them.
+- Only a script's own lookups are printed, and not those that nodes make for upkeep.
+- A script with a line that can't be parsed isn't started. One that names a node that isn't running,
+  or starts one that is, stops at that line.
+- Times are whole milliseconds, and `wait` can't take the clock past 10,000 years.
