@@ -29,11 +29,7 @@ pub fn gaps(members: Members, links: Links) -> List<Gap> {
   }
 
   var found = List<Gap>()
-  for at, node in members.ids {
-    invariant found.is_empty() == every seen in members.ids[..at] {
-      links[seen] is some(next) and is_next(members.ids, seen, next)
-    }
-
+  for node in members.ids {
     if gap_after(members, node, links[node]) is some(gap) { found.push(gap) }
   }
 

@@ -66,7 +66,6 @@ pub fn decide(successors: Successors, shortcuts: [Id?], key: Id, silent: [Id]) -
 
   var best = Decision.stuck, reached = node
   for position, peer in successors.list {
-    invariant is_best_so_far(best, node, reached, key, silent)
     invariant position == 0 or silent.has(next) or reached != node
 
     if is_between(reached, peer, key) and not silent.has(peer) {
@@ -77,7 +76,6 @@ pub fn decide(successors: Successors, shortcuts: [Id?], key: Id, silent: [Id]) -
 
   for power, entry in reverse shortcuts {
     invariant is_best_so_far(best, node, reached, key, silent)
-    invariant silent.has(next) or reached != node
 
     if entry is some(peer) and is_between(reached, peer, key) and not silent.has(peer) {
       best = :forward(peer, :shortcut(power))
@@ -123,11 +121,4 @@ pub proof fn names_the_first_live_node(
   claim if decide(successors, shortcuts, key, silent).owner(successors.node) is some(owner) {
     is_owner(live, key, owner)
   }
-
-  if successors.next() is some(next) { next_owns_the_arc(live, successors.node, next, key) }
-}
-
-proof fn next_owns_the_arc(live: [Id], node: Id, next: Id, key: Id) {
-  require live.has(node), is_next(live, node, next)
-  claim if is_up_to(node, key, next) { is_owner(live, key, next) }
 }

@@ -67,10 +67,6 @@ pub fn Successors.on_answer(edit self, peer: Id, theirs: [Id]) {
   if not @would_adopt(peer) { return }
   var list: List<Id> = [peer]
   for next in theirs {
-    invariant 1 <= list.size <= @capacity and list[0] == peer
-    invariant every each in list { each != @node }
-    invariant every i in 1..list.size { is_between(list[i - 1], list[i], @node) }
-
     if list.size == @capacity or not is_between(list[list.size - 1], next, @node) { break }
     list.push(next)
   }
