@@ -55,7 +55,7 @@ identifier, and repeats that every four seconds, which is what merges a split ri
 
 The nodes' rules begin in src/node.stet, and use no clock or socket. src/simulation.stet runs them,
 and src/health.stet judges them. A ring of 1,000 nodes settles in under a second of real time, and
-one of 20,000 in about half a minute.
+one of 20,000 in about 40 seconds.
 
 ## What's proved, and what's tested
 Proved, for every state that a node can be in and every message that it can get:
