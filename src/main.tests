@@ -105,3 +105,112 @@ test "a lone node answers for itself, and one that's cut off never settles" with
     expect stdout.contains("  2     joining  -            -           +1:-\n")
   })
 }
+
+// Settles a ring of four, goes on with `script`, and expects these lines after the settling.
+fn expect_after_settling(script: Str, exit_code: u8, lines: Str) {
+  input = "delay 20ms 20ms\nstart 10\njoin 60 120 200 via 10\nsettle\n{script}\n"
+  stdout = """
+    [0.000s] delay 20ms 20ms
+    [0.000s] start 10
+    [0.000s] join 60 120 200 via 10
+    [5.000s] settled after 5s: the ring of 4 nodes is correct
+    {lines}
+
+    """
+  with_tool(() => {
+    expect run_command("", input: input) == CommandResult { exit_code, stdout }
+  })
+}
+
+test "settle outwaits a cut that has doomed a probe" with scenarios {
+  script = "partition 120\nwait 1s\nheal\nsettle\nwait 250ms\nlookup 100 from 60"
+  printed = """
+    [5.000s] partition 120
+    [6.000s] heal
+    [9.000s] settled after 3s: the ring of 4 nodes is correct
+    [9.250s] lookup 100 from 60
+          +0ms  60 names its successor 120, as 100 is in (60, 120]
+          +0ms  owner 120 after 0 hops: right
+    [9.250s] end: the ring of 4 nodes is correct
+    """
+  expect_after_settling(script, 0, printed)
+}
+
+test "a ring isn't correct while a crashed newcomer's answer is on its way" with scenarios {
+  script = "join 90 via 10\nwait 300ms\ncrash 90\ncheck\nlookup 80 from 10"
+  printed = """
+    [5.000s] join 90 via 10
+    [5.300s] crash 90
+    [5.300s] check: the ring of 4 nodes is BROKEN
+      GAP: 60 is about to drop 120, which is its right successor
+    [5.300s] lookup 80 from 10
+          +0ms  10 -> 60 by successor #1, distance to the key 70 -> 20
+         +20ms  60 names its successor 90, as 80 is in (60, 90]
+         +40ms  owner 90 after 1 hop: WRONG, the first live node is 120
+    [5.340s] end: the ring of 4 nodes is BROKEN, with 1 successor list to repair
+      GAP: 60 points to 90, which has crashed
+    """
+  expect_after_settling(script, 1, printed)
+}
+
+test "a node that's already asking for another successor is flagged" with scenarios {
+  script = "partition 120\nwait 1200ms\nheal\ncheck"
+  printed = """
+    [5.000s] partition 120
+    [6.200s] heal
+    [6.200s] check: the ring of 4 nodes is BROKEN, with 2 successor lists and 14 shortcuts to repair
+      GAP: 60 is about to drop 120, which is its right successor
+      GAP: 120 is about to drop 200, which is its right successor
+    """
+  expect_after_settling(script, 1, printed)
+}
+
+test "a script that ends with nodes about to drop their successors exits with 1" with scenarios {
+  script = "loss 100%\nwait 1100ms\nloss 0%"
+  printed = """
+    [5.000s] loss 100%
+    [6.100s] loss 0%
+    [6.100s] end: the ring of 4 nodes is BROKEN
+      GAP: 10 is about to drop 60, which is its right successor
+      GAP: 60 is about to drop 120, which is its right successor
+      GAP: 120 is about to drop 200, which is its right successor
+      GAP: 200 is about to drop 10, which is its right successor
+    """
+  expect_after_settling(script, 1, printed)
+}
+
+test "a cut that's still set, or that the nodes will ride out, isn't flagged" with scenarios {
+  script = "partition 120\ncheck\nwait 900ms\nheal\ncheck\nwait 350ms\nlookup 100 from 60"
+  printed = """
+    [5.000s] partition 120
+    [5.000s] check: the ring of 4 nodes is correct
+    [5.900s] heal
+    [5.900s] check: the ring of 4 nodes is correct
+    [6.250s] lookup 100 from 60
+          +0ms  60 names its successor 120, as 100 is in (60, 120]
+          +0ms  owner 120 after 0 hops: right
+    [6.250s] end: the ring of 4 nodes is correct
+    """
+  expect_after_settling(script, 0, printed)
+}
+
+test "a ring with another gap has only that gap flagged" with scenarios {
+  script = "partition 120\nwait 1s\nheal\ncrash 10\ncheck"
+  printed = """
+    [5.000s] partition 120
+    [6.000s] heal
+    [6.000s] crash 10
+    [6.000s] check: the ring of 3 nodes is BROKEN, with 3 successor lists and 8 shortcuts to repair
+      GAP: 200 points to 10, which has crashed
+    """
+  expect_after_settling(script, 1, printed)
+}
+
+test "a scheduled crash isn't flagged" with scenarios {
+  script = "crash 120 in 100ms\ncheck"
+  printed = """
+    [5.000s] crash 120 in 100ms
+    [5.000s] check: the ring of 4 nodes is correct
+    """
+  expect_after_settling(script, 0, printed)
+}
