@@ -1,3 +1,4 @@
+import random
 import ./circle { Circle }
 import ./network { Delay, Percent }
 import ./node { Settings }
@@ -112,8 +113,6 @@ test "after any upsets, peace brings one correct ring" (
   simulation.network.loss = 0
   simulation.network.delay = Delay { shortest: 10ms, longest: 50ms }
 
-  // Late messages, and requests that were being ignored, still have to run out.
-  simulation.wait(5s)
   expect settle(edit simulation, 2m).is_settled()
   expect_right_lookups(edit simulation)
 }
@@ -131,7 +130,7 @@ test "the ring outlasts steady churn on a lossy network" (seed: u64, turns: List
   }
 
   simulation.network.loss = 0
-  simulation.wait(5s)
+  expect settle(edit simulation, 1m).is_settled()
   expect_right_lookups(edit simulation)
 }
 
@@ -142,4 +141,111 @@ test "a correct ring gives right answers while other pointers are still stale" (
   while not survey(simulation).is_correct() { simulation.wait(50ms) }
   expect not survey(simulation).is_settled()
   expect_right_lookups(edit simulation)
+}
+
+type Mishap = cut | loss | lag | crash | visit
+
+fn random_time(edit rng: random.Rng, most: Duration) -> Duration {
+  Duration.from_ms(rng.between(0, most.ms()))
+}
+
+fn random_node(edit rng: random.Rng, simulation: Simulation) -> Id {
+  first_live(simulation, Id(rng.below(32)))
+}
+
+// Some range of delays under 600ms, which is often a single value.
+fn calm_delay(edit rng: random.Rng) -> Delay {
+  longest = [50ms, 100ms, 200ms, 599ms, random_time(edit rng, 599ms)][rng.below(5)]
+  Delay { shortest: [0s, longest, random_time(edit rng, longest)][rng.below(3)], longest }
+}
+
+// A small ring whose rounds are out of step, just after some mishaps have ended. They last about as
+// long as a node's patience, since that's when the successors may be right and yet doomed.
+fn shaken_ring(edit rng: random.Rng, delay: Delay) -> Simulation {
+  var simulation = settled_ring([0], u64(rng.below(1000)), rng.between(1, 4))
+  for _ in 0..rng.below(8) {
+    simulation.wait(random_time(edit rng, 1s))
+    id = Id(rng.below(32))
+    if not simulation.is_running(id) { simulation.start(id, 0) }
+  }
+
+  expect settle(edit simulation, 1m).is_settled()
+  for _ in 0..rng.between(1, 3) {
+    simulation.network.delay = delay
+    simulation.wait(random_time(edit rng, 1s))
+    suffer(edit simulation, edit rng, Mishap.all[rng.below(Mishap.all.size)])
+  }
+
+  simulation.network.delay = delay
+  simulation
+}
+
+fn suffer(edit simulation: Simulation, edit rng: random.Rng, mishap: Mishap) {
+  victim = random_node(edit rng, simulation)
+  length = random_time(edit rng, 2s)
+  match mishap {
+    :cut => {
+      simulation.network.partition([victim])
+      simulation.wait(length)
+      simulation.network.heal()
+    }
+    :loss => {
+      simulation.network.loss = rng.between(50, 100)
+      simulation.wait(length)
+      simulation.network.loss = 0
+    }
+    :lag => {
+      simulation.network.delay = Delay { shortest: 0s, longest: 3s }
+      simulation.wait(length)
+    }
+    :crash => if victim != 0 {
+      simulation.crash(victim)
+      simulation.wait(2 * length)
+    }
+    // A newcomer crashes at about the time when it answers its predecessor's first probe.
+    :visit => {
+      id = Id(rng.below(32))
+      if simulation.is_running(id) { return }
+      simulation.start(id, 0)
+      deadline = simulation.now + 10s
+      while simulation.node(id).successors.next() is none and simulation.now < deadline {
+        simulation.wait(10ms)
+      }
+
+      simulation.wait(random_time(edit rng, simulation.network.delay.longest))
+      simulation.crash(id)
+    }
+  }
+}
+
+fn has_right_successor(simulation: Simulation, id: Id) -> Bool {
+  simulation.node(id).successors.next() == first_live(simulation, (id + 1) % 32)
+}
+
+test "a ring that's called correct stays so, and its lookups are right" (seed: u64) {
+  var rng = random.new(seed)
+  for _ in 0..10 {
+    delay = calm_delay(edit rng)
+    var simulation = shaken_ring(edit rng, delay)
+    simulation.network.duplication = [0, 50][rng.below(2)]
+    deadline = simulation.now + 2m
+    while not survey(simulation).is_correct() {
+      expect simulation.now < deadline
+      simulation.wait(random_time(edit rng, 100ms))
+    }
+
+    until = simulation.now + 3s
+    while simulation.now < until {
+      if rng.below(8) == 0 {
+        key = Id(rng.below(32))
+        trace = simulation.look_up(random_node(edit rng, simulation), key)
+        expect trace.outcome is :found(owner, _) and owner == first_live(simulation, key)
+      } else {
+        simulation.wait(random_time(edit rng, 100ms))
+      }
+
+      expect simulation.live_ids().all(id => has_right_successor(simulation, id))
+      expect survey(simulation).is_correct()
+    }
+  }
 }

@@ -21,7 +21,6 @@ $(lookups)
 loss 60%
 wait 20s
 loss 0%
-wait 5s
 settle
 $(lookups)
 crash $(ids 501 1000)
