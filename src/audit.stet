@@ -1,4 +1,4 @@
-// Finds the gaps and splits in a ring. It's correct when each live node points to the next one.
+// Finds the gaps and splits in a ring. It has none when each live node points to the next one.
 import graph
 import ./circle { Id }
 import ./members { Members }
@@ -11,6 +11,7 @@ pub type Gap =
   | joining(node: Id)
   | dead_successor(node: Id, successor: Id)
   | skips(node: Id, successor: Id, missed: Id)
+  | about_to_drop(node: Id, successor: Id)  // The links don't show this one. A forecast does.
 
 fn gap_after(members: Members, node: Id, successor: Id?) -> Gap? {
   require not members.ids.is_empty()

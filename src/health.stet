@@ -1,6 +1,7 @@
 // Compares every node's pointers with what they should be.
 import ./audit { Gap }
 import ./circle { Id }
+import ./forecast
 import ./members { Members }
 import ./node { Node }
 import ./simulation { Simulation }
@@ -13,7 +14,7 @@ pub data Health {
   stale_shortcuts: Int,
 }
 
-// Lookups are right. A split ring always has gaps as well.
+// Lookups are right, and will be until there's new trouble. A split ring always has gaps as well.
 pub fn Health.is_correct(self) -> Bool { @gaps.is_empty() }
 
 // There's nothing left to repair.
@@ -24,10 +25,16 @@ pub fn Health.is_settled(self) -> Bool {
 pub fn survey(simulation: Simulation) -> Health {
   members = Members.new(simulation.live_ids())
   links = Map.of(members.ids, id => (id, simulation.node(id).successors.next()))
+  var gaps = audit.gaps(members, links)
+  if gaps.is_empty() {
+    at_risk = forecast.about_to_drop(simulation, members)
+    gaps = at_risk.map(id => Gap.about_to_drop(id, members.next(id)))
+  }
+
   Health {
     size: members.ids.size,
     rings: audit.rings(links),
-    gaps: audit.gaps(members, links),
+    gaps,
     stale_lists: members.ids.count(id => not has_right_list(members, simulation.node(id))),
     stale_shortcuts: members.ids.sum(id => count_stale_shortcuts(members, simulation.node(id))),
   }

@@ -214,3 +214,35 @@ test "a scheduled crash isn't flagged" with scenarios {
     """
   expect_after_settling(script, 0, printed)
 }
+
+test "delays of 600ms or more that are still to come aren't flagged" with scenarios {
+  printed = """
+    [5.000s] delay 5s 5s
+    [5.000s] check: the ring of 4 nodes is correct
+    """
+  expect_after_settling("delay 5s 5s\ncheck", 0, printed)
+}
+
+test "checks change nothing that happens afterward" (seed: u64) with scenarios {
+  commands = [
+    "start 10\njoin 60 120 200 via 10\nsettle\nduplicate 20%\nloss 30%\ncrash 200 in 1500ms",
+    "partition 120",
+    "wait 1100ms",
+    "heal",
+    "lookup 100 from 10",
+    "wait 3s",
+    "lookup 190 from 60\nshow",
+  ]
+
+  with_tool(() => {
+    plain = run_command("--seed {seed}", input: commands.join("\n"))
+    checked = run_command("--seed {seed}", input: commands.join("\ncheck\n"))
+    expect checked.stdout.count("] check: ") == 6 and checked.exit_code == plain.exit_code
+    expect without_checks(checked.stdout) == without_checks(plain.stdout)
+  })
+}
+
+fn without_checks(output: Str) -> List<Str> {
+  output.lines()
+    .filter(line => not ["] check: ", "GAP: ", "SPLIT "].any(mark => line.contains(mark)))
+}

@@ -6,6 +6,9 @@ import ./protocol { Action, Note, Reply, Request, Serial, Ticket, Timer }
 pub const max_sends = 6
 const resend_after = 200ms
 
+// How long a peer has to reply.
+pub const patience = resend_after * max_sends
+
 // A request that has had no reply yet.
 pub data Pending {
   to: Id,

@@ -102,6 +102,8 @@ fn explain_gap(gap: Gap) -> Text {
     :joining(node) => "{node} is still joining, and has no successor"
     :dead_successor(node, successor) => "{node} points to {successor}, which has crashed"
     :skips(node, successor, missed) => "{node} points to {successor}, skipping {missed}"
+    :about_to_drop(node, successor) =>
+      "{node} is about to drop {successor}, which is its right successor"
   }
 }
 

@@ -1,7 +1,7 @@
 // Runs nodes on the simulated network, in simulated time. Unlike them, it knows who is alive, but
 // it never tells them.
 import ./circle { Id }
-import ./network { Network }
+import ./network { Delay, Network }
 import ./node { Node, Settings }
 import ./protocol { Event, Message, Note, Ticket, Timer }
 
@@ -75,8 +75,26 @@ pub fn Simulation.crash_later(edit self, id: Id, after: Duration) {
 
 pub fn Simulation.wait(edit self, length: Duration) {
   until = @now + length
-  while @agenda.peek() is some(next) and next.at <= until { @step() }
+  while @step_until(until) is not none {}
   @now = until
+}
+
+// Lets the next thing happen, unless it's due after `until`, and returns the node that it was for.
+pub fn Simulation.step_until(edit self, until: Duration) -> Id? {
+  next = try @agenda.peek()
+  if next.at > until { return none }
+  id = next.node
+  @step()
+  id
+}
+
+// A copy with no trouble to come: nothing is lost, cut off or crashes, and each new message takes
+// `delay`. Those that are on their way arrive as they would have.
+pub fn Simulation.at_peace(self, delay: Duration) -> Simulation {
+  var future = Simulation { ..self, network: Network.new(0) }
+  future.network.delay = Delay { shortest: delay, longest: delay }
+  future.agenda.retain(each => each.occurrence is not :crash(_), is_earlier)
+  future
 }
 
 // Runs everything until the lookup has ended, one way or another.

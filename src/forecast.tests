@@ -1,0 +1,69 @@
+import ./network { Delay }
+import ./node { Settings }
+
+// Its nodes probe on each whole second, and the first of those is now.
+fn ring_of(ids: [Id]) -> Simulation {
+  var simulation = Simulation.new(Settings {}, 1)
+  simulation.network.delay = Delay { shortest: 20ms, longest: 20ms }
+  simulation.start(ids[0], none)
+  for id in ids[1..] { simulation.start(id, ids[0]) }
+  simulation.wait(10s)
+  simulation
+}
+
+fn cut_off(edit simulation: Simulation, id: Id, length: Duration) {
+  simulation.network.partition([id])
+  simulation.wait(length)
+  simulation.network.heal()
+}
+
+fn flagged(simulation: Simulation) -> List<Id> {
+  about_to_drop(simulation, Members.new(simulation.live_ids()))
+}
+
+// After a cut of 900ms, a probe has one try left, with 200ms for its round trip.
+fn flagged_after_short_cut(shortest: Duration, longest: Duration) -> List<Id> {
+  var simulation = ring_of([10, 60, 120, 200])
+  cut_off(edit simulation, 120, 900ms)
+  simulation.network.delay = Delay { shortest, longest }
+  flagged(simulation)
+}
+
+test flagged_after_short_cut {
+  0ms, 99ms    => []
+  0ms, 100ms   => [60, 120]
+  100ms, 100ms => [60, 120]
+  0ms, 5s      => [60, 120]
+}
+
+fn flagged_after_lag(length: Duration) -> List<Id> {
+  var simulation = ring_of([10, 60])
+  simulation.network.delay = Delay { shortest: 2s, longest: 2s }
+  simulation.wait(length)
+  simulation.network.delay = Delay { shortest: 10ms, longest: 50ms }
+  flagged(simulation)
+}
+
+test flagged_after_lag {
+  999ms => []
+  1s    => [10, 60]
+}
+
+test "the last survivor is flagged while a crashed peer's answer is on its way" {
+  var simulation = ring_of([10])
+  simulation.start(60, 10)
+  while simulation.node(60).predecessor is none { simulation.wait(1ms) }
+  simulation.crash(60)
+  expect simulation.node(10).successors.next() == 10 and flagged(simulation) == [10]
+}
+
+test "a node that probes a crashed newcomer in vain isn't flagged" {
+  var simulation = ring_of([10, 60, 120, 200])
+  simulation.start(90, 60)
+  simulation.wait(30ms)
+  simulation.crash(90)
+  for _ in 0..50 {
+    expect flagged(simulation).is_empty()
+    simulation.wait(100ms)
+  }
+}
