@@ -12,7 +12,12 @@ const longest_calm_delay = patience / 2 - 1ms
 // Every node's first successor has to be right. The result is in ascending order.
 pub fn about_to_drop(simulation: Simulation, members: Members) -> List<Id> {
   // A probe that's answered in time when every message is at its slowest is sure to be.
-  var future = simulation.at_peace(min(simulation.network.delay.longest, longest_calm_delay))
+  delay = min(simulation.network.delay.longest, longest_calm_delay)
+
+  // Running ahead is slow, and most rings don't need it.
+  if members.ids.all(id => simulation.node(id).is_steady(delay * 2)) { return [] }
+
+  var future = simulation.at_peace(delay)
   var dropping = Set<Id>()
 
   // By then, each probe that's out has ended. A later one gets an answer if its peer is alive, and

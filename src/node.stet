@@ -55,6 +55,18 @@ pub fn Node.id(self) -> Id { @successors.node }
 
 fn Node.is_joining(self) -> Bool { @successors.standing is :joining }
 
+// Whether nothing that the node is waiting for can cost it its successor, so long as that one
+// replies within `round_trip` from now on.
+pub fn Node.is_steady(self, round_trip: Duration) -> Bool {
+  @successors.standing is :linked | :alone and @outbox.pending.all((_, request) => {
+    if request.to == @successors.awaited() {
+      request.time_left() > round_trip
+    } else {
+      not @successors.would_adopt(request.to)
+    }
+  })
+}
+
 // Returns what the node wants done, since this was last called.
 pub fn Node.take_actions(edit self) -> List<Action> {
   claim @successors == old @successors
@@ -84,6 +96,9 @@ pub fn Node.handle(edit self, event: Event) {
       and (old @outbox).is_waiting_for(from, serial)
       and @successors.next() == from
   }
+
+  // No event takes a steady node's successor from it.
+  claim if (old self).is_steady(0s) { @successors.next() == (old @successors).next() }
 
   // A node that has a successor is never left without one.
   claim if old @successors.list.size > 0 { @successors.list.size > 0 }

@@ -134,3 +134,18 @@ test "only a user's lookup is offered to a second peer" {
   offered_to = node.requests().map(request => request.0)
   expect if purpose is :user(_) { offered_to == [70] } else { offered_to.is_empty() }
 }
+
+test "a node is steady while a resent probe would still be answered in time" {
+  var node = linked_node()
+  to_60 = node.next_round(60)
+  expect node.is_steady(999ms) and not node.is_steady(1s)
+
+  for _ in 0..4 { node.handle(:timer(:reply_due(to_60))) }
+  expect node.is_steady(199ms) and not node.is_steady(200ms)
+}
+
+test "a node isn't steady while it's probing a peer that it would adopt" {
+  var node = linked_node()
+  node.hear(55, :probe)
+  expect linked_node().is_steady(0s) and not node.is_steady(0s)
+}

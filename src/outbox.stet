@@ -17,6 +17,9 @@ pub data Pending {
   sends: Int = 1,
 }
 
+// How long the peer will have left to reply, when the request is next due to be sent again.
+pub fn Pending.time_left(self) -> Duration { resend_after * (max_sends - @sends) }
+
 // If the request hands a lookup on, it's to a peer on the way from `node` to the key.
 pub spec fn is_onward(node: Id, to: Id, request: Request) -> Bool {
   if request is :forward(lookup) { node != lookup.key and is_between(node, to, lookup.key) }
@@ -26,7 +29,7 @@ pub type Outbox {
   pub readonly node: Id,
   life: Int,
   count: Int = 0,
-  pending: Map<Serial, Pending> = Map(),
+  pub readonly pending: Map<Serial, Pending> = Map(),
   actions: List<Action> = [],
 }
   claim every _, each in @pending { is_onward(@node, each.to, each.request) }
