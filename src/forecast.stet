@@ -9,6 +9,11 @@ import ./simulation { Simulation }
 // With no longer delays than this, a live peer's reply always comes in time.
 const longest_calm_delay = patience / 2 - 1ms
 
+type Forecast {
+  dropping: Set<Id> = Set(),
+  searching: Set<Id> = Set(),  // These take their successor for silent, if only for a while.
+}
+
 // Every node's first successor has to be right. The result is in ascending order.
 pub fn about_to_drop(simulation: Simulation, members: Members) -> List<Id> {
   // A probe that's answered in time when every message is at its slowest is sure to be.
@@ -17,24 +22,42 @@ pub fn about_to_drop(simulation: Simulation, members: Members) -> List<Id> {
   // Running ahead is slow, and most rings don't need it.
   if members.ids.all(id => simulation.node(id).is_steady(delay * 2)) { return [] }
 
-  var future = simulation.at_peace(delay)
-  var dropping = Set<Id>()
+  Forecast { dropping, searching } = run_ahead(simulation.at_peace(delay), members)
 
-  // By then, each probe that's out has ended. A later one gets an answer if its peer is alive, and
-  // none if it isn't, so it can do no harm.
-  horizon = future.now + patience
-  for id in members.ids {
-    if not holds_on(future, members, id) { dropping.add(id) }
-  }
-
-  while future.step_until(horizon) is some(id) {
-    if future.is_running(id) and not holds_on(future, members, id) { dropping.add(id) }
-  }
-
-  dropping.keys().sorted()
+  // A searching node keeps its successor if that peer happens to get in touch first. That's only
+  // sure if delays don't vary. Nor is a ring called correct on two such rescues, since a lookup
+  // could end one search early, and so change the messages that the other depends on.
+  delays_vary = simulation.network.delay.shortest < delay
+  needs_two_rescues = dropping.is_empty() and searching.size > 1
+  at_risk = if delays_vary or needs_two_rescues { dropping.union(searching) } else { dropping }
+  at_risk.keys().sorted()
 }
 
-fn holds_on(future: Simulation, members: Members, id: Id) -> Bool {
+fn run_ahead(take future: Simulation, members: Members) -> Forecast {
+  var forecast = Forecast {}
+  for id in members.ids { forecast.observe(future, members, id) }
+
+  // By then, each probe that's out has ended. A later one to a node's successor is answered, and
+  // one to a crashed peer isn't, so neither does any harm.
+  horizon = future.now + patience
+  while future.step_until(horizon) is some(id) {
+    if future.is_running(id) { forecast.observe(future, members, id) }
+  }
+
+  // Beyond here, a lookup that meets a crashed node can change the routes, so no rescue is sure.
+  forecast.dropping.extend(members.ids.filter(id => future.node(id).successors.is_searching()))
+  forecast
+}
+
+fn Forecast.observe(edit self, future: Simulation, members: Members, id: Id) {
   successors = future.node(id).successors
-  successors.next() == members.next(id) and successors.standing is not :searching(_, _)
+  right = members.next(id)
+  if successors.next() != right { @dropping.add(id) }
+  if successors.is_searching() {
+    @searching.add(id)
+
+    // If it has passed over a live peer, then any lookup could bring that one in.
+    rival = members.next(right)
+    if successors.would_adopt(rival) and successors.awaited() != rival { @dropping.add(id) }
+  }
 }

@@ -67,3 +67,32 @@ test "a node that probes a crashed newcomer in vain isn't flagged" {
     simulation.wait(100ms)
   }
 }
+
+// 120 gives up on 200, and asks its crashed contact next. That leaves 200 time to get in touch.
+fn ring_with_a_rescue_ahead() -> Simulation {
+  var simulation = ring_of([10, 60, 120, 200])
+  simulation.crash(10)
+  simulation.wait(20s)
+  cut_off(edit simulation, 200, 1s)
+  simulation
+}
+
+test "a node that's sure to win its successor back isn't flagged" {
+  var simulation = ring_with_a_rescue_ahead()
+  expect flagged(simulation) == [200]
+
+  var has_searched = false
+  until = simulation.now + 5s
+  while simulation.step_until(until) is not none {
+    expect simulation.node(120).successors.next() == 200
+    if simulation.node(120).successors.is_searching() { has_searched = true }
+  }
+
+  expect has_searched
+}
+
+test "a node that would have to win a race for its successor is flagged" {
+  var simulation = ring_with_a_rescue_ahead()
+  simulation.network.delay = Delay { shortest: 10ms, longest: 20ms }
+  expect flagged(simulation) == [120, 200]
+}

@@ -249,3 +249,31 @@ test "a ring that's called correct stays so, and its lookups are right" (seed: u
     }
   }
 }
+
+test "every node that goes on to drop its successor is flagged, and none that rides it out" (
+  seed: u64,
+) {
+  var rng = random.new(seed)
+  for _ in 0..10 {
+    delay = calm_delay(edit rng)
+    var simulation = shaken_ring(edit rng, delay)
+    ids = simulation.live_ids()
+    if not ids.all(id => has_right_successor(simulation, id)) { continue }
+    gaps = survey(simulation).gaps
+
+    simulation.network.delay = Delay { shortest: delay.longest, longest: delay.longest }
+    var dropped = Set<Id>(), searched = Set<Id>()
+    until = simulation.now + 10s
+    loop {
+      dropped.extend(ids.filter(id => not has_right_successor(simulation, id)))
+      searched.extend(ids.filter(id => simulation.node(id).successors.is_searching()))
+      if simulation.step_until(until) is none { break }
+    }
+
+    for id in ids {
+      is_flagged = gaps.has(:about_to_drop(id, first_live(simulation, (id + 1) % 32)))
+      if dropped.has(id) { expect is_flagged }
+      if is_flagged { expect dropped.has(id) or searched.has(id) }
+    }
+  }
+}

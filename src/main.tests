@@ -246,3 +246,59 @@ fn without_checks(output: Str) -> List<Str> {
   output.lines()
     .filter(line => not ["] check: ", "GAP: ", "SPLIT "].any(mark => line.contains(mark)))
 }
+
+test "a node is flagged if a lookup could make it drop its successor" with scenarios {
+  script = """
+    successors 1
+    delay 20ms 20ms
+    start 100
+    wait 920ms
+    join 91 via 100
+    wait 160ms
+    join 29 via 100
+    wait 910ms
+    join 207 via 100
+    wait 70ms
+    join 62 via 100
+    settle
+    partition 29
+    wait 1870ms
+    heal
+    check
+
+    """
+  checks = "wait 10ms\ncheck\n".repeat(60)
+  with_tool(() => {
+    left_alone = run_command("", input: script + checks).stdout
+    expect left_alone.contains("GAP: 29 is about to drop 62")
+    expect not left_alone.contains("GAP: 29 points to")
+
+    disturbed = run_command("", input: script + "lookup 63 from 91\n" + checks).stdout
+    expect disturbed.contains("GAP: 29 points to 91, skipping 62")
+  })
+}
+
+test "a ring isn't called correct while two nodes have to win their successors back"
+    with scenarios {
+  script = """
+    delay 150ms 150ms
+    start 10
+    join 60 120 200 via 10
+    settle
+    crash 10
+    wait 2500ms
+    crash 120
+    wait 2500ms
+    loss 100%
+    wait 2270ms
+    loss 0%
+    check
+
+    """
+  with_tool(() => {
+    stdout = run_command("", input: script + "wait 10ms\ncheck\n".repeat(200)).stdout
+    expect stdout.contains("GAP: 60 is about to drop 200")
+    expect stdout.contains("GAP: 200 is about to drop 60")
+    expect not stdout.contains("points to") and stdout.lines().last()?.contains("correct") == true
+  })
+}

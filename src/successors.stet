@@ -49,6 +49,8 @@ pub fn Successors.awaited(self) -> Id? {
   }
 }
 
+pub fn Successors.is_searching(self) -> Bool { @standing is :searching(_, _) }
+
 pub fn Successors.would_adopt(self, peer: Id) -> Bool {
   if peer == @node { return false }
   awaited = @awaited() else return true
