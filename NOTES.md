@@ -1,5 +1,14 @@
 # Notes
 
+## Open questions
+- **When is a node that takes its successor for silent sure to keep it?** It keeps it only if that
+  peer happens to get in touch before another answers. Here it's flagged unless delays don't vary,
+  the peer is back within 1.2s, the node has passed over no live peer that a lookup could bring in,
+  and the ring doesn't need a second such rescue to be correct. So a few nodes are flagged that
+  would have come through, as rule 7 comes first.
+- **While delays of 600ms or more are set, how slow may the messages to come be?** Here the check
+  allows for 599ms. A message that's already on its way keeps its delay, so it can get a node flagged.
+
 ## Rules that must always hold
 1. Every hop of my lookup gets strictly closer to the key going clockwise, even across zero, so it
    never passes the key or goes round in circles.
@@ -7,8 +16,13 @@
 3. A node never drops its last successor for an unverified one. A peer is verified when it has
    itself just answered a probe from this node. Being on a neighbor's list isn't enough.
 4. Left in peace after joins and crashes, the nodes repair their successor lists and shortcuts.
-5. A ring with a gap or a split is never called correct, and a correct one is never flagged.
+5. A ring with a gap or a split is never called correct, and a correct one is never flagged. A node
+   that may still drop its right successor, for what has already happened, is a gap.
 6. The same script and seed always print the same thing.
+7. Once the ring is called correct, with no loss, no cut and every delay under 600ms, each later
+   lookup is right and each later check says correct, until a node starts, joins or crashes or I
+   change the network.
+8. Asking for a `check` never changes what happens afterward.
 
 ## Other rules
 - A node can't tell a crash from a cut cable. When nobody that it knows answers, it keeps its
@@ -26,6 +40,7 @@
 - A split heals only if some node still knows one on the other side. A node remembers its contact,
   and the last 4 successors that fell silent. Rings from separate `start`s never merge.
 - A split is flagged when the successors form more than one closed ring. Any other fault is a gap.
+- A node that would drop its successor only for an instant is flagged too.
 - A message that's on its way when its sender crashes, or when a partition begins, still arrives.
 - A partition holds identifiers, so it applies to a node that joins later with one of them.
 - Only a script's own lookups are printed, and not those that nodes make for upkeep.
