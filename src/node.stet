@@ -86,15 +86,27 @@ pub fn Node.handle(edit self, event: Event) {
   // peer is the first of them.
   claim if @successors.list != old @successors.list {
     event is :message(from, :reply(serial, :neighbors(_, _)))
-      and (old @outbox).is_waiting_for(from, serial)
+      and (old @outbox).is_probing(from, serial)
       and @successors.list.first() == from
   }
 
   // Nor does it come to rely on anyone else without such an answer, unless that's itself.
   claim if @successors.next() != (old @successors).next() and @successors.next() != @id() {
     event is :message(from, :reply(serial, :neighbors(_, _)))
-      and (old @outbox).is_waiting_for(from, serial)
+      and (old @outbox).is_probing(from, serial)
       and @successors.next() == from
+  }
+
+  // Such an answer is never ignored, unless the node is holding out for a nearer peer.
+  claim if event is :message(from, :reply(serial, :neighbors(_, _)))
+      and (old @outbox).is_probing(from, serial)
+      and (old @successors).would_adopt(from) {
+    @successors.next() == from
+  }
+
+  // A reply to an earlier node with this identifier changes nothing.
+  claim if event is :message(_, :reply(serial, _)) and serial.life != old @outbox.life {
+    identical(self, old self)
   }
 
   // No event takes a steady node's successor from it.
@@ -105,7 +117,7 @@ pub fn Node.handle(edit self, event: Event) {
 
   match event {
     :message(from, :request(serial, request)) => @on_request(from, serial, request)
-    :message(from, :reply(serial, reply)) => if @outbox.accept_reply(from, serial) {
+    :message(from, :reply(serial, reply)) => if @outbox.accept_reply(from, serial, reply) {
       @on_reply(from, reply)
     }
     :timer(:round) => @on_round()

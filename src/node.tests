@@ -75,6 +75,23 @@ test "an answer that nobody asked for is ignored" {
   expect node.successors == linked_node().successors
 }
 
+test "neighbors that come in reply to anything but a probe verify nobody" {
+  var node = Node.new(Settings {}, 50, 1, 10)
+  node.handle(:timer(:round))
+  sent = node.requests()
+  [(10, serial, :begin(_))] = sent else panic("the node didn't ask its contact")
+  node.hear_neighbors(10, serial, none, [20])
+  expect node.successors.next() is none
+}
+
+test "a bare receipt doesn't end a probe, so a silent successor is still given up" {
+  var node = linked_node()
+  to_60 = node.next_round(60)
+  node.handle(:message(60, :reply(to_60, :received)))
+  node.wait_in_vain(to_60)
+  expect node.successors.awaited() == 70
+}
+
 test "a node works down its list until someone answers" {
   var node = linked_node()
   to_60 = node.next_round(60)

@@ -27,11 +27,17 @@ pub spec fn is_onward(node: Id, to: Id, request: Request) -> Bool {
 
 pub type Outbox {
   pub readonly node: Id,
-  life: Int,
+  pub readonly life: Int,
   count: Int = 0,
   pub readonly pending: Map<Serial, Pending> = Map(),
   actions: List<Action> = [],
+  taken: ProofOnly<List<Action>> = proof_only([]),  // All that `take_actions` has returned.
 }
+  // A node waits only for replies to what it has really sent, in this life.
+  claim every serial, each in @pending {
+    serial.life == @life and (@taken + @actions).has(:send(each.to, :request(serial, each.request)))
+  }
+
   claim every _, each in @pending { is_onward(@node, each.to, each.request) }
   claim every action in @actions {
     if action is :send(to, :request(_, request)) { is_onward(@node, to, request) }
@@ -39,7 +45,12 @@ pub type Outbox {
 
 pub fn Outbox.new(node: Id, life: Int) -> Outbox { Outbox { node, life } }
 
-pub fn Outbox.take_actions(edit self) -> List<Action> { replace(edit @actions, []) }
+pub fn Outbox.take_actions(edit self) -> List<Action> {
+  claim @taken == old @taken + result
+
+  @taken = proof_only(@taken + @actions)
+  replace(edit @actions, [])
+}
 
 pub fn Outbox.note(edit self, ticket: Ticket, note: Note) { @actions.push(:note(ticket, note)) }
 
@@ -64,20 +75,22 @@ pub fn Outbox.request(edit self, to: Id, take request: Request, take passed_over
 }
 
 fn Outbox.send(edit self, serial: Serial, take pending: Pending) {
-  proved require is_onward(@node, pending.to, pending.request)
+  proved require is_onward(@node, pending.to, pending.request), serial.life == @life
 
   @actions.push(:send(pending.to, :request(serial, pending.request)))
   @set_timer(resend_after, :reply_due(serial))
   @pending[serial] = pending
 }
 
-pub fn Outbox.is_waiting_for(self, peer: Id, serial: Serial) -> Bool {
-  @pending.get(serial) is some(pending) and pending.to == peer
+// Whether this is the serial of a probe that was sent to `peer`, and has had no answer yet.
+pub spec fn Outbox.is_probing(self, peer: Id, serial: Serial) -> Bool {
+  @pending.get(serial) is some(pending) and pending.to == peer and pending.request is :probe
 }
 
 // Returns false for a reply that's a duplicate, too late, or to something that was never asked.
-pub fn Outbox.accept_reply(edit self, from: Id, serial: Serial) -> Bool {
-  if not @is_waiting_for(from, serial) { return false }
+pub fn Outbox.accept_reply(edit self, from: Id, serial: Serial, reply: Reply) -> Bool {
+  pending = @pending.get(serial) else return false
+  if pending.to != from or not reply.fits(pending.request) { return false }
   @pending.swap_remove(serial)
   true
 }

@@ -1,4 +1,5 @@
 const first = Serial { life: 1, count: 1 }
+const neighbors = Reply.neighbors(none, [])
 
 fn probing_7() -> Outbox {
   var outbox = Outbox.new(3, 1)
@@ -15,20 +16,20 @@ test "a request is sent six times, and then given up" {
   }
 
   expect outbox.take_actions().is_empty()
-  expect not outbox.accept_reply(7, first)
+  expect not outbox.accept_reply(7, first, neighbors)
 }
 
 test "a reply counts once, and ends the resending" {
   var outbox = probing_7()
   _ = outbox.take_actions()
-  expect outbox.accept_reply(7, first)
-  expect not outbox.accept_reply(7, first)
+  expect outbox.accept_reply(7, first, neighbors)
+  expect not outbox.accept_reply(7, first, neighbors)
   expect outbox.on_reply_due(first) is none
   expect outbox.take_actions().is_empty()
 }
 
 test "a reply from another peer, or to an earlier life, doesn't count" {
   var outbox = probing_7()
-  expect not outbox.accept_reply(8, first)
-  expect not outbox.accept_reply(7, Serial { life: 0, count: 1 })
+  expect not outbox.accept_reply(8, first, neighbors)
+  expect not outbox.accept_reply(7, Serial { life: 0, count: 1 }, neighbors)
 }

@@ -27,6 +27,13 @@ pub type Request =
 
 pub type Reply = neighbors(predecessor: Id?, successors: List<Id>) | received
 
+pub fn Reply.fits(self, request: Request) -> Bool {
+  match self {
+    :neighbors(_, _) => request is :probe
+    :received => request is not :probe
+  }
+}
+
 pub type Message = request(Serial, Request) | reply(Serial, Reply)
 
 pub type Timer = round | reply_due(Serial) | answer_due(Ticket)
