@@ -29,6 +29,8 @@ pub fn gaps(members: Members, links: Links) -> List<Gap> {
     links[node] is some(next) and is_next(members.ids, node, next)
   }
 
+  claim every gap in result { gap is not :about_to_drop(_, _) }
+
   var found = List<Gap>()
   for node in members.ids {
     if gap_after(members, node, links[node]) is some(gap) { found.push(gap) }

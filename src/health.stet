@@ -1,9 +1,10 @@
 // Compares every node's pointers with what they should be.
-import ./audit { Gap }
+import ./audit { Gap, Links }
 import ./circle { Id }
 import ./forecast
 import ./members { Members }
 import ./node { Node }
+import ./routing { is_next }
 import ./simulation { Simulation }
 
 pub data Health {
@@ -23,9 +24,17 @@ pub fn Health.is_settled(self) -> Bool {
 }
 
 pub fn survey(simulation: Simulation) -> Health {
+  // A ring with a gap or a split is never called correct.
+  claim if result.is_correct() or result.is_settled() { simulation.is_one_ring() }
+
+  // If every successor is right, only what's about to happen is flagged. If not, that never is.
+  claim every gap in result.gaps { (gap is :about_to_drop(_, _)) == simulation.is_one_ring() }
+
   members = Members.new(simulation.live_ids())
   links = Map.of(members.ids, id => (id, simulation.node(id).successors.next()))
+  proof links_show_the_ring(simulation, members.ids, links)
   var gaps = audit.gaps(members, links)
+  prove gaps.is_empty() == simulation.is_one_ring()
   if gaps.is_empty() {
     at_risk = forecast.about_to_drop(simulation, members)
     gaps = at_risk.map(id => Gap.about_to_drop(id, members.next(id)))
@@ -40,8 +49,29 @@ pub fn survey(simulation: Simulation) -> Health {
   }
 }
 
+proof fn links_show_the_ring(simulation: Simulation, ids: [Id], links: Links) {
+  require every id: Id { ids.has(id) == simulation.is_running(id) }
+  require every id in ids {
+    links.has(id) and links[id] == simulation.node(id).successors.next()
+  }
+
+  claim simulation.is_one_ring()
+    == every id in ids { links[id] is some(next) and is_next(ids, id, next) }
+
+  prove every id in ids { simulation.live().has(id) }
+  prove every id in simulation.live() { ids.has(id) }
+  prove every id in ids {
+    if links[id] is some(next) {
+      is_next(ids, id, next) == is_next(simulation.live(), id, next)
+    }
+  }
+}
+
 // Runs the simulation until it has settled, or for as long as `limit`.
 pub fn settle(edit simulation: Simulation, limit: Duration) -> Health {
+  claim result == survey(simulation)
+  claim result.is_settled() or simulation.now >= old simulation.now + limit
+
   deadline = simulation.now + limit
   loop {
     health = survey(simulation)

@@ -21,6 +21,9 @@ fn report_error(exit_code: u8, message: Str) -> u8 {
 }
 
 fn main() -> u8 {
+  claim if runner.run called and result == 0 { runner.run returned true }
+  claim if runner.run called and result == 1 { runner.run returned false }
+
   options = cli.read<Options>("ring") catch e { return cli.report(e) }
   bytes = io.reader_or_stdin(options.script?.path()).read_all() catch e {
     return report_error(2, "{e}")

@@ -10,7 +10,16 @@ import ./simulation { Simulation }
 const end_of_time = 24h * 365 * 10_000
 
 // Passes the output to `print` as it comes, and returns whether the ring ends up correct.
-pub fn run<E>(script: Script, seed: u64, print: fn(Str) fails E) -> Bool {
+pub fn run<E>(script: Script, seed: u64, print: fn(Str) fails E) -> Bool uses nothing {
+  // The verdict is that of a survey made after the last command.
+  claim if succeeds {
+    after perform returned _ { health.survey called }
+  }
+
+  claim if succeeds {
+    last health.survey returned found and result == found.is_correct()
+  }
+
   var world = Simulation.new(script.settings, seed)
   for line in script.lines {
     text = perform(edit world, line.command) catch mistake {

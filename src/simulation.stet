@@ -4,6 +4,7 @@ import ./circle { Id }
 import ./network { Delay, Network }
 import ./node { Node, Settings }
 import ./protocol { Event, Message, Note, Ticket, Timer }
+import ./routing { is_next }
 
 type Occurrence = delivery(from: Id, Message) | alarm(life: Int, Timer) | crash(life: Int)
 
@@ -43,7 +44,25 @@ pub fn Simulation.new(settings: Settings, seed: u64) -> Simulation {
 pub fn Simulation.is_running(self, id: Id) -> Bool { @running.has(id) }
 
 // The running nodes, in ascending order.
-pub fn Simulation.live_ids(self) -> List<Id> { @running.keys().sorted() }
+pub fn Simulation.live_ids(self) -> List<Id> {
+  claim every id: Id { result.has(id) == @is_running(id) }
+
+  @running.keys().sorted()
+}
+
+// The running nodes, in any order.
+pub spec fn Simulation.live(self) -> [Id] {
+  claim every id: Id { result.has(id) == @is_running(id) }
+
+  @running.keys()
+}
+
+// Whether each running node's first successor is the next running node.
+pub spec fn Simulation.is_one_ring(self) -> Bool {
+  every id in @live() {
+    @node(id).successors.next() is some(next) and is_next(@live(), id, next)
+  }
+}
 
 pub fn Simulation.node(self, id: Id) -> read Node {
   require @is_running(id)
