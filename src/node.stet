@@ -1,12 +1,13 @@
 // The rules that each node follows. A node knows only its own pointers and what it's told.
 part node_lookups
 
-import ./circle { Circle, Id, is_between }
+import ./circle { Circle, Id, is_between, is_up_to }
 import ./outbox { Outbox, Pending }
 import ./protocol { Action, Event, Lookup, Note, Purpose, Reply, Request, Serial, Ticket }
 import ./routing { decide, gets_closer }
 import ./shortcuts { Shortcuts }
 import ./successors { Capacity, Successors }
+import ./truth { Truth }
 
 // How often a node checks its pointers.
 pub const round = 1s
@@ -67,6 +68,17 @@ pub fn Node.is_steady(self, round_trip: Duration) -> Bool {
   })
 }
 
+// Whether the node has no lookup with a wrong key, and no wrong answer to send or to report.
+pub spec fn Node.agrees_with(self, truth: Truth) -> Bool {
+  (every ticket, asked in @asked { truth.allows_key(ticket, asked.key) })
+    and (every _, each in @outbox.pending { truth.allows_request(each.request) })
+    and every action in @outbox.actions { truth.allows_action(action) }
+}
+
+pub spec fn Node.is_reliable(self, truth: Truth) -> Bool {
+  @agrees_with(truth) and truth.allows_successors(@successors)
+}
+
 // Returns what the node wants done, since this was last called.
 pub fn Node.take_actions(edit self) -> List<Action> {
   claim @successors == old @successors
@@ -75,6 +87,12 @@ pub fn Node.take_actions(edit self) -> List<Action> {
   claim every action in result {
     if action is :send(to, :request(_, :forward(lookup))) {
       every size: i128 { gets_closer(size, @id(), to, lookup.key) }
+    }
+  }
+
+  claim every truth: Truth {
+    if (old self).agrees_with(truth) {
+      @agrees_with(truth) and every action in result { truth.allows_action(action) }
     }
   }
 
@@ -109,6 +127,18 @@ pub fn Node.handle(edit self, event: Event) {
     identical(self, old self)
   }
 
+  // A node whose successor is right never sends or reports a wrong owner, unless it's told one.
+  claim every truth: Truth {
+    if (old self).is_reliable(truth) and truth.allows_event(event) { @agrees_with(truth) }
+  }
+
+  // The node that asked reports the first answer that reaches it, just as it came.
+  claim if event is :message(_, :request(_, :answer(lookup, owner)))
+      and lookup.purpose is :user(ticket)
+      and (old @asked).has(ticket) {
+    @outbox.actions.has(:note(ticket, :found(owner, lookup.hops)))
+  }
+
   // No event takes a steady node's successor from it.
   claim if (old self).is_steady(0s) { @successors.next() == (old @successors).next() }
 
@@ -130,6 +160,10 @@ pub fn Node.handle(edit self, event: Event) {
 }
 
 fn Node.on_round(edit self) {
+  claim every truth: Truth {
+    if (old self).is_reliable(truth) { @agrees_with(truth) }
+  }
+
   @outbox.set_timer(round, :round)
   @rounds += 1
   @seen.age()
@@ -140,14 +174,24 @@ fn Node.on_round(edit self) {
     return
   }
 
-  if @successors.awaited() is some(peer) {
-    @probe(peer)
-  } else {
-    for peer in @successors.list + @other_peers() { @consider(peer) }
-  }
+  if @successors.awaited() is some(peer) { @probe(peer) } else { @probe_all_known() }
 
   @refresh_shortcut()
   if @rounds % place_period == 0 { @check_place() }
+}
+
+fn Node.probe_all_known(edit self) {
+  claim every truth: Truth {
+    if (old self).agrees_with(truth) { @agrees_with(truth) }
+  }
+
+  for peer in @successors.list + @other_peers() {
+    invariant every truth: Truth {
+      if (old self).agrees_with(truth) { @agrees_with(truth) }
+    }
+
+    @consider(peer)
+  }
 }
 
 // Probing can't mend a ring that has split, or that goes twice round the circle, since each node's
@@ -158,6 +202,16 @@ fn Node.check_place(edit self) {
 }
 
 fn Node.on_request(edit self, from: Id, serial: Serial, request: Request) {
+  claim if request is :answer(lookup, owner)
+      and lookup.purpose is :user(ticket)
+      and (old @asked).has(ticket) {
+    @outbox.actions.has(:note(ticket, :found(owner, lookup.hops)))
+  }
+
+  claim every truth: Truth {
+    if (old self).is_reliable(truth) and truth.allows_request(request) { @agrees_with(truth) }
+  }
+
   // Until it has a successor, a node mustn't become anyone else's, or the ring would end at it.
   if @is_joining() and request is not :answer(_, _) { return }
 
@@ -192,6 +246,12 @@ fn Node.on_reply(edit self, from: Id, reply: Reply) {
 }
 
 fn Node.on_silence(edit self, ignored: Pending) {
+  claim every truth: Truth {
+    if (old self).is_reliable(truth) and truth.allows_request(ignored.request) {
+      @agrees_with(truth)
+    }
+  }
+
   @shortcuts.forget(ignored.to)
   match ignored.request {
     :probe => {
@@ -224,6 +284,10 @@ fn Node.consider(edit self, peer: Id) {
 }
 
 fn Node.probe(edit self, peer: Id) {
+  claim every truth: Truth {
+    if (old self).agrees_with(truth) { @agrees_with(truth) }
+  }
+
   if @probing.add(peer) { @outbox.request(peer, :probe) }
 }
 

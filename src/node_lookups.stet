@@ -27,6 +27,10 @@ fn Seen.age(edit self) {
 }
 
 fn Node.attempt(edit self, ticket: Ticket, asked: Asked) {
+  claim every truth: Truth {
+    if (old self).is_reliable(truth) and truth.allows_key(ticket, asked.key) { @agrees_with(truth) }
+  }
+
   @asked[ticket] = asked
   @outbox.set_timer(asked.patience, :answer_due(ticket))
   lookup = @new_lookup(asked.key, :user(ticket))
@@ -52,6 +56,10 @@ fn Node.new_lookup(edit self, key: Id, purpose: Purpose) -> Lookup {
 }
 
 fn Node.on_answer_due(edit self, ticket: Ticket) {
+  claim every truth: Truth {
+    if (old self).is_reliable(truth) { @agrees_with(truth) }
+  }
+
   asked = @asked.swap_remove(ticket) else return
   if asked.attempt >= max_attempts { return @outbox.note(ticket, :gave_up) }
   @outbox.note(ticket, :retried(asked.attempt + 1))
@@ -60,6 +68,19 @@ fn Node.on_answer_due(edit self, ticket: Ticket) {
 
 // Answers a lookup or hands it on. If the node is stuck, it leaves the origin to try again.
 fn Node.route(edit self, lookup: Lookup, passed_over: [Id]) {
+  // The node before the key does answer, and to the node that asked.
+  claim if @successors.standing is :linked
+      and lookup.origin != @id()
+      and is_up_to(@id(), lookup.key, @successors.list[0]) {
+    @outbox.actions.has(
+      :send(lookup.origin, :request(@outbox.last_serial(), :answer(lookup, @successors.list[0])))
+    )
+  }
+
+  claim every truth: Truth {
+    if (old self).is_reliable(truth) and truth.allows_lookup(lookup) { @agrees_with(truth) }
+  }
+
   decision = decide(@successors, @shortcuts.by_power, lookup.key, passed_over)
   @note(lookup, :decided(decision))
   if decision is :forward(to, _) {

@@ -28,9 +28,9 @@ pub spec fn is_onward(node: Id, to: Id, request: Request) -> Bool {
 pub type Outbox {
   pub readonly node: Id,
   pub readonly life: Int,
-  count: Int = 0,
+  pub readonly count: Int = 0,
   pub readonly pending: Map<Serial, Pending> = Map(),
-  actions: List<Action> = [],
+  pub readonly actions: List<Action> = [],
   taken: ProofOnly<List<Action>> = proof_only([]),  // All that `take_actions` has returned.
 }
   // A node waits only for replies to what it has really sent, in this life.
@@ -56,8 +56,10 @@ pub fn Outbox.note(edit self, ticket: Ticket, note: Note) { @actions.push(:note(
 
 pub fn Outbox.new_serial(edit self) -> Serial {
   @count += 1
-  Serial { life: @life, count: @count }
+  @last_serial()
 }
+
+pub fn Outbox.last_serial(self) -> Serial { Serial { life: @life, count: @count } }
 
 pub fn Outbox.set_timer(edit self, after: Duration, timer: Timer) {
   @actions.push(:set_timer(after, timer))
