@@ -100,6 +100,8 @@ pub fn Node.take_actions(edit self) -> List<Action> {
 }
 
 pub fn Node.handle(edit self, event: Event) {
+  claim @id() == (old self).id()
+
   // The successors change only when a peer answers a probe that was sent to it, and then that very
   // peer is the first of them.
   claim if @successors.list != old @successors.list {

@@ -27,6 +27,13 @@ pub spec fn is_owner(live: [Id], key: Int, owner: Id) -> Bool {
     }
 }
 
+// Every key has an owner, so long as anyone is alive.
+pub spec fn owner_among(live: [Id], key: Id) -> Id {
+  claim if live.size > 0 { is_owner(live, key, result) }
+
+  live.filter(id => id >= key).min() else live.min() else key
+}
+
 // Whether `next` is the first of the `live` nodes after `node`.
 pub spec fn is_next(live: [Id], node: Id, next: Id) -> Bool { is_owner(live, node + 1, next) }
 

@@ -1,10 +1,13 @@
 // Runs nodes on the simulated network, in simulated time. Unlike them, it knows who is alive, but
 // it never tells them.
+part simulation_truth
+
 import ./circle { Id }
 import ./network { Delay, Network }
 import ./node { Node, Settings }
 import ./protocol { Event, Message, Note, Ticket, Timer }
-import ./routing { is_next }
+import ./routing { is_next, is_owner, owner_among }
+import ./truth { Ownership, Truth, allows_a_right_successor }
 
 type Occurrence = delivery(from: Id, Message) | alarm(life: Int, Timer) | crash(life: Int)
 
@@ -20,7 +23,13 @@ pub data Step { after: Duration, node: Id, note: Note }
 
 pub type Outcome = found(owner: Id, hops: Int) | gave_up | origin_crashed
 
-pub data Trace { steps: List<Step>, outcome: Outcome, took: Duration }
+pub data Trace {
+  steps: List<Step>,
+  outcome: Outcome,
+  took: Duration,
+  // Whether the same nodes ran all through the lookup, each with its right successor.
+  ring_held: ProofOnly<Bool> = proof_only(false),
+}
 
 // The lookup that's being followed.
 data Watch { ticket: Ticket, began: Duration, steps: List<Step> = [], outcome: Outcome? = none }
@@ -36,6 +45,11 @@ pub type Simulation {
   tickets: Ticket = 0,
   watch: Watch? = none,
 }
+  claim every id, process in @running { process.node.id() == id }
+
+  // A new ticket is really new, so no stray answer can be taken for its lookup's.
+  claim every _, process in @running { process.node.agrees_with(Truth { latest: @tickets }) }
+  claim every each in @agenda.items() { each.occurrence.agrees_with(Truth { latest: @tickets }) }
 
 pub fn Simulation.new(settings: Settings, seed: u64) -> Simulation {
   Simulation { settings, network: Network.new(seed) }
@@ -120,20 +134,48 @@ pub fn Simulation.at_peace(self, delay: Duration) -> Simulation {
 pub fn Simulation.look_up(edit self, origin: Id, key: Id) -> Trace {
   require @is_running(origin), @settings.circle.has(key)
 
+  // Whatever is lost, late, duplicated or left over from earlier, the owner is the right one.
+  claim if result.ring_held and result.outcome is :found(owner, _) {
+    is_owner((old self).live(), key, owner)
+  }
+
+  spec live = @live()
+  spec var ring_held = @is_one_ring()
   @tickets += 1
   @watch = Watch { ticket: @tickets, began: @now }
+  spec truth = Truth {
+    latest: @tickets,
+    ownership: Ownership { key, owner: owner_among(live, key) },
+  }
+
+  prove @agrees_with(truth)
+  proof one_ring_is_reliable(self, truth)
   @deliver(origin, :look_up(key, @tickets))
-  while @is_running(origin) and @watch?.outcome is none { @step() }
+  while @is_running(origin) and @watch?.outcome is none {
+    invariant @watch?.ticket == truth.latest
+    invariant if ring_held { @agrees_with(truth) }
+
+    spec ring_held = ring_held and @live() == live and @is_one_ring()
+    proof one_ring_is_reliable(self, truth)
+    @step()
+  }
 
   watch = @watch.take() else panic("only this function ends a watch")
   Trace {
     steps: watch.steps,
     outcome: watch.outcome else :origin_crashed,
     took: @now - watch.began,
+    ring_held: proof_only(ring_held),
   }
 }
 
 fn Simulation.record(edit self, node: Id, ticket: Ticket, note: Note) {
+  claim every truth: Truth {
+    if (old self).agrees_with(truth) and truth.allows_action(:note(ticket, note)) {
+      @agrees_with(truth)
+    }
+  }
+
   // Stray copies of earlier lookups may still be about.
   if edit @watch is some(watch) and watch.ticket == ticket {
     watch.steps.push(Step { after: @now - watch.began, node, note })
@@ -143,6 +185,11 @@ fn Simulation.record(edit self, node: Id, ticket: Ticket, note: Note) {
 }
 
 fn Simulation.schedule(edit self, after: Duration, node: Id, take occurrence: Occurrence) {
+  proved require occurrence.agrees_with(Truth { latest: @tickets })
+  claim every truth: Truth {
+    if (old self).agrees_with(truth) and (old occurrence).agrees_with(truth) { @agrees_with(truth) }
+  }
+
   @scheduled_count += 1
   @agenda.push(
     Scheduled { at: @now + after, order: @scheduled_count, node, occurrence },
@@ -151,6 +198,11 @@ fn Simulation.schedule(edit self, after: Duration, node: Id, take occurrence: Oc
 }
 
 fn Simulation.step(edit self) {
+  claim @tickets == old @tickets and @watch?.ticket == (old @watch)?.ticket
+  claim every truth: Truth {
+    if (old self).is_reliable(truth) { @agrees_with(truth) }
+  }
+
   next = @agenda.pop(is_earlier) else panic("a step is only taken when something is scheduled")
   @now = next.at
   current_life = @running.get(next.node)?.life else return
@@ -162,13 +214,29 @@ fn Simulation.step(edit self) {
 }
 
 fn Simulation.deliver(edit self, id: Id, event: Event) {
+  proved require Truth { latest: @tickets }.allows_event(event)
+  claim @tickets == old @tickets and @watch?.ticket == (old @watch)?.ticket
+  claim every truth: Truth {
+    if (old self).is_reliable(truth) and truth.allows_event(event) { @agrees_with(truth) }
+  }
+
   @running[id].node.handle(event)
   @carry_out_actions(id)
 }
 
 fn Simulation.carry_out_actions(edit self, id: Id) {
+  claim @tickets == old @tickets and @watch?.ticket == (old @watch)?.ticket
+  claim every truth: Truth {
+    if (old self).agrees_with(truth) { @agrees_with(truth) }
+  }
+
   actions = @running[id].node.take_actions()
   for action in actions {
+    invariant @tickets == old @tickets and @watch?.ticket == (old @watch)?.ticket
+    invariant every truth: Truth {
+      if (old self).agrees_with(truth) { @agrees_with(truth) }
+    }
+
     match action {
       :send(to, message) => for delay in @network.transmit(id, to) {
         @schedule(delay, to, :delivery(id, message))
