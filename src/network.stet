@@ -25,8 +25,17 @@ pub fn Network.partition(edit self, ids: [Id]) {
 
 pub fn Network.heal(edit self) { @sides.clear() }
 
+// Whether every message arrives, and within `limit`.
+pub spec fn Network.delivers_within(self, limit: Duration) -> Bool {
+  @loss == 0 and @sides.is_empty() and @delay.longest <= limit
+}
+
 // Decides the fate of one message, and returns the delay of each copy that will arrive.
 pub fn Network.transmit(edit self, from: Id, to: Id) -> List<Duration> {
+  claim identical(self, Network { ..old self, rng: @rng })
+  claim every delay in result { @delay.shortest <= delay <= @delay.longest }
+  claim if @loss == 0 and @sides.is_empty() { not result.is_empty() }
+
   if @sides.get(from) != @sides.get(to) or @happens(@loss) { return [] }
   var delays: List<Duration> = [@pick_delay()]
   if @happens(@duplication) { delays.push(@pick_delay()) }

@@ -7,7 +7,7 @@ const max_attempts = 4
 const first_patience = 5s
 
 // A user's lookup that has had no answer yet.
-data Asked { key: Id, attempt: Int = 1, patience: Duration = first_patience }
+data Asked { key: Id, attempt: Int = 1, patience: Duration = first_patience } where patience > 0s
 
 // The lookups that were taken lately. Without this, each lost reply would make another copy of a
 // lookup, and they'd multiply at every hop.

@@ -38,6 +38,10 @@ pub type Outbox {
     serial.life == @life and (@taken + @actions).has(:send(each.to, :request(serial, each.request)))
   }
 
+  claim every action in @actions {
+    if action is :set_timer(after, _) { after >= 0s }
+  }
+
   claim every _, each in @pending { is_onward(@node, each.to, each.request) }
   claim every action in @actions {
     if action is :send(to, :request(_, request)) { is_onward(@node, to, request) }
@@ -62,6 +66,8 @@ pub fn Outbox.new_serial(edit self) -> Serial {
 pub fn Outbox.last_serial(self) -> Serial { Serial { life: @life, count: @count } }
 
 pub fn Outbox.set_timer(edit self, after: Duration, timer: Timer) {
+  proved require after >= 0s
+
   @actions.push(:set_timer(after, timer))
 }
 

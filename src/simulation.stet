@@ -47,6 +47,10 @@ pub type Simulation {
 }
   claim every id, process in @running { process.node.id() == id }
 
+  // Things happen in the order of their times, so the clock never runs backward.
+  claim is_heap(@agenda.items(), is_earlier)
+  claim every each in @agenda.items() { each.at >= @now }
+
   // A new ticket is really new, so no stray answer can be taken for its lookup's.
   claim every _, process in @running { process.node.agrees_with(Truth { latest: @tickets }) }
   claim every each in @agenda.items() { each.occurrence.agrees_with(Truth { latest: @tickets }) }
@@ -101,7 +105,7 @@ pub fn Simulation.crash(edit self, id: Id) {
 }
 
 pub fn Simulation.crash_later(edit self, id: Id, after: Duration) {
-  require @is_running(id)
+  require @is_running(id), after >= 0s
 
   @schedule(after, id, :crash(@running[id].life))
 }
@@ -185,6 +189,7 @@ fn Simulation.record(edit self, node: Id, ticket: Ticket, note: Note) {
 }
 
 fn Simulation.schedule(edit self, after: Duration, node: Id, take occurrence: Occurrence) {
+  proved require after >= 0s
   proved require occurrence.agrees_with(Truth { latest: @tickets })
   claim every truth: Truth {
     if (old self).agrees_with(truth) and (old occurrence).agrees_with(truth) { @agrees_with(truth) }
@@ -198,6 +203,7 @@ fn Simulation.schedule(edit self, after: Duration, node: Id, take occurrence: Oc
 }
 
 fn Simulation.step(edit self) {
+  claim @now >= old @now
   claim @tickets == old @tickets and @watch?.ticket == (old @watch)?.ticket
   claim every truth: Truth {
     if (old self).is_reliable(truth) { @agrees_with(truth) }
