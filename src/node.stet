@@ -2,7 +2,7 @@
 part node_lookups
 
 import ./circle { Circle, Id, is_between, is_up_to }
-import ./outbox { Outbox, Pending }
+import ./outbox { Outbox, Pending, max_sends }
 import ./protocol { Action, Event, Lookup, Note, Purpose, Reply, Request, Serial, Ticket }
 import ./routing { decide, gets_closer }
 import ./shortcuts { Shortcuts }
@@ -79,6 +79,26 @@ pub spec fn Node.is_reliable(self, truth: Truth) -> Bool {
   @agrees_with(truth) and truth.allows_successors(@successors)
 }
 
+// Whether the event is one of the two that can cost a node its successor: a nearer peer answers a
+// probe, or the successor's time to answer one runs out.
+pub spec fn Node.is_upset_by(self, event: Event) -> Bool {
+  match event {
+    :message(from, :reply(serial, _)) => @outbox.is_probing(from, serial)
+      and @successors.would_adopt(from)
+      and @successors.awaited() != from
+    :timer(:reply_due(serial)) => @successors.awaited() is some(peer)
+      and @outbox.is_probing(peer, serial)
+      and @outbox.pending[serial].sends >= max_sends
+    else => false
+  }
+}
+
+pub spec fn Node.has_answered_probe(self, from: Id, serial: Serial) -> Bool {
+  any action in @outbox.actions {
+    action is :send(to, :reply(answered, :neighbors(_, _))) and to == from and answered == serial
+  }
+}
+
 // Returns what the node wants done, since this was last called.
 pub fn Node.take_actions(edit self) -> List<Action> {
   claim @successors == old @successors
@@ -101,6 +121,16 @@ pub fn Node.take_actions(edit self) -> List<Action> {
 
 pub fn Node.handle(edit self, event: Event) {
   claim @id() == (old self).id()
+  claim @outbox.follows(old @outbox, event)
+
+  // A node that's in a ring answers every probe, and an answer ends its probe.
+  claim if event is :message(from, :request(serial, :probe)) and not (old self).is_joining() {
+    @has_answered_probe(from, serial)
+  }
+
+  claim if event is :message(from, :reply(serial, :neighbors(_, _))) {
+    not @outbox.is_probing(from, serial)
+  }
 
   // The successors change only when a peer answers a probe that was sent to it, and then that very
   // peer is the first of them.
@@ -141,6 +171,11 @@ pub fn Node.handle(edit self, event: Event) {
     @outbox.actions.has(:note(ticket, :found(owner, lookup.hops)))
   }
 
+  claim if (old @successors).standing is :linked | :alone and not (old self).is_upset_by(event) {
+    @successors.standing == (old @successors).standing
+      and @successors.next() == (old @successors).next()
+  }
+
   // No event takes a steady node's successor from it.
   claim if (old self).is_steady(0s) { @successors.next() == (old @successors).next() }
 
@@ -162,6 +197,7 @@ pub fn Node.handle(edit self, event: Event) {
 }
 
 fn Node.on_round(edit self) {
+  claim @outbox.follows(old @outbox, none)
   claim every truth: Truth {
     if (old self).is_reliable(truth) { @agrees_with(truth) }
   }
@@ -183,11 +219,13 @@ fn Node.on_round(edit self) {
 }
 
 fn Node.probe_all_known(edit self) {
+  claim @outbox.follows(old @outbox, none)
   claim every truth: Truth {
     if (old self).agrees_with(truth) { @agrees_with(truth) }
   }
 
   for peer in @successors.list + @other_peers() {
+    invariant @outbox.follows(old @outbox, none)
     invariant every truth: Truth {
       if (old self).agrees_with(truth) { @agrees_with(truth) }
     }
@@ -204,6 +242,8 @@ fn Node.check_place(edit self) {
 }
 
 fn Node.on_request(edit self, from: Id, serial: Serial, request: Request) {
+  claim @outbox.follows(old @outbox, Event.message(from, :request(serial, request)))
+  claim if request is :probe and not (old self).is_joining() { @has_answered_probe(from, serial) }
   claim if request is :answer(lookup, owner)
       and lookup.purpose is :user(ticket)
       and (old @asked).has(ticket) {
@@ -248,6 +288,7 @@ fn Node.on_reply(edit self, from: Id, reply: Reply) {
 }
 
 fn Node.on_silence(edit self, ignored: Pending) {
+  claim @outbox.follows(old @outbox, none)
   claim every truth: Truth {
     if (old self).is_reliable(truth) and truth.allows_request(ignored.request) {
       @agrees_with(truth)
@@ -286,6 +327,7 @@ fn Node.consider(edit self, peer: Id) {
 }
 
 fn Node.probe(edit self, peer: Id) {
+  claim @outbox.follows(old @outbox, none)
   claim every truth: Truth {
     if (old self).agrees_with(truth) { @agrees_with(truth) }
   }

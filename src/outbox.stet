@@ -1,10 +1,12 @@
 // Everything that a node sends. The network loses messages, so a request is sent again and again
 // until its reply comes, or the peer is given up as silent.
+part outbox_changes
+
 import ./circle { Id, is_between }
-import ./protocol { Action, Note, Reply, Request, Serial, Ticket, Timer }
+import ./protocol { Action, Event, Note, Reply, Request, Serial, Ticket, Timer }
 
 pub const max_sends = 6
-const resend_after = 200ms
+pub const resend_after = 200ms
 
 // How long a peer has to reply.
 pub const patience = resend_after * max_sends
@@ -25,6 +27,10 @@ pub spec fn is_onward(node: Id, to: Id, request: Request) -> Bool {
   if request is :forward(lookup) { node != lookup.key and is_between(node, to, lookup.key) }
 }
 
+pub spec fn is_right_length(after: Duration, timer: Timer) -> Bool {
+  if timer is :reply_due(_) { after == resend_after } else { after >= 0s }
+}
+
 pub type Outbox {
   pub readonly node: Id,
   pub readonly life: Int,
@@ -35,16 +41,18 @@ pub type Outbox {
 }
   // A node waits only for replies to what it has really sent, in this life.
   claim every serial, each in @pending {
-    serial.life == @life and (@taken + @actions).has(:send(each.to, :request(serial, each.request)))
+    @has_issued(serial) and (@taken + @actions).has(:send(each.to, :request(serial, each.request)))
   }
 
   claim every action in @actions {
-    if action is :set_timer(after, _) { after >= 0s }
+    if action is :set_timer(after, timer) { is_right_length(after, timer) }
   }
 
   claim every _, each in @pending { is_onward(@node, each.to, each.request) }
   claim every action in @actions {
-    if action is :send(to, :request(_, request)) { is_onward(@node, to, request) }
+    if action is :send(to, :request(serial, request)) {
+      @has_issued(serial) and is_onward(@node, to, request)
+    }
   }
 
 pub fn Outbox.new(node: Id, life: Int) -> Outbox { Outbox { node, life } }
@@ -56,9 +64,15 @@ pub fn Outbox.take_actions(edit self) -> List<Action> {
   replace(edit @actions, [])
 }
 
-pub fn Outbox.note(edit self, ticket: Ticket, note: Note) { @actions.push(:note(ticket, note)) }
+pub fn Outbox.note(edit self, ticket: Ticket, note: Note) {
+  claim @follows(old self, none)
+
+  @actions.push(:note(ticket, note))
+}
 
 pub fn Outbox.new_serial(edit self) -> Serial {
+  claim @follows(old self, none)
+
   @count += 1
   @last_serial()
 }
@@ -66,24 +80,30 @@ pub fn Outbox.new_serial(edit self) -> Serial {
 pub fn Outbox.last_serial(self) -> Serial { Serial { life: @life, count: @count } }
 
 pub fn Outbox.set_timer(edit self, after: Duration, timer: Timer) {
-  proved require after >= 0s
+  proved require is_right_length(after, timer)
+  claim if timer is not :reply_due(_) { @follows(old self, none) }
 
   @actions.push(:set_timer(after, timer))
 }
 
 pub fn Outbox.reply(edit self, to: Id, serial: Serial, take reply: Reply) {
+  claim every request: Request {
+    @follows(old self, Event.message(to, :request(serial, request)))
+  }
+
   @actions.push(:send(to, :reply(serial, reply)))
 }
 
 pub fn Outbox.request(edit self, to: Id, take request: Request, take passed_over: List<Id> = []) {
   proved require is_onward(@node, to, request)
+  claim @follows(old self, none)
 
   serial = @new_serial()
   @send(serial, Pending { to, request, passed_over })
 }
 
 fn Outbox.send(edit self, serial: Serial, take pending: Pending) {
-  proved require is_onward(@node, pending.to, pending.request), serial.life == @life
+  proved require is_onward(@node, pending.to, pending.request), @has_issued(serial)
 
   @actions.push(:send(pending.to, :request(serial, pending.request)))
   @set_timer(resend_after, :reply_due(serial))
@@ -97,6 +117,8 @@ pub spec fn Outbox.is_probing(self, peer: Id, serial: Serial) -> Bool {
 
 // Returns false for a reply that's a duplicate, too late, or to something that was never asked.
 pub fn Outbox.accept_reply(edit self, from: Id, serial: Serial, reply: Reply) -> Bool {
+  claim @follows(old self, none)
+
   pending = @pending.get(serial) else return false
   if pending.to != from or not reply.fits(pending.request) { return false }
   @pending.swap_remove(serial)
@@ -105,6 +127,8 @@ pub fn Outbox.accept_reply(edit self, from: Id, serial: Serial, reply: Reply) ->
 
 // Sends the request again if it's still unanswered, or returns it once it's time to give up.
 pub fn Outbox.on_reply_due(edit self, serial: Serial) -> Pending? {
+  claim @follows(old self, Event.timer(:reply_due(serial)))
+
   pending = try @pending.swap_remove(serial)
   if pending.sends >= max_sends { return pending }
   @send(serial, Pending { ..pending, sends: pending.sends + 1 })
