@@ -35,7 +35,7 @@ pub type Node {
   probing: Set<Id> = Set(),
   asked: Map<Ticket, Asked> = Map(),
   seen: Seen = Seen {},
-  outbox: Outbox,
+  pub readonly outbox: Outbox,
 }
   claim @outbox.node == @successors.node
 
@@ -72,7 +72,7 @@ pub fn Node.is_steady(self, round_trip: Duration) -> Bool {
 pub spec fn Node.agrees_with(self, truth: Truth) -> Bool {
   (every ticket, asked in @asked { truth.allows_key(ticket, asked.key) })
     and (every _, each in @outbox.pending { truth.allows_request(each.request) })
-    and every action in @outbox.actions { truth.allows_action(action) }
+    and truth.allows_actions(@outbox.actions)
 }
 
 pub spec fn Node.is_reliable(self, truth: Truth) -> Bool {
@@ -111,9 +111,7 @@ pub fn Node.take_actions(edit self) -> List<Action> {
   }
 
   claim every truth: Truth {
-    if (old self).agrees_with(truth) {
-      @agrees_with(truth) and every action in result { truth.allows_action(action) }
-    }
+    if (old self).agrees_with(truth) { @agrees_with(truth) and truth.allows_actions(result) }
   }
 
   @outbox.take_actions()

@@ -27,10 +27,6 @@ pub spec fn is_onward(node: Id, to: Id, request: Request) -> Bool {
   if request is :forward(lookup) { node != lookup.key and is_between(node, to, lookup.key) }
 }
 
-pub spec fn is_right_length(after: Duration, timer: Timer) -> Bool {
-  if timer is :reply_due(_) { after == resend_after } else { after >= 0s }
-}
-
 pub type Outbox {
   pub readonly node: Id,
   pub readonly life: Int,
@@ -45,7 +41,7 @@ pub type Outbox {
   }
 
   claim every action in @actions {
-    if action is :set_timer(after, timer) { is_right_length(after, timer) }
+    if action is :set_timer(after, timer) { @may_set(after, timer) }
   }
 
   claim every _, each in @pending { is_onward(@node, each.to, each.request) }
@@ -79,8 +75,16 @@ pub fn Outbox.new_serial(edit self) -> Serial {
 
 pub fn Outbox.last_serial(self) -> Serial { Serial { life: @life, count: @count } }
 
+pub spec fn Outbox.may_set(self, after: Duration, timer: Timer) -> Bool {
+  if timer is :reply_due(serial) {
+    after == resend_after and @has_issued(serial)
+  } else {
+    after >= 0s
+  }
+}
+
 pub fn Outbox.set_timer(edit self, after: Duration, timer: Timer) {
-  proved require is_right_length(after, timer)
+  proved require @may_set(after, timer)
   claim if timer is not :reply_due(_) { @follows(old self, none) }
 
   @actions.push(:set_timer(after, timer))

@@ -1,11 +1,12 @@
 // Runs nodes on the simulated network, in simulated time. Unlike them, it knows who is alive, but
 // it never tells them.
-part simulation_truth
+part simulation_serials, simulation_truth
 
 import ./circle { Id }
 import ./network { Delay, Network }
 import ./node { Node, Settings }
-import ./protocol { Event, Message, Note, Ticket, Timer }
+import ./outbox { timer_count }
+import ./protocol { Action, Event, Message, Note, Serial, Ticket, Timer }
 import ./routing { is_next, is_owner, owner_among }
 import ./truth { Ownership, Truth, allows_a_right_successor }
 
@@ -45,7 +46,22 @@ pub type Simulation {
   tickets: Ticket = 0,
   watch: Watch? = none,
 }
-  claim every id, process in @running { process.node.id() == id }
+  claim every id, process in @running {
+    process.node.id() == id
+      and process.node.outbox.life == process.life
+      and process.life <= @lives
+      and process.node.outbox.actions.is_empty()
+  }
+
+  // Nothing that's on its way can be taken for the reply to a later request, even by a node that
+  // has crashed and joined again. And no request has two timers, to run it out early.
+  claim every each in @agenda.items() {
+    if each.request() is some((id, serial)) { is_spent(@running, @lives, id, serial) }
+  }
+
+  claim every id: Id {
+    every serial: Serial { alarm_count(@agenda.items(), id, serial) <= 1 }
+  }
 
   // Things happen in the order of their times, so the clock never runs backward.
   claim is_heap(@agenda.items(), is_earlier)
@@ -93,8 +109,10 @@ pub fn Simulation.start(edit self, id: Id, contact: Id?) {
   require not @is_running(id), @settings.circle.has(id)
 
   @lives += 1
-  @running[id] = Process { life: @lives, node: Node.new(@settings, id, @lives, contact) }
-  @carry_out_actions(id)
+  var node = Node.new(@settings, id, @lives, contact)
+  actions = node.take_actions()
+  @running[id] = Process { life: @lives, node }
+  @carry_out(id, actions)
 }
 
 // The node says no goodbye, though what it has already sent may still arrive.
@@ -190,7 +208,16 @@ fn Simulation.record(edit self, node: Id, ticket: Ticket, note: Note) {
 
 fn Simulation.schedule(edit self, after: Duration, node: Id, take occurrence: Occurrence) {
   proved require after >= 0s
+  proved require @may_schedule(Scheduled { at: @now + after, order: 0, node, occurrence })
   proved require occurrence.agrees_with(Truth { latest: @tickets })
+  claim every serial: Serial {
+    every id: Id {
+      alarm_count(@agenda.items(), id, serial)
+        == alarm_count((old @agenda).items(), id, serial)
+          + Int(id == node and old occurrence is :alarm(_, :reply_due(due)) and due == serial)
+    }
+  }
+
   claim every truth: Truth {
     if (old self).agrees_with(truth) and (old occurrence).agrees_with(truth) { @agrees_with(truth) }
   }
@@ -220,31 +247,52 @@ fn Simulation.step(edit self) {
 }
 
 fn Simulation.deliver(edit self, id: Id, event: Event) {
-  proved require Truth { latest: @tickets }.allows_event(event)
+  proved require @may_deliver(id, event)
   claim @tickets == old @tickets and @watch?.ticket == (old @watch)?.ticket
   claim every truth: Truth {
     if (old self).is_reliable(truth) and truth.allows_event(event) { @agrees_with(truth) }
   }
 
   @running[id].node.handle(event)
-  @carry_out_actions(id)
+  actions = @running[id].node.take_actions()
+  @carry_out(id, actions)
 }
 
-fn Simulation.carry_out_actions(edit self, id: Id) {
-  claim @tickets == old @tickets and @watch?.ticket == (old @watch)?.ticket
-  claim every truth: Truth {
-    if (old self).agrees_with(truth) { @agrees_with(truth) }
+fn Simulation.carry_out(edit self, id: Id, actions: [Action]) {
+  proved require every action in actions { @may_carry_out(id, action) }
+  proved require every serial: Serial {
+    alarm_count(@agenda.items(), id, serial) + timer_count(actions, serial) <= 1
   }
 
-  actions = @running[id].node.take_actions()
-  for action in actions {
-    invariant @tickets == old @tickets and @watch?.ticket == (old @watch)?.ticket
-    invariant every truth: Truth {
-      if (old self).agrees_with(truth) { @agrees_with(truth) }
+  claim @tickets == old @tickets and @watch?.ticket == (old @watch)?.ticket
+  claim every truth: Truth {
+    if (old self).agrees_with(truth) and truth.allows_actions(actions) { @agrees_with(truth) }
+  }
+
+  for at, action in actions {
+    invariant identical(@running, old @running) and @lives == old @lives
+    invariant every serial: Serial {
+      alarm_count(@agenda.items(), id, serial) + timer_count(actions[at..], serial) <= 1
     }
 
+    invariant @tickets == old @tickets and @watch?.ticket == (old @watch)?.ticket
+    invariant every truth: Truth {
+      if (old self).agrees_with(truth) and truth.allows_actions(actions) { @agrees_with(truth) }
+    }
+
+    prove every serial: Serial {
+      timer_count(actions[at..], serial)
+        == timer_count([action], serial) + timer_count(actions[at + 1..], serial)
+    }
+
+    spec earlier = self
     match action {
       :send(to, message) => for delay in @network.transmit(id, to) {
+        invariant every serial: Serial {
+          alarm_count(@agenda.items(), id, serial)
+            == alarm_count(earlier.agenda.items(), id, serial)
+        }
+
         @schedule(delay, to, :delivery(id, message))
       }
       :set_timer(after, timer) => @schedule(after, id, :alarm(@running[id].life, timer))

@@ -49,6 +49,10 @@ pub spec fn Truth.allows_action(self, action: Action) -> Bool {
   }
 }
 
+pub spec fn Truth.allows_actions(self, actions: [Action]) -> Bool {
+  every action in actions { @allows_action(action) }
+}
+
 // Whether a node with these successors would name the right owner, if it named one.
 pub spec fn Truth.allows_successors(self, successors: Successors) -> Bool {
   right = @ownership else return true
