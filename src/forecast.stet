@@ -4,10 +4,7 @@
 import ./circle { Id }
 import ./members { Members }
 import ./outbox { patience }
-import ./simulation { Simulation }
-
-// With no longer delays than this, a live peer's reply always comes in time.
-const longest_calm_delay = patience / 2 - 1ms
+import ./simulation { Simulation, longest_calm_delay }
 
 type Forecast {
   dropping: Set<Id> = Set(),

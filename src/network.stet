@@ -30,9 +30,13 @@ pub spec fn Network.delivers_within(self, limit: Duration) -> Bool {
   @loss == 0 and @sides.is_empty() and @delay.longest <= limit
 }
 
+pub spec fn Network.is_set_like(self, other: Network) -> Bool {
+  identical(self, Network { ..other, rng: @rng })
+}
+
 // Decides the fate of one message, and returns the delay of each copy that will arrive.
 pub fn Network.transmit(edit self, from: Id, to: Id) -> List<Duration> {
-  claim identical(self, Network { ..old self, rng: @rng })
+  claim @is_set_like(old self)
   claim every delay in result { @delay.shortest <= delay <= @delay.longest }
   claim if @loss == 0 and @sides.is_empty() { not result.is_empty() }
 

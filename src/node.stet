@@ -93,7 +93,23 @@ pub spec fn Node.is_upset_by(self, event: Event) -> Bool {
   }
 }
 
-pub spec fn Node.has_answered_probe(self, from: Id, serial: Serial) -> Bool {
+// What the other nodes rely on. A node that's in a ring answers every probe, an answer ends its
+// probe, and only an upset costs a node its successor.
+pub spec fn Node.has_handled(self, before: Node, event: Event) -> Bool {
+  @outbox.follows(before.outbox, event)
+    and match event {
+      :message(from, :request(serial, :probe)) =>
+        before.is_joining() or @has_answered_probe(from, serial)
+      :message(from, :reply(serial, :neighbors(_, _))) => not @outbox.is_probing(from, serial)
+      else => true
+    }
+    and if before.successors.standing is :linked | :alone and not before.is_upset_by(event) {
+      @successors.standing == before.successors.standing
+        and @successors.next() == before.successors.next()
+    }
+}
+
+spec fn Node.has_answered_probe(self, from: Id, serial: Serial) -> Bool {
   any action in @outbox.actions {
     action is :send(to, :reply(answered, :neighbors(_, _))) and to == from and answered == serial
   }
@@ -118,17 +134,7 @@ pub fn Node.take_actions(edit self) -> List<Action> {
 }
 
 pub fn Node.handle(edit self, event: Event) {
-  claim @id() == (old self).id()
-  claim @outbox.follows(old @outbox, event)
-
-  // A node that's in a ring answers every probe, and an answer ends its probe.
-  claim if event is :message(from, :request(serial, :probe)) and not (old self).is_joining() {
-    @has_answered_probe(from, serial)
-  }
-
-  claim if event is :message(from, :reply(serial, :neighbors(_, _))) {
-    not @outbox.is_probing(from, serial)
-  }
+  claim @id() == (old self).id() and @has_handled(old self, event)
 
   // The successors change only when a peer answers a probe that was sent to it, and then that very
   // peer is the first of them.
@@ -167,11 +173,6 @@ pub fn Node.handle(edit self, event: Event) {
       and lookup.purpose is :user(ticket)
       and (old @asked).has(ticket) {
     @outbox.actions.has(:note(ticket, :found(owner, lookup.hops)))
-  }
-
-  claim if (old @successors).standing is :linked | :alone and not (old self).is_upset_by(event) {
-    @successors.standing == (old @successors).standing
-      and @successors.next() == (old @successors).next()
   }
 
   // No event takes a steady node's successor from it.

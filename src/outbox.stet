@@ -11,12 +11,14 @@ pub const resend_after = 200ms
 // How long a peer has to reply.
 pub const patience = resend_after * max_sends
 
+pub type Sends = Int where 1 <= it <= max_sends
+
 // A request that has had no reply yet.
 pub data Pending {
   to: Id,
   request: Request,
   passed_over: List<Id> = [],  // The peers that ignored the same request before this one.
-  sends: Int = 1,
+  sends: Sends = 1,
 }
 
 // How long the peer will have left to reply, when the request is next due to be sent again.

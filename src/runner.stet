@@ -4,10 +4,7 @@ import ./health
 import ./members { Members }
 import ./report { id_list }
 import ./script { Command, Mistake, Script, ScriptError }
-import ./simulation { Simulation }
-
-// A Duration stops growing at about 36,000 years, and timers would stop with it.
-const end_of_time = 24h * 365 * 10_000
+import ./simulation { Simulation, end_of_time }
 
 // Passes the output to `print` as it comes, and returns whether the ring ends up correct.
 pub fn run<E>(script: Script, seed: u64, print: fn(Str) fails E) -> Bool uses nothing {

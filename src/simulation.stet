@@ -1,14 +1,20 @@
 // Runs nodes on the simulated network, in simulated time. Unlike them, it knows who is alive, but
 // it never tells them.
-part simulation_serials, simulation_truth
+part simulation_calm, simulation_serials, simulation_truth
 
 import ./circle { Id }
 import ./network { Delay, Network }
 import ./node { Node, Settings }
-import ./outbox { timer_count }
+import ./outbox { patience, resend_after, timer_count }
 import ./protocol { Action, Event, Message, Note, Serial, Ticket, Timer }
 import ./routing { is_next, is_owner, owner_among }
 import ./truth { Ownership, Truth, allows_a_right_successor }
+
+// A Duration stops growing at about 36,000 years, and timers would stop with it.
+pub const end_of_time = 24h * 365 * 10_000
+
+// With no longer delays than this, a live peer's reply always comes in time.
+pub const longest_calm_delay = patience / 2 - 1ms
 
 type Occurrence = delivery(from: Id, Message) | alarm(life: Int, Timer) | crash(life: Int)
 
@@ -97,6 +103,13 @@ pub spec fn Simulation.is_one_ring(self) -> Bool {
     @node(id).successors.next() is some(next) and is_next(@live(), id, next)
   }
 }
+
+// Whether there's no loss, no cut, and no delay of 600ms or more.
+pub spec fn Simulation.is_calm(self) -> Bool { @network.delivers_within(longest_calm_delay) }
+
+// Whether the network is calm, every successor is right, and nothing but a crash is to come that
+// could change one.
+pub spec fn Simulation.is_secure(self) -> Bool { @is_secure_with(@agenda.items()) }
 
 pub fn Simulation.node(self, id: Id) -> read Node {
   require @is_running(id)
@@ -210,6 +223,11 @@ fn Simulation.schedule(edit self, after: Duration, node: Id, take occurrence: Oc
   proved require after >= 0s
   proved require @may_schedule(Scheduled { at: @now + after, order: 0, node, occurrence })
   proved require occurrence.agrees_with(Truth { latest: @tickets })
+  claim is_permutation(
+    @agenda.items(),
+    (old @agenda).items()
+      + [Scheduled { at: @now + after, order: @scheduled_count, node, occurrence: old occurrence }],
+  )
   claim every serial: Serial {
     every id: Id {
       alarm_count(@agenda.items(), id, serial)
@@ -230,7 +248,11 @@ fn Simulation.schedule(edit self, after: Duration, node: Id, take occurrence: Oc
 }
 
 fn Simulation.step(edit self) {
-  claim @now >= old @now
+  claim @now >= old @now and @running.size <= old @running.size
+  claim if (old self).is_secure() and @running.size == old @running.size and @now <= end_of_time {
+    @is_secure() and @live() == (old self).live()
+  }
+
   claim @tickets == old @tickets and @watch?.ticket == (old @watch)?.ticket
   claim every truth: Truth {
     if (old self).is_reliable(truth) { @agrees_with(truth) }
@@ -248,14 +270,34 @@ fn Simulation.step(edit self) {
 
 fn Simulation.deliver(edit self, id: Id, event: Event) {
   proved require @may_deliver(id, event)
+  claim @now == old @now and @live() == (old self).live()
   claim @tickets == old @tickets and @watch?.ticket == (old @watch)?.ticket
   claim every truth: Truth {
     if (old self).is_reliable(truth) and truth.allows_event(event) { @agrees_with(truth) }
   }
 
+  claim every agenda: List<Scheduled> {
+    if (old self).has_taken(agenda, id, event)
+        and (old self).is_secure_with(agenda)
+        and @now <= end_of_time {
+      @is_secure()
+    }
+  }
+
   @running[id].node.handle(event)
+  spec handled = @running[id].node
   actions = @running[id].node.take_actions()
   @carry_out(id, actions)
+  prove is_delivery(old self, id, event, handled, self)
+  prove every agenda: List<Scheduled> {
+    if (old self).has_taken(agenda, id, event)
+        and (old self).is_secure_with(agenda)
+        and @now <= end_of_time {
+      @is_secure()
+    }
+  } by {
+    stays_secure(old self, agenda, id, event, handled, self)
+  }
 }
 
 fn Simulation.carry_out(edit self, id: Id, actions: [Action]) {
@@ -269,7 +311,12 @@ fn Simulation.carry_out(edit self, id: Id, actions: [Action]) {
     if (old self).agrees_with(truth) and truth.allows_actions(actions) { @agrees_with(truth) }
   }
 
+  claim identical(@running, old @running) and @adds_to(old self, id, actions)
+  claim every action in actions { @will_deliver(id, action) }
+
   for at, action in actions {
+    invariant @adds_to(old self, id, actions)
+    invariant every done in actions[..at] { @will_deliver(id, done) }
     invariant identical(@running, old @running) and @lives == old @lives
     invariant every serial: Serial {
       alarm_count(@agenda.items(), id, serial) + timer_count(actions[at..], serial) <= 1
@@ -287,7 +334,10 @@ fn Simulation.carry_out(edit self, id: Id, actions: [Action]) {
 
     spec earlier = self
     match action {
-      :send(to, message) => for delay in @network.transmit(id, to) {
+      :send(to, message) => for copies, delay in @network.transmit(id, to) {
+        invariant @adds_to(old self, id, actions)
+        invariant every done in actions[..at] { @will_deliver(id, done) }
+        invariant copies == 0 or @will_deliver(id, action)
         invariant every serial: Serial {
           alarm_count(@agenda.items(), id, serial)
             == alarm_count(earlier.agenda.items(), id, serial)

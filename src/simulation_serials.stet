@@ -37,8 +37,9 @@ spec fn Simulation.may_carry_out(self, id: Id, action: Action) -> Bool {
   Truth { latest: @tickets }.allows_action(action) and match action {
     :send(_, :request(serial, _)) => is_spent(@running, @lives, id, serial)
     :send(to, :reply(serial, _)) => is_spent(@running, @lives, to, serial)
-    :set_timer(after, timer) => after >= 0s
-      and if timer is :reply_due(serial) { is_spent(@running, @lives, id, serial) }
+    :set_timer(after, :reply_due(serial)) =>
+      after == resend_after and is_spent(@running, @lives, id, serial)
+    :set_timer(after, _) => after >= 0s
     :note(_, _) => true
   }
 }
