@@ -4,15 +4,29 @@
 import ./circle { Id }
 import ./members { Members }
 import ./outbox { patience }
-import ./simulation { Simulation, longest_calm_delay }
+import ./simulation { Simulation, end_of_time, longest_calm_delay, steady_ring_is_secure }
 
 type Forecast {
   dropping: Set<Id> = Set(),
   searching: Set<Id> = Set(),  // These take their successor for silent, if only for a while.
 }
 
+spec fn Forecast.is_clear(self) -> Bool { @dropping.is_empty() and @searching.is_empty() }
+
 // Every node's first successor has to be right. The result is in ascending order.
 pub fn about_to_drop(simulation: Simulation, members: Members) -> List<Id> {
+  proved require every id: Id { members.ids.has(id) == simulation.is_running(id) }
+
+  // The forecast is skipped only where no node can ever drop its successor.
+  claim if simulation.is_calm() and simulation.is_one_ring() and not simulation.is_secure() {
+    run_ahead called
+  }
+
+  // And there, nobody is flagged, whether it's skipped or not.
+  claim if simulation.is_secure() and simulation.now + patience <= end_of_time { result.is_empty() }
+
+  proof steady_ring_is_secure(simulation)
+
   // A probe that's answered in time when every message is at its slowest is sure to be.
   delay = min(simulation.network.delay.longest, longest_calm_delay)
 
@@ -31,13 +45,26 @@ pub fn about_to_drop(simulation: Simulation, members: Members) -> List<Id> {
 }
 
 fn run_ahead(take future: Simulation, members: Members) -> Forecast {
+  proved require every id: Id { members.ids.has(id) == future.is_running(id) }
+  spec is_safe = (old future).is_secure()
+    and not (old future).has_crash_ahead()
+    and old future.now + patience <= end_of_time
+  claim if is_safe { result.is_clear() }
+
   var forecast = Forecast {}
-  for id in members.ids { forecast.observe(future, members, id) }
+  for id in members.ids {
+    invariant if is_safe { forecast.is_clear() }
+
+    forecast.observe(future, members, id)
+  }
 
   // By then, each probe that's out has ended. A later one to a node's successor is answered, and
   // one to a crashed peer isn't, so neither does any harm.
   horizon = future.now + patience
   while future.step_until(horizon) is some(id) {
+    invariant future.keeps_promise_of(old future) and future.now <= horizon
+    invariant if is_safe { forecast.is_clear() }
+
     if future.is_running(id) { forecast.observe(future, members, id) }
   }
 
@@ -47,8 +74,15 @@ fn run_ahead(take future: Simulation, members: Members) -> Forecast {
 }
 
 fn Forecast.observe(edit self, future: Simulation, members: Members, id: Id) {
+  claim if future.is_secure()
+      and every other: Id { members.ids.has(other) == future.is_running(other) } {
+    identical(self, old self)
+  }
+
   successors = future.node(id).successors
   right = members.next(id)
+  prove every other in members.ids { members.ids.has(other) }
+  prove every other in future.live() { future.is_running(other) }
   if successors.next() != right { @dropping.add(id) }
   if successors.is_searching() {
     @searching.add(id)

@@ -4,8 +4,9 @@ import ./circle { Id }
 import ./forecast
 import ./members { Members }
 import ./node { Node }
+import ./outbox { patience }
 import ./routing { is_next }
-import ./simulation { Simulation }
+import ./simulation { Simulation, end_of_time }
 
 pub data Health {
   size: Size,
@@ -29,6 +30,11 @@ pub fn survey(simulation: Simulation) -> Health {
 
   // If every successor is right, only what's about to happen is flagged. If not, that never is.
   claim every gap in result.gaps { (gap is :about_to_drop(_, _)) == simulation.is_one_ring() }
+
+  // A ring that nothing can upset is always called correct.
+  claim if simulation.is_secure() and simulation.now + patience <= end_of_time {
+    result.is_correct()
+  }
 
   members = Members.new(simulation.live_ids())
   links = Map.of(members.ids, id => (id, simulation.node(id).successors.next()))
@@ -69,11 +75,13 @@ proof fn links_show_the_ring(simulation: Simulation, ids: [Id], links: Links) {
 
 // Runs the simulation until it has settled, or for as long as `limit`.
 pub fn settle(edit simulation: Simulation, limit: Duration) -> Health {
-  claim result == survey(simulation)
+  claim result == survey(simulation) and simulation.keeps_promise_of(old simulation)
   claim result.is_settled() or simulation.now >= old simulation.now + limit
 
   deadline = simulation.now + limit
   loop {
+    invariant simulation.keeps_promise_of(old simulation)
+
     health = survey(simulation)
     if health.is_settled() or simulation.now >= deadline { return health }
     simulation.wait(min(node.round, deadline - simulation.now))

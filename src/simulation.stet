@@ -111,6 +111,26 @@ pub spec fn Simulation.is_calm(self) -> Bool { @network.delivers_within(longest_
 // could change one.
 pub spec fn Simulation.is_secure(self) -> Bool { @is_secure_with(@agenda.items()) }
 
+pub spec fn Simulation.is_steady(self) -> Bool {
+  every id in @live() { @node(id).is_steady(@network.delay.longest * 2) }
+}
+
+pub spec fn Simulation.has_crash_ahead(self) -> Bool {
+  any each in @agenda.items() { each.occurrence is :crash(_) }
+}
+
+// What the passing of time has to keep. Nodes go only by crashes that were scheduled, and until one
+// does, a secure ring stays secure.
+pub spec fn Simulation.keeps_promise_of(self, before: Simulation) -> Bool {
+  opaque
+
+  if @now < before.now { return false }
+  if @running.size < before.running.size { return before.has_crash_ahead() }
+  @live() == before.live()
+    and (before.has_crash_ahead() or not @has_crash_ahead())
+    and if before.is_secure() and @now <= end_of_time { @is_secure() }
+}
+
 pub fn Simulation.node(self, id: Id) -> read Node {
   require @is_running(id)
 
@@ -142,13 +162,21 @@ pub fn Simulation.crash_later(edit self, id: Id, after: Duration) {
 }
 
 pub fn Simulation.wait(edit self, length: Duration) {
+  require length >= 0s
+  claim @keeps_promise_of(old self)
+
   until = @now + length
-  while @step_until(until) is not none {}
+  while @step_until(until) is not none {
+    invariant @keeps_promise_of(old self) and @now <= max(until, old @now)
+  }
+
   @now = until
 }
 
 // Lets the next thing happen, unless it's due after `until`, and returns the node that it was for.
 pub fn Simulation.step_until(edit self, until: Duration) -> Id? {
+  claim @keeps_promise_of(old self) and @now <= max(until, old @now)
+
   next = try @agenda.peek()
   if next.at > until { return none }
   id = next.node
@@ -159,9 +187,13 @@ pub fn Simulation.step_until(edit self, until: Duration) -> Id? {
 // A copy with no trouble to come: nothing is lost, cut off or crashes, and each new message takes
 // `delay`. Those that are on their way arrive as they would have.
 pub fn Simulation.at_peace(self, delay: Duration) -> Simulation {
+  claim result.now == @now and result.live() == @live() and not result.has_crash_ahead()
+  claim if @is_secure() and delay == @network.delay.longest { result.is_secure() }
+
   var future = Simulation { ..self, network: Network.new(0) }
   future.network.delay = Delay { shortest: delay, longest: delay }
   future.agenda.retain(each => each.occurrence is not :crash(_), is_earlier)
+  proof needs_only_messages(self, future.agenda.items())
   future
 }
 
@@ -172,6 +204,11 @@ pub fn Simulation.look_up(edit self, origin: Id, key: Id) -> Trace {
   // Whatever is lost, late, duplicated or left over from earlier, the owner is the right one.
   claim if result.ring_held and result.outcome is :found(owner, _) {
     is_owner((old self).live(), key, owner)
+  }
+
+  claim @keeps_promise_of(old self)
+  claim if (old self).is_secure() and @live() == (old self).live() and @now <= end_of_time {
+    result.ring_held
   }
 
   spec live = @live()
@@ -185,9 +222,13 @@ pub fn Simulation.look_up(edit self, origin: Id, key: Id) -> Trace {
 
   prove @agrees_with(truth)
   proof one_ring_is_reliable(self, truth)
+  prove @has_taken(@agenda.items(), origin, :look_up(key, @tickets))
+  prove if (old self).is_secure() { @is_secure() }
   @deliver(origin, :look_up(key, @tickets))
   while @is_running(origin) and @watch?.outcome is none {
     invariant @watch?.ticket == truth.latest
+    invariant @keeps_promise_of(old self)
+    invariant if (old self).is_secure() and @live() == live and @now <= end_of_time { ring_held }
     invariant if ring_held { @agrees_with(truth) }
 
     spec ring_held = ring_held and @live() == live and @is_one_ring()
@@ -248,11 +289,8 @@ fn Simulation.schedule(edit self, after: Duration, node: Id, take occurrence: Oc
 }
 
 fn Simulation.step(edit self) {
-  claim @now >= old @now and @running.size <= old @running.size
-  claim if (old self).is_secure() and @running.size == old @running.size and @now <= end_of_time {
-    @is_secure() and @live() == (old self).live()
-  }
-
+  claim @now == (old @agenda).peek()?.at
+  claim @keeps_promise_of(old self)
   claim @tickets == old @tickets and @watch?.ticket == (old @watch)?.ticket
   claim every truth: Truth {
     if (old self).is_reliable(truth) { @agrees_with(truth) }
@@ -260,6 +298,9 @@ fn Simulation.step(edit self) {
 
   next = @agenda.pop(is_earlier) else panic("a step is only taken when something is scheduled")
   @now = next.at
+  prove if @has_crash_ahead() { (old self).has_crash_ahead() }
+  proof needs_only_messages(old self, @agenda.items())
+  prove every each in @agenda.items() { (old @agenda).items().has(each) }
   current_life = @running.get(next.node)?.life else return
   match take next.occurrence {
     :delivery(from, message) => @deliver(next.node, :message(from, message))
@@ -271,6 +312,7 @@ fn Simulation.step(edit self) {
 fn Simulation.deliver(edit self, id: Id, event: Event) {
   proved require @may_deliver(id, event)
   claim @now == old @now and @live() == (old self).live()
+  claim if @has_crash_ahead() { (old self).has_crash_ahead() }
   claim @tickets == old @tickets and @watch?.ticket == (old @watch)?.ticket
   claim every truth: Truth {
     if (old self).is_reliable(truth) and truth.allows_event(event) { @agrees_with(truth) }

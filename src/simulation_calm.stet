@@ -1,12 +1,25 @@
 // The proof that a ring of steady nodes keeps its successors for good, on a calm network.
 part of simulation
 
+// The nodes' own state is enough to tell, whatever is on its way to them.
+pub proof fn steady_ring_is_secure(simulation: Simulation) {
+  claim if simulation.is_calm() and simulation.is_one_ring() and simulation.is_steady() {
+    simulation.is_secure()
+  }
+}
+
 // `agenda` is all that's still to happen.
 spec fn Simulation.is_secure_with(self, agenda: [Scheduled]) -> Bool {
   @is_calm()
     and @is_one_ring()
     and (every _, process in @running { process.node.successors.standing is :linked | :alone })
-    and every each in agenda { is_harmless(@running, agenda, @network.delay.longest, each) }
+    and are_harmless(@running, agenda, @network.delay.longest)
+}
+
+spec fn are_harmless(running: Map<Id, Process>, agenda: [Scheduled], delay: Duration) -> Bool {
+  opaque
+
+  every each in agenda { is_harmless(running, agenda, delay, each) }
 }
 
 // No reply would be from a nearer peer, and no timer would give the successor up.
@@ -59,6 +72,26 @@ spec fn Scheduled.answers(self, probe: Probe) -> Bool {
     and @occurrence is :delivery(from, :reply(serial, :neighbors(_, _)))
     and from == probe.to
     and serial == probe.serial
+}
+
+// Of all that's on the agenda, a secure ring needs only the messages to its nodes.
+proof fn needs_only_messages(simulation: Simulation, kept: [Scheduled]) {
+  claim if simulation.is_secure()
+      and (every each in kept { simulation.agenda.items().has(each) })
+      and (every each in simulation.agenda.items() {
+        if each.occurrence is :delivery(_, _) and simulation.is_running(each.node) {
+          kept.has(each)
+        }
+      }) {
+    are_harmless(simulation.running, kept, simulation.network.delay.longest)
+  }
+}
+
+pub proof fn promise_carries_on(first: Simulation, second: Simulation, third: Simulation) {
+  about second.keeps_promise_of(first), third.keeps_promise_of(second)
+  claim if second.keeps_promise_of(first) and third.keeps_promise_of(second) {
+    third.keeps_promise_of(first)
+  }
 }
 
 spec fn Scheduled.is_event(self, at: Duration, id: Id, event: Event) -> Bool {
