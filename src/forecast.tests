@@ -1,3 +1,4 @@
+import ./health
 import ./network { Delay }
 import ./node { Settings }
 
@@ -95,4 +96,42 @@ test "a node that would have to win a race for its successor is flagged" {
   var simulation = ring_with_a_rescue_ahead()
   simulation.network.delay = Delay { shortest: 10ms, longest: 20ms }
   expect flagged(simulation) == [120, 200]
+}
+
+test "a node that joins again at once is never called correct too soon" {
+  delay = each(20ms, 150ms, 599ms)
+  contact = each(Id(10), 60, 200)
+  var ring = ring_of([10, 60, 120, 200])
+  ring.network.delay = Delay { shortest: delay, longest: delay }
+  ring.wait(2s)
+
+  // The crash comes at each point of a round, so each kind of message gets left over.
+  for _ in 0..20 {
+    ring.wait(51ms)
+    var simulation = copy ring
+    simulation.crash(120)
+    simulation.start(120, contact)
+    var was_called_correct = false
+    until = simulation.now + 15s
+    while simulation.step_until(until) is not none {
+      is_right =
+        simulation.live_ids().map(id => simulation.node(id).successors.next()) == [60, 120, 200, 10]
+      expect is_right or not was_called_correct
+      was_called_correct = was_called_correct or (is_right and flagged(simulation).is_empty())
+    }
+
+    expect was_called_correct
+  }
+}
+
+test "a reply from a node's old life can't hide that its new one is still joining" {
+  var simulation = ring_of([10])
+  simulation.start(60, 10)
+  while simulation.node(60).predecessor is none { simulation.wait(1ms) }
+  simulation.crash(60)
+  simulation.start(60, 10)
+  simulation.wait(20ms)
+  expect simulation.node(10).successors.next() == 60
+  expect health.survey(simulation).gaps == [:joining(60)]
+  expect health.settle(edit simulation, 1m).is_settled()
 }

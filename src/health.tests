@@ -143,7 +143,7 @@ test "a correct ring gives right answers while other pointers are still stale" (
   expect_right_lookups(edit simulation)
 }
 
-type Mishap = cut | loss | lag | crash | visit
+type Mishap = cut | loss | lag | crash | visit | rebirth
 
 fn random_time(edit rng: random.Rng, most: Duration) -> Duration {
   Duration.from_ms(rng.between(0, most.ms()))
@@ -202,6 +202,28 @@ fn suffer(edit simulation: Simulation, edit rng: random.Rng, mishap: Mishap) {
       simulation.crash(victim)
       simulation.wait(2 * length)
     }
+    // A node joins again at once, and so gets what was on its way to or from its old life. With
+    // long delays before the crash, that arrives even after it's back in the ring.
+    :rebirth => if victim != 0 {
+      usual = simulation.network.delay
+      simulation.network.delay = Delay {
+        shortest: 0s,
+        longest: [usual.longest, 2s, 10s][rng.below(3)],
+      }
+
+      simulation.crash_later(victim, length)
+      while simulation.is_running(victim) {
+        _ = simulation.look_up(victim, Id(rng.below(32)))
+        simulation.wait(random_time(edit rng, 20ms))
+      }
+
+      simulation.network.delay = usual
+      simulation.start(victim, 0)
+      deadline = simulation.now + 20s
+      while not has_right_successors(simulation) and simulation.now < deadline {
+        simulation.wait(10ms)
+      }
+    }
     // A newcomer crashes at about the time when it answers its predecessor's first probe.
     :visit => {
       id = Id(rng.below(32))
@@ -220,6 +242,10 @@ fn suffer(edit simulation: Simulation, edit rng: random.Rng, mishap: Mishap) {
 
 fn has_right_successor(simulation: Simulation, id: Id) -> Bool {
   simulation.node(id).successors.next() == first_live(simulation, (id + 1) % 32)
+}
+
+fn has_right_successors(simulation: Simulation) -> Bool {
+  simulation.live_ids().all(id => has_right_successor(simulation, id))
 }
 
 test "a ring that's called correct stays so, and its lookups are right" (seed: u64) {
@@ -244,7 +270,7 @@ test "a ring that's called correct stays so, and its lookups are right" (seed: u
         simulation.wait(random_time(edit rng, 100ms))
       }
 
-      expect simulation.live_ids().all(id => has_right_successor(simulation, id))
+      expect has_right_successors(simulation)
       expect survey(simulation).is_correct()
     }
   }
@@ -258,7 +284,7 @@ test "every node that goes on to drop its successor is flagged, and none that ri
     delay = calm_delay(edit rng)
     var simulation = shaken_ring(edit rng, delay)
     ids = simulation.live_ids()
-    if not ids.all(id => has_right_successor(simulation, id)) { continue }
+    if not has_right_successors(simulation) { continue }
     gaps = survey(simulation).gaps
 
     simulation.network.delay = Delay { shortest: delay.longest, longest: delay.longest }

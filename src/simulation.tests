@@ -127,3 +127,15 @@ test "the two rings that a partition leaves become one again" {
     expect simulation.node(id).successors.next() == ids[(at + 1) % ids.size]
   }
 }
+
+test "an answer to a node's old life isn't taken for the answer to its new lookup" {
+  var simulation = paper_ring()
+  simulation.network.delay = Delay { shortest: 500ms, longest: 500ms }
+  simulation.crash_later(8, 600ms)
+  first = simulation.look_up(8, 20)
+  expect first.outcome == :origin_crashed
+  expect first.steps.any(step => step.note == :decided(:successor_owns(21)))
+
+  simulation.start(8, 32)
+  expect simulation.look_up(8, 40).outcome is :found(42, _)
+}
