@@ -33,6 +33,8 @@
   trip takes over 1.2s, live nodes look dead.
 - A lookup is tried 4 times, with waits of 5s, 10s, 20s and 40s, and then fails. Even a correct ring
   can fail one if the network loses enough.
+- Each peer that ignores a lookup halves how much of its successor list the node tries for it, down
+  to the first 16.
 - A lookup is judged by who is alive when its answer arrives. A wrong or failed one doesn't change
   the exit code.
 - A node counts as live from its `join`, so the ring has a gap until it's in. It answers no probes

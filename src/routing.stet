@@ -46,6 +46,15 @@ pub fn Decision.owner(self, node: Id) -> Id? {
   }
 }
 
+// A node that's been ignored still tries at least this much of its list.
+const min_reach = 16
+
+// A long list can name more crashed peers than a lookup has time to wait for, so each peer that
+// ignores the lookup halves the part that's tried. The nearer nodes' lists are repaired sooner.
+fn reach(list_size: Size, silent_count: Size) -> Size {
+  max(min_reach, list_size >> min(silent_count, 63))
+}
+
 // `silent` has the peers that were already offered this lookup, and didn't take it.
 pub fn decide(successors: Successors, shortcuts: [Id?], key: Id, silent: [Id]) -> Decision {
   claim if result is :forward(to, _) {
@@ -72,7 +81,7 @@ pub fn decide(successors: Successors, shortcuts: [Id?], key: Id, silent: [Id]) -
   }
 
   var best = Decision.stuck, reached = node
-  for position, peer in successors.list {
+  for position, peer in successors.list.first_items(reach(successors.list.size, silent.size)) {
     invariant position == 0 or silent.has(next) or reached != node
 
     if is_between(reached, peer, key) and not silent.has(peer) {

@@ -37,6 +37,13 @@ test "a node doesn't name a successor that has fallen silent" {
   expect decide(successors, shortcuts_of_42, 2, []) == :forward(1, :shortcut(4))
 }
 
+test "a node with a long list backs away from peers that ignore it" {
+  var successors = Successors.joining(0, 200), tried = List<Id>()
+  successors.on_answer(1, List.filled_by(199, i => Id(i + 2)))
+  while decide(successors, [], 250, tried) is :forward(to, _) { tried.push(to) }
+  expect tried[..6] == [200, 100, 50, 25, 16, 15] and tried.size == 20
+}
+
 type SmallId = u64 where it < 64
 
 test "a hop goes to the known peer with the fewest steps left" (key: SmallId, far: [SmallId]) {
