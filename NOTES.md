@@ -15,7 +15,10 @@
 2. Once the ring is correct, my lookup names the first live node at or after the key.
 3. A node never drops its last successor for an unverified one. A peer is verified when it has
    itself just answered a probe from this node. Being on a neighbor's list isn't enough.
-4. Left in peace after joins and crashes, the nodes repair their successor lists and shortcuts.
+4. Left in peace after joins and crashes, the nodes repair their successor lists and shortcuts. Each
+   ends up in the same ring as its contact, and as the last 4 of its successors that fell silent,
+   if they're in one. So all end up in one ring, unless a joiner's contact is in none, or nobody
+   remembers a live node across a split. Even then each ring is repaired, and the fault is flagged.
 5. A ring with a gap or a split is never called correct, and a correct one is never flagged. A node
    that may still drop its right successor, for what has already happened, is a gap.
 6. The same script and seed always print the same thing.
@@ -38,9 +41,11 @@
 - A lookup is judged by who is alive when its answer arrives. A wrong or failed one doesn't change
   the exit code.
 - A node counts as live from its `join`, so the ring has a gap until it's in. It answers no probes
-  until then, and if its contact crashes first, it never gets in.
+  until then. If its contact crashes before passing its lookup on, it stays out until a node with
+  that identifier is in a ring again.
 - A split heals only if some node still knows one on the other side. A node remembers its contact,
-  and the last 4 successors that fell silent. Rings from separate `start`s never merge.
+  and the last 4 successors that fell silent. Rings from separate `start`s never merge, unless
+  one comes to have an identifier that the other remembers.
 - A split is flagged when the successors form more than one closed ring. Any other fault is a gap.
 - A node that would drop its successor only for an instant is flagged too.
 - A message that's on its way when its sender crashes, or when a partition begins, still arrives.

@@ -30,7 +30,8 @@ pub type Node {
   pub readonly predecessor: Id? = none,
   predecessor_heard_in: Int = 0,
   contact: Id?,
-  lost: List<Id> = [],  // Successors that fell silent, oldest first. They may just be cut off.
+  // Successors that fell silent, oldest first. They may just be cut off.
+  pub readonly lost: List<Id> = [],
   rounds: Int = 0,
   probing: Set<Id> = Set(),
   asked: Map<Ticket, Asked> = Map(),
