@@ -3,6 +3,7 @@ import ./circle { Id }
 import ./health
 import ./members { Members }
 import ./report { id_list }
+import ./routing { is_owner }
 import ./script { Command, Mistake, Script, ScriptError }
 import ./simulation { Simulation, end_of_time }
 
@@ -109,9 +110,20 @@ fn look_up(edit world: Simulation, key: Id, origin: Id) -> Text {
   require_running(world, origin)
   heading = stamped(world, "lookup {key} from {origin}\n")
   trace = world.look_up(origin, key)
+  heading + report.lookup(world.settings.circle, key, trace, true_owner(world, key))
+}
+
+fn true_owner(world: Simulation, key: Id) -> Id? {
+  claim if result is some(owner) {
+    is_owner(world.live(), key, owner)
+  } else {
+    world.live().is_empty()
+  }
+
   members = Members.new(world.live_ids())
-  owner: Id? = if members.ids.is_empty() { none } else { members.owner(key) }
-  heading + report.lookup(world.settings.circle, key, trace, owner)
+  prove every id in world.live() { members.ids.has(id) }
+  prove every id in members.ids { world.live().has(id) }
+  if members.ids.is_empty() { none } else { members.owner(key) }
 }
 
 fn settle(edit world: Simulation, limit: Duration) -> Text {
