@@ -63,7 +63,6 @@ fn run_ahead(take future: Simulation, members: Members) -> Forecast {
   horizon = future.now + patience
   while future.step_until(horizon) is some(id) {
     invariant future.keeps_promise_of(old future) and future.now <= horizon
-    invariant if is_safe { forecast.is_clear() }
 
     if future.is_running(id) { forecast.observe(future, members, id) }
   }

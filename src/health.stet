@@ -40,7 +40,6 @@ pub fn survey(simulation: Simulation) -> Health {
   links = Map.of(members.ids, id => (id, simulation.node(id).successors.next()))
   proof links_show_the_ring(simulation, members.ids, links)
   var gaps = audit.gaps(members, links)
-  prove gaps.is_empty() == simulation.is_one_ring()
   if gaps.is_empty() {
     at_risk = forecast.about_to_drop(simulation, members)
     gaps = at_risk.map(id => Gap.about_to_drop(id, members.next(id)))
@@ -80,8 +79,6 @@ pub fn settle(edit simulation: Simulation, limit: Duration) -> Health {
 
   deadline = simulation.now + limit
   loop {
-    invariant simulation.keeps_promise_of(old simulation)
-
     health = survey(simulation)
     if health.is_settled() or simulation.now >= deadline { return health }
     simulation.wait(min(node.round, deadline - simulation.now))

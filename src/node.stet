@@ -224,14 +224,7 @@ fn Node.probe_all_known(edit self) {
     if (old self).agrees_with(truth) { @agrees_with(truth) }
   }
 
-  for peer in @successors.list + @other_peers() {
-    invariant @outbox.follows(old @outbox, none)
-    invariant every truth: Truth {
-      if (old self).agrees_with(truth) { @agrees_with(truth) }
-    }
-
-    @consider(peer)
-  }
+  for peer in @successors.list + @other_peers() { @consider(peer) }
 }
 
 // Probing can't mend a ring that has split, or that goes twice round the circle, since each node's

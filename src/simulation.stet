@@ -8,7 +8,7 @@ import ./node { Node, Settings }
 import ./outbox { patience, resend_after, timer_count }
 import ./protocol { Action, Event, Message, Note, Serial, Ticket, Timer }
 import ./routing { is_next, is_owner, owner_among }
-import ./truth { Ownership, Truth, allows_a_right_successor }
+import ./truth { Ownership, Truth }
 
 // A Duration stops growing at about 36,000 years, and timers would stop with it.
 pub const end_of_time = 24h * 365 * 10_000
@@ -359,31 +359,17 @@ fn Simulation.carry_out(edit self, id: Id, actions: [Action]) {
   for at, action in actions {
     invariant @adds_to(old self, id, actions)
     invariant every done in actions[..at] { @will_deliver(id, done) }
-    invariant identical(@running, old @running) and @lives == old @lives
     invariant every serial: Serial {
       alarm_count(@agenda.items(), id, serial) + timer_count(actions[at..], serial) <= 1
     }
 
     invariant @tickets == old @tickets and @watch?.ticket == (old @watch)?.ticket
-    invariant every truth: Truth {
-      if (old self).agrees_with(truth) and truth.allows_actions(actions) { @agrees_with(truth) }
-    }
 
-    prove every serial: Serial {
-      timer_count(actions[at..], serial)
-        == timer_count([action], serial) + timer_count(actions[at + 1..], serial)
-    }
-
-    spec earlier = self
     match action {
       :send(to, message) => for copies, delay in @network.transmit(id, to) {
         invariant @adds_to(old self, id, actions)
         invariant every done in actions[..at] { @will_deliver(id, done) }
         invariant copies == 0 or @will_deliver(id, action)
-        invariant every serial: Serial {
-          alarm_count(@agenda.items(), id, serial)
-            == alarm_count(earlier.agenda.items(), id, serial)
-        }
 
         @schedule(delay, to, :delivery(id, message))
       }

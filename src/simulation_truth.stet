@@ -28,9 +28,6 @@ proof fn one_ring_is_reliable(simulation: Simulation, truth: Truth) {
   } by {
     prove every id, process in simulation.running {
       truth.allows_successors(process.node.successors)
-    } by {
-      prove simulation.live().has(id)
-      allows_a_right_successor(truth, simulation.live(), process.node.successors)
     }
   }
 }

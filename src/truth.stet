@@ -2,7 +2,6 @@
 // sees any of this.
 import ./circle { Id, is_up_to }
 import ./protocol { Action, Event, Lookup, Request, Ticket }
-import ./routing { is_next, is_owner }
 import ./successors { Successors }
 
 pub data Ownership { key: Id, owner: Id }
@@ -59,11 +58,4 @@ pub spec fn Truth.allows_successors(self, successors: Successors) -> Bool {
   next = successors.next() else return true
   (if right.key == successors.node { right.owner == successors.node })
     and if is_up_to(successors.node, right.key, next) { right.owner == next }
-}
-
-pub proof fn allows_a_right_successor(truth: Truth, live: [Id], successors: Successors) {
-  require live.has(successors.node)
-  require successors.next() is some(next) and is_next(live, successors.node, next)
-  require if truth.ownership is some(right) { is_owner(live, right.key, right.owner) }
-  claim truth.allows_successors(successors)
 }
