@@ -1,6 +1,10 @@
 # Notes
 
 ## Open questions
+- **May a lookup on a correct ring run out of time?** Rule 7 says no, but a lookup gets 75s, and
+  each crashed peer that a stale pointer leads it to takes 1.2s of that. Here a node backs away from
+  such peers on a long list, and no script is known to break the rule. Only an origin that never
+  gave up would make that certain.
 - **When is a node that takes its successor for silent sure to keep it?** It keeps it only if that
   peer happens to get in touch before another answers. Here it's flagged unless delays don't vary,
   the peer is back within 1.2s, the node has passed over no live peer that a lookup could bring in,

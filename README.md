@@ -46,6 +46,16 @@ Asking for a check never changes what happens afterward. The promise has these l
 A short cut that the nodes are sure to ride out isn't flagged. But a flag means that a node *may*
 drop its successor, and with lucky delays it won't.
 
+## Where repair stops
+Left in peace, each node ends up in the same ring as its contact, and as the last 4 of its
+successors that fell silent, if they're in one. Every ring gets its lists and shortcuts right. That
+can leave two faults, which stay flagged:
+- A joiner stays out if its contact has crashed, or is stuck outside too.
+- A split stays if nobody remembers a live node on the other side.
+
+Repair can take longer than `settle` waits by default. If delays don't vary, 500 nodes that join at
+once in ascending order need about 7 simulated minutes.
+
 ## Scripts
 Each line has one command, and `#` begins a comment. A time is written as `250ms`, `5s` or `2m`.
 Simulated time passes only during `wait`, `settle` and `lookup`.
@@ -78,25 +88,42 @@ copy of the simulation 1.2s ahead. A ring of 1,000 nodes settles in under a seco
 one of 20,000 in about 40 seconds.
 
 ## What's proved, and what's tested
-Proved, for every state that a node can be in and every message that it can get:
-- Whenever a node forwards a lookup, or resends it, that's to a peer strictly closer to the key
-  going clockwise, including across zero.
-- A live node whose first successor is right never decides on any owner but the first live node at
-  or after the key, however stale its other pointers are. While that successor answers, the node
-  always decides on an owner or a hop.
-- A node's successor list changes only when a peer answers a probe that was sent to it, and that
-  peer is then first on the list. The list never becomes empty again. The only successor that a node
-  takes up without such an answer is itself.
-- Given each live node's successor, the check finds none of them wrong exactly when they're all
-  right. The owner that an answer is judged against is the first live node at or after the key.
-- No single message or timer changes the successor of a steady node: one that isn't searching, is
-  waiting on nobody that it would adopt instead, and can still resend all that it has asked its
-  successor.
+Proved of a node, for every state that it can be in and every message that it can get:
+- **Hops.** Whenever it forwards a lookup, or resends it, that's to a peer strictly closer to the
+  key going clockwise, including across zero. While its successor answers, it always decides on an
+  owner or a hop.
+- **Successors.** Its list changes only when a peer answers a probe that this node has sent it since
+  it last started, and that peer is then first on the list. Such an answer is always taken, unless
+  the node is holding out for a nearer peer. The list never becomes empty again. The only successor
+  that a node takes up without such an answer is itself. That it does so only when nobody that it
+  knows answers is only tested.
 
-Only tested, with generated joins, crashes, losses, delays and partitions, and on 1,000 nodes:
-- That the ring, the lists and the shortcuts are repaired once the trouble stops.
-- That a ring that's called correct stays so, that the right nodes are flagged as about to drop
-  their successors, and that a check changes nothing.
-- That a lookup's answer gets back to the node that asked, unchanged and in few hops.
-- That a node falls back on itself only when nobody that it knows answers.
-- Listing the rings of a split, the simulated network, reading scripts and all that's printed.
+Proved of the whole simulation, for any number of nodes and any history:
+- **Owners.** If the same nodes run all through a lookup, each with its right first successor, then
+  any owner that the asking node reports is the first live node at or after the key. It doesn't
+  matter how stale the other pointers are, or which messages are lost, duplicated, or left over from
+  earlier lookups and crashed nodes. The owner that an answer is judged against is the first live
+  node too. That an answer does arrive, in time and in few hops, is only tested.
+- **Checks.** `check`, `settle` and the exit code go by one survey. It never calls a ring correct
+  unless each live node's first successor is the next live node. If they all are, it flags nothing
+  but nodes that are about to drop theirs. Which gap it names for which node, the rings of a split
+  and the counts of pointers to repair are only tested.
+- **Staying correct.** A check skips its forecast when every node is steady: it isn't searching, is
+  waiting on nobody that it would adopt instead, and has time to resend all that it has asked its
+  successor and get a reply. If a ring is called correct that way, with no loss, no cut and every
+  delay under 600ms, then through any waits and lookups no node drops its successor, no lookup names
+  a wrong owner, and each check says correct. That lasts until a node starts, joins or crashes, the
+  network is changed, or the clock nears 10,000 years. For a ring that's called correct by its
+  forecast, the same promise is only tested.
+
+The proofs don't rule out a panic, or a run that never ends. That the simulation is only asked about
+running nodes, and never for a negative wait, is checked at run time. The compiler makes sure that a
+run reads no clock, file or randomness beyond its seed, and that a check can't edit the simulation.
+
+Also only tested, with generated joins, crashes, instant rejoins, losses, delays and partitions, and
+on 1,000 nodes:
+- That the ring, the lists and the shortcuts are repaired once the trouble stops, as far as "Where
+  repair stops" says.
+- That the right nodes are flagged as about to drop their successors.
+- How often the network loses and duplicates, reading scripts, carrying out their commands and all
+  that's printed.
