@@ -1,4 +1,6 @@
-import ./circle { Circle }
+import random
+import ./circle { Circle, clockwise_rank }
+import ./protocol { Lookup, Reply }
 
 // The ring in the Chord paper, whose nodes all join at once.
 fn paper_ring() -> Simulation {
@@ -138,4 +140,56 @@ test "an answer to a node's old life isn't taken for the answer to its new looku
 
   simulation.start(8, 32)
   expect simulation.look_up(8, 40).outcome is :found(42, _)
+}
+
+// Gives a node its pointers by the messages that would have, and drops what it sends in return.
+fn Node.teach(edit self, next: Id, rest: List<Id>, shortcuts: [(Size, Id)]) {
+  serial = Serial { life: 0, count: 0 }
+  @handle(:message(next, :request(serial, :probe)))
+  @handle(:message(next, :reply(@outbox.last_serial(), Reply.neighbors(none, rest))))
+  for (power, owner) in shortcuts {
+    lookup = Lookup {
+      origin: @id(),
+      serial,
+      key: @shortcuts.target(power),
+      purpose: :shortcut(power),
+    }
+
+    @handle(:message(next, :request(serial, :answer(lookup, owner))))
+  }
+
+  _ = @take_actions()
+}
+
+// Nodes 0, 256, 512 and so on, whose first successors are right. Each has `stale` more successors
+// and shortcuts, drawn from the whole circle, and does no upkeep, so those are never repaired.
+fn unkempt_ring(size: Int, stale: Int, edit rng: random.Rng) -> Simulation {
+  settings = Settings { circle: Circle { bits: 16 }, successor_count: 1 + stale }
+  var simulation = Simulation.new(settings, u64(rng.below(1000)))
+  for at in 0..size {
+    id = Id(at * 256)
+    next = Id((at + 1) % size * 256)
+    rest =
+      List.filled_by(stale, _ => Id(rng.below(65536))).sorted_by(peer => clockwise_rank(next, peer))
+    shortcuts = List.filled_by(stale, _ => (Size(rng.below(16)), Id(rng.below(65536))))
+    simulation.start(id, none)
+    simulation.running[id].node.teach(next, rest, shortcuts)
+  }
+
+  simulation.agenda = Heap()
+  simulation
+}
+
+test "right first successors are enough for an answer, however long the way" (seed: u64) {
+  var rng = random.new(seed)
+  size = rng.between(2, 256)
+  var simulation = unkempt_ring(size, [0, 1, 3, 40][rng.below(4)], edit rng)
+  longest = [50ms, 300ms, 599ms][rng.below(3)]
+  simulation.network.delay = Delay { shortest: [0s, longest][rng.below(2)], longest }
+  simulation.network.duplication = [0, 50][rng.below(2)]
+
+  key = rng.below(65536)
+  first_live = Id(if key > (size - 1) * 256 { 0 } else { key.round_up(256) })
+  trace = simulation.look_up(Id(rng.below(size) * 256), Id(key))
+  expect trace.outcome is :found(owner, _) and owner == first_live
 }
