@@ -1,10 +1,6 @@
 # Notes
 
 ## Open questions
-- **May a lookup on a correct ring run out of time?** Rule 7 says no, but a lookup gets 75s, and
-  each crashed peer that a stale pointer leads it to takes 1.2s of that. Here a node backs away from
-  such peers on a long list, and no script is known to break the rule. Only an origin that never
-  gave up would make that certain.
 - **When is a node that takes its successor for silent sure to keep it?** It keeps it only if that
   peer happens to get in touch before another answers. Here it's flagged unless delays don't vary,
   the peer is back within 1.2s, the node has passed over no live peer that a lookup could bring in,
@@ -38,8 +34,9 @@
   sent to the owner.
 - A request is sent up to 6 times, 200ms apart, and then the peer counts as silent. So where a round
   trip takes over 1.2s, live nodes look dead.
-- A lookup is tried 4 times, with waits of 5s, 10s, 20s and 40s, and then fails. Even a correct ring
-  can fail one if the network loses enough.
+- A lookup is tried 4 times, with waits of 5s, 10s, 20s and 40s. It reports to the node that asked
+  once for every 30 peers that it's offered to, and a last wait that brings a report is repeated.
+  Otherwise the lookup fails, as it can even on a correct ring if the network loses enough.
 - Each peer that ignores a lookup halves how much of its successor list the node tries for it, down
   to the first 16.
 - A lookup is judged by who is alive when its answer arrives. A wrong or failed one doesn't change

@@ -41,7 +41,8 @@ Asking for a check never changes what happens afterward. The promise has these l
 - Trouble that's still to come isn't flagged: loss or a cut that's still set, a scheduled crash, or
   delays of 600ms or more. So a ring can be called correct just before those break it.
 - It covers first successors. The rest of each list, and the shortcuts, may still need repair, so a
-  lookup can be slow or need another attempt.
+  lookup can be slow or need another attempt. The node that asked waits for as long as it's on its
+  way.
 
 A short cut that the nodes are sure to ride out isn't flagged. But a flag means that a node *may*
 drop its successor, and with lucky delays it won't.

@@ -264,6 +264,10 @@ fn Node.on_request(edit self, from: Id, serial: Serial, request: Request) {
       @outbox.reply(from, serial, :received)
       @on_found(lookup, owner)
     }
+    :progress(ticket) => {
+      @outbox.reply(from, serial, :received)
+      @on_progress(ticket)
+    }
   }
 
   @notice(from)
@@ -297,7 +301,7 @@ fn Node.on_silence(edit self, ignored: Pending) {
       @successors.on_silence(ignored.to, @other_peers())
       if @successors.awaited() is some(peer) { @probe(peer) }
     }
-    :begin(_) => {}
+    :begin(_) | :progress(_) => {}
     :forward(lookup) => @on_hop_ignored(lookup, ignored)
     :answer(lookup, _) => @note(lookup, :answer_ignored(ignored.to))
   }

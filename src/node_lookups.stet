@@ -6,8 +6,21 @@ part of node
 const max_attempts = 4
 const first_patience = 5s
 
+// No wait is long enough for every route. So a lookup reports to its origin once in this many
+// offers, and the origin repeats its last wait for as long as it gets such reports.
+const offers_per_report = 30
+
+// If peers reply in time, an offer takes no longer than a request may, and nor does a report. So a
+// lookup that's on its way is heard from during each last wait.
+claim outbox.patience * (offers_per_report + 1) < first_patience * (1 << (max_attempts - 1))
+
 // A user's lookup that has had no answer yet.
-data Asked { key: Id, attempt: Int = 1, patience: Duration = first_patience } where patience > 0s
+data Asked {
+  key: Id,
+  attempt: Int = 1,
+  patience: Duration = first_patience,
+  has_progressed: Bool = false,  // Whether there's been a report during this wait.
+} where patience > 0s
 
 // The lookups that were taken lately. Without this, each lost reply would make another copy of a
 // lookup, and they'd multiply at every hop.
@@ -32,10 +45,14 @@ fn Node.attempt(edit self, ticket: Ticket, asked: Asked) {
     if (old self).is_reliable(truth) and truth.allows_key(ticket, asked.key) { @agrees_with(truth) }
   }
 
-  @asked[ticket] = asked
-  @outbox.set_timer(asked.patience, :answer_due(ticket))
+  @await_answer(ticket, asked)
   lookup = @new_lookup(asked.key, :user(ticket))
   @route(lookup, [])
+}
+
+fn Node.await_answer(edit self, ticket: Ticket, asked: Asked) {
+  @asked[ticket] = Asked { ..asked, has_progressed: false }
+  @outbox.set_timer(asked.patience, :answer_due(ticket))
 }
 
 // If this lookup is lost, the shortcut just waits for its next turn.
@@ -63,9 +80,19 @@ fn Node.on_answer_due(edit self, ticket: Ticket) {
   }
 
   asked = @asked.swap_remove(ticket) else return
-  if asked.attempt >= max_attempts { return @outbox.note(ticket, :gave_up) }
-  @outbox.note(ticket, :retried(asked.attempt + 1))
-  @attempt(ticket, Asked { ..asked, attempt: asked.attempt + 1, patience: asked.patience * 2 })
+  if asked.attempt < max_attempts {
+    @outbox.note(ticket, :retried(asked.attempt + 1))
+    @attempt(ticket, Asked { ..asked, attempt: asked.attempt + 1, patience: asked.patience * 2 })
+  } else if asked.has_progressed {
+    @outbox.note(ticket, :kept_waiting)
+    @await_answer(ticket, asked)
+  } else {
+    @outbox.note(ticket, :gave_up)
+  }
+}
+
+fn Node.on_progress(edit self, ticket: Ticket) {
+  if edit @asked.get(ticket) is some(asked) { asked.has_progressed = true }
 }
 
 // Answers a lookup or hands it on. If the node is stuck, it leaves the origin to try again.
@@ -88,13 +115,25 @@ fn Node.route(edit self, lookup: Lookup, passed_over: [Id]) {
   decision = decide(@successors, @shortcuts.by_power, lookup.key, passed_over)
   @note(lookup, :decided(decision))
   if decision is :forward(to, _) {
-    @outbox.request(to, :forward(lookup), passed_over)
+    offered = Lookup { ..lookup, offers: lookup.offers + 1 }
+    @outbox.request(to, :forward(offered), passed_over)
+    if offered.offers % offers_per_report == 0 { @report_progress(lookup) }
   } else if decision.owner(@id()) is some(owner) {
     if lookup.origin == @id() {
       @on_found(lookup, owner)
     } else {
       @outbox.request(lookup.origin, :answer(lookup, owner))
     }
+  }
+}
+
+// Only a user's lookup has an origin that's waiting for it.
+fn Node.report_progress(edit self, lookup: Lookup) {
+  :user(ticket) = lookup.purpose else return
+  if lookup.origin == @id() {
+    @on_progress(ticket)
+  } else {
+    @outbox.request(lookup.origin, :progress(ticket))
   }
 }
 

@@ -17,13 +17,21 @@ pub type Purpose =
 
 // One attempt to find a key's owner. It's passed from node to node, and the one that can name the
 // owner tells the origin.
-pub data Lookup { origin: Id, serial: Serial, key: Id, purpose: Purpose, hops: Int = 0 }
+pub data Lookup {
+  origin: Id,
+  serial: Serial,
+  key: Id,
+  purpose: Purpose,
+  hops: Int = 0,
+  offers: Int = 0,  // How many peers it's been handed to, whether they took it or not.
+}
 
 pub type Request =
   | probe                      // Asks for a peer's neighbors, and offers to be its predecessor.
   | begin(Lookup)              // Asks a peer to look a key up, from wherever that peer is.
   | forward(Lookup)            // Hands a lookup on.
   | answer(Lookup, owner: Id)  // Tells a lookup's origin what was found.
+  | progress(Ticket)           // Tells it that the lookup is still on its way.
 
 pub type Reply = neighbors(predecessor: Id?, successors: List<Id>) | received
 
@@ -46,6 +54,7 @@ pub type Note =
   | hop_ignored(by: Id)
   | answer_ignored(by: Id)
   | retried(attempt: Int)
+  | kept_waiting
   | found(owner: Id, hops: Int)
   | gave_up
 

@@ -30,6 +30,7 @@ fn explain(circle: Circle, key: Id, step: Step) -> Text? {
     :hop_ignored(peer) => "{step.node} hears nothing from {peer}, and looks for another way"
     :answer_ignored(origin) => "{step.node} hears nothing from {origin} about its answer"
     :retried(attempt) => "{step.node} has had no answer, and begins attempt {attempt}"
+    :kept_waiting => "{step.node} has heard that the lookup is still on its way, and waits on"
     :found(_, _) | :gave_up => none  // The verdict tells these.
   }
 }

@@ -20,6 +20,9 @@ test "a lookup's every step is explained, and then judged" {
   ]
 }
 
+expect explain(Circle { bits: 6 }, 10, Step { after: 75s, node: 48, note: :kept_waiting })
+  == "48 has heard that the lookup is still on its way, and waits on"
+
 test verdict {
   :found(14, 2), 14     => "owner 14 after 2 hops: right"
   :gave_up, 14          => "FAILED: no attempt got an answer"

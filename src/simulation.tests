@@ -193,3 +193,48 @@ test "right first successors are enough for an answer, however long the way" (se
   trace = simulation.look_up(Id(rng.below(size) * 256), Id(key))
   expect trace.outcome is :found(owner, _) and owner == first_live
 }
+
+// Its nodes know only their successors, and each hop takes half a second.
+fn slow_chain() -> Simulation {
+  var rng = random.new(1)
+  var simulation = unkempt_ring(256, 0, edit rng)
+  simulation.network.delay = Delay { shortest: 500ms, longest: 500ms }
+  simulation
+}
+
+fn waits_added(trace: Trace) -> List<Duration> {
+  trace.steps.filter(step => step.note is :kept_waiting).map(step => step.after)
+}
+
+test "a lookup that's still on its way is waited for past its last attempt" {
+  var simulation = slow_chain()
+  trace = simulation.look_up(0, 255 * 256)
+  expect trace.outcome == :found(255 * 256, 254) and trace.took == 127500ms
+  expect waits_added(trace) == [75s, 115s]
+}
+
+test "a long lookup is given up once it's no longer heard from" {
+  var simulation = slow_chain()
+  simulation.crash(100 * 256)  // The last attempt reports from node 89 at 80s, and then sticks.
+  trace = simulation.look_up(0, 255 * 256)
+  expect trace.outcome == :gave_up and trace.took == 155s
+  expect waits_added(trace) == [75s, 115s]
+}
+
+test "a node waits while it's still trying its own shortcuts" {
+  var simulation = Simulation.new(Settings { circle: Circle { bits: 64 } }, 1)
+  last = u64.max_value()
+  for (id, next) in [(Id(0), Id(1)), (Id(1), last), (last, Id(0))] {
+    simulation.start(id, none)
+    simulation.running[id].node.teach(next, [], [])
+  }
+
+  simulation.running[0].node.teach(
+    1,
+    [],
+    List.filled_by(64, power => (Size(power), u64(1) << power)),
+  )
+  simulation.agenda = Heap()
+  trace = simulation.look_up(0, last)
+  expect trace.outcome == :found(last, 1) and waits_added(trace) == [75s]
+}

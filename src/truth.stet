@@ -24,7 +24,7 @@ pub spec fn Truth.allows_lookup(self, lookup: Lookup) -> Bool {
 
 pub spec fn Truth.allows_request(self, request: Request) -> Bool {
   match request {
-    :probe => true
+    :probe | :progress(_) => true
     :begin(lookup) | :forward(lookup) => @allows_lookup(lookup)
     :answer(lookup, owner) => if lookup.purpose is :user(ticket) {
       @allows_key(ticket, lookup.key) and @allows_owner(ticket, owner)

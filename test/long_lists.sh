@@ -1,7 +1,7 @@
 #!/bin/sh
 # A long run of neighbors crashes, and a node that starts just before them closes the ring at once.
 # The ring is then correct, though long lists go on naming the dead for minutes. A lookup that tried
-# each of those in turn would run out of attempts.
+# each of those in turn would take minutes too.
 set -eu
 
 # Takes the number of nodes, and the first and the last to crash.
@@ -22,6 +22,7 @@ SCRIPT
 
   grep -q 'check: the ring of .* is correct, with .* successor lists' out
   grep -q "owner $(($3 + 1)) after .*: right" out
+  [ "$(grep -c 'still on its way' out)" = 0 ]  # It took no longer than its four attempts.
 }
 
 look_past_the_dead 200 100 180
