@@ -171,3 +171,30 @@ test "a split stays, and is flagged, once all who were known across it have cras
   simulation.start(16, 4)
   expect health.settle(edit simulation, 1m).is_settled()
 }
+
+// A peer joins next to node 0, becomes its successor, and crashes.
+fn come_and_go(edit simulation: Simulation, id: Id) {
+  simulation.start(id, 0)
+  simulation.wait(20s)
+  simulation.crash(id)
+  simulation.wait(20s)
+}
+
+test "a split heals by a successor that has just fallen silent for the second time" {
+  var simulation = founded_by(0, successor_count: 1)
+  for id in [Id(16), 1, 2, 3] { come_and_go(edit simulation, id) }
+
+  // 16 comes back, and never has 0 as its contact or its successor. So only 0 can mend a split.
+  simulation.start(24, 0)
+  simulation.start(16, 24)
+  simulation.wait(20s)
+  simulation.network.partition([16, 24])
+  simulation.wait(20s)
+  simulation.crash(24)
+  come_and_go(edit simulation, 4)
+  simulation.start(8, 0)
+  simulation.wait(20s)
+
+  simulation.network.heal()
+  expect health.settle(edit simulation, 5m).rings == [[0, 8, 16]]
+}
