@@ -166,3 +166,33 @@ test "a node isn't steady while it's probing a peer that it would adopt" {
   node.hear(55, :probe)
   expect linked_node().is_steady(0s) and not node.is_steady(0s)
 }
+
+// Lets every request run out of time, and then those that the node goes on to make.
+fn Node.hear_nothing(edit self) {
+  while @outbox.pending.keys().first() is some(serial) { @handle(:timer(:reply_due(serial))) }
+  _ = @take_actions()
+}
+
+// There are few of these, so that they often come back.
+type Peer = u64 where 60 <= it < 68
+
+test "a node keeps trying the last 4 successors that fell silent" (visits: List<(Peer, Peer)>) {
+  var node = Node.new(Settings {}, 50, 1, none), fell_silent = List<Id>()
+  for (peer, its_successor) in visits {
+    node.hear(peer, :probe)
+    serial = node.probe_of(peer)
+    node.hear_neighbors(peer, serial, 50, [its_successor])
+    fell_silent.extend(node.successors.list)
+    node.handle(:timer(:round))
+    node.hear_nothing()
+  }
+
+  var latest = Set<Id>()
+  for peer in reverse fell_silent {
+    if latest.size < 4 { latest.add(peer) }
+  }
+
+  for _ in 0..30 { node.handle(:timer(:round)) }
+  guides = node.requests().filter(sent => sent.2 is :begin(_)).map(sent => sent.0)
+  expect Set.of(guides).has_all(latest)
+}
