@@ -30,7 +30,7 @@ pub type Node {
   pub readonly predecessor: Id? = none,
   predecessor_heard_in: Int = 0,
   contact: Id?,
-  // Successors that fell silent, oldest first. They may just be cut off.
+  // Successors that fell silent, in the order that they last did. They may just be cut off.
   pub readonly lost: List<Id> = [],
   rounds: Int = 0,
   probing: Set<Id> = Set(),
@@ -308,7 +308,8 @@ fn Node.on_silence(edit self, ignored: Pending) {
 }
 
 fn Node.remember_lost(edit self, peer: Id) {
-  @lost.push_unique(peer)
+  @lost.retain(earlier => earlier != peer)
+  @lost.push(peer)
   if @lost.size > max_lost { @lost.remove(0) }
 }
 
