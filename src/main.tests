@@ -302,3 +302,24 @@ test "a ring isn't called correct while two nodes have to win their successors b
     expect not stdout.contains("points to") and stdout.lines().last()?.contains("correct") == true
   })
 }
+
+test "a node isn't a ring of one while a newcomer is in touch with it" with scenarios {
+  script = """
+    delay 20ms 20ms
+    start 10
+    join 60 120 160 200 via 10
+    settle
+    crash 60 120 160
+    wait 1500ms
+    join 250 via 200
+    wait 1s
+    crash 200
+    wait 2300ms
+    lookup 100 from 10
+    """
+  with_tool(() => {
+    stdout = run_command("", input: script).stdout
+    expect not stdout.contains("10 names itself")
+    expect stdout.contains("owner 250 after 0 hops: right\n")
+  })
+}
