@@ -196,3 +196,41 @@ test "a node keeps trying the last 4 successors that fell silent" (visits: List<
   guides = node.requests().filter(sent => sent.2 is :begin(_)).map(sent => sent.0)
   expect Set.of(guides).has_all(latest)
 }
+
+// What can happen to a node while nobody answers its probes.
+type News = probed_by(Id) | shortcut(Power, owner: Id) | round | silence
+
+type Power = Int where 0 <= it < 8
+
+// Lets the probe of the peer that the node is waiting for run out of time.
+fn Node.give_up_on(edit self, peer: Id) {
+  for serial, request in copy @outbox.pending {
+    if request.to == peer and request.request is :probe { @wait_in_vain(serial) }
+  }
+}
+
+test "a node is alone only once all that it knows have ignored it" (news: List<News>) {
+  var node = linked_node(), silent = Set.of([Id(50)])
+  node.handle(:timer(:round))
+  var at = 0
+  while node.successors.awaited() is some(awaited) {
+    match news.get(at) else :silence {
+      :probed_by(peer) => node.hear(peer % 256, :probe)
+      :shortcut(power, owner) => {
+        lookup = node.new_lookup(node.shortcuts.target(power), :shortcut(power))
+        node.hear(60, :answer(lookup, owner % 256))
+      }
+      :round => node.handle(:timer(:round))
+      :silence => {
+        node.give_up_on(awaited)
+        expect silent.add(awaited)  // So the search ends.
+      }
+    }
+
+    at += 1
+  }
+
+  expect node.successors.list.all(peer => silent.has(peer))
+  expect node.shortcuts.peers().all(peer => silent.has(peer))
+  expect silent.has(node.predecessor else 50)
+}
