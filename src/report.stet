@@ -118,7 +118,7 @@ pub fn pointer_row(member: Node) -> List<Text> {
   state: Text = match member.successors.standing {
     :joining => "joining"
     :linked => "linked"
-    :searching(asking, _) => "asking {asking}"
+    :searching(asking, _, _) => "asking {asking}"
     :alone => "alone"
   }
 

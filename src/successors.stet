@@ -5,10 +5,14 @@ import ./circle { Id, clockwise_rank, is_between, is_up_to }
 pub type Capacity = Int where it >= 1
 
 pub type Standing =
-  | joining                                 // It has never had a successor.
-  | linked                                  // Its first successor answers.
-  | searching(asking: Id, later: List<Id>)  // That one fell silent, so it asks others in turn.
-  | alone                                   // It started the ring, or nobody that it knows answers.
+  // It has never had a successor.
+  | joining
+  // Its first successor answers.
+  | linked
+  // That one fell silent, so it asks others in turn.
+  | searching(asking: Id, later: List<Id>, silent: List<Id>)
+  // It started the ring, or nobody that it knows answers.
+  | alone
 
 pub type Successors {
   pub readonly node: Id,
@@ -17,7 +21,7 @@ pub type Successors {
   pub readonly list: List<Id> = [],
 }
   claim @list.size <= @capacity
-  claim if @standing is :linked | :searching(_, _) { @list.size > 0 }
+  claim if @standing is :linked | :searching(_, _, _) { @list.size > 0 }
   claim if @standing is :joining { @list.size == 0 }
   // The list runs clockwise, and stops short of the node itself.
   claim every peer in @list { peer != @node }
@@ -35,7 +39,7 @@ pub fn Successors.joining(node: Id, capacity: Capacity) -> Successors {
 pub fn Successors.next(self) -> Id? {
   match @standing {
     :joining => none
-    :linked | :searching(_, _) => @list[0]
+    :linked | :searching(_, _, _) => @list[0]
     :alone => @node
   }
 }
@@ -45,11 +49,11 @@ pub fn Successors.awaited(self) -> Id? {
   match @standing {
     :joining | :alone => none
     :linked => @list[0]
-    :searching(asking, _) => asking
+    :searching(asking, _, _) => asking
   }
 }
 
-pub fn Successors.is_searching(self) -> Bool { @standing is :searching(_, _) }
+pub fn Successors.is_searching(self) -> Bool { @standing is :searching(_, _, _) }
 
 pub fn Successors.would_adopt(self, peer: Id) -> Bool {
   if peer == @node { return false }
@@ -84,19 +88,26 @@ pub fn Successors.on_silence(edit self, peer: Id, others: [Id]) {
   claim @next() == (old self).next() or @next() == @node
 
   if @awaited() != peer { return }
-  var untried = if @standing is :searching(_, later) { copy later } else { @replacements(others) }
+  (rest, earlier) = match @standing {
+    :searching(_, later, silent) => (copy later, copy silent)
+    else => (copy @list[1..], List<Id>())
+  }
+
+  // The node may have come to know more peers since it began to ask.
+  silent = earlier + [peer]
+  var untried = @nearest_first(rest + others.filter(other => not silent.has(other)))
   if untried.is_empty() {
     @standing = :alone
   } else {
     asking = untried.remove(0)
-    @standing = :searching(asking, untried)
+    @standing = :searching(asking, untried, silent)
   }
 }
 
-// Everyone who could take the first successor's place, nearest first.
-fn Successors.replacements(self, others: [Id]) -> List<Id> {
-  var peers = (@list + others).filter(peer => peer != @node and peer != @list[0])
-  peers.sort_by(peer => clockwise_rank(@node, peer))
-  peers.dedup()
-  peers
+// Each of these once, apart from the node itself.
+fn Successors.nearest_first(self, peers: [Id]) -> List<Id> {
+  var sorted = peers.filter(peer => peer != @node)
+  sorted.sort_by(peer => clockwise_rank(@node, peer))
+  sorted.dedup()
+  sorted
 }
