@@ -1,6 +1,12 @@
 # Notes
 
 ## Open questions
+- **Should a joiner have more than its contact to fall back on?** Here it hasn't, so it can stay out
+  for good, flagged, even though a live member has answered it. That happens if the contact passes
+  its lookup on and crashes, and the answer names that contact. It could instead ask whoever answered.
+- **Should a mass join be quick even if delays don't vary?** Here nodes that join at once in ascending
+  order then get in about one a second, so 1,000 need 13 minutes, where the usual delays need 27s.
+  A node could tell the predecessor that it has just replaced, but that changes every run's times.
 - **When is a node that takes its successor for silent sure to keep it?** It keeps it only if that
   peer happens to get in touch before another answers. Here it's flagged unless delays don't vary,
   the peer is back within 1.2s, the node has passed over no live peer that a lookup could bring in,
@@ -42,8 +48,8 @@
 - A lookup is judged by who is alive when its answer arrives. A wrong or failed one doesn't change
   the exit code.
 - A node counts as live from its `join`, so the ring has a gap until it's in. It answers no probes
-  until then. If its contact crashes before passing its lookup on, it stays out until a node with
-  that identifier is in a ring again.
+  until then. If its contact crashes before it's been told of a live successor, it stays out until
+  a node with that identifier is in a ring again.
 - A split heals only if some node still knows one on the other side. A node remembers its contact,
   and the last 4 successors that fell silent. Rings from separate `start`s never merge, unless
   one comes to have an identifier that the other remembers.

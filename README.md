@@ -85,8 +85,9 @@ identifier, and repeats that every four seconds, which is what merges a split ri
 
 The nodes' rules begin in src/node.stet, and use no clock or socket. src/simulation.stet runs them,
 and src/health.stet judges them. To see who is about to drop a successor, src/forecast.stet runs a
-copy of the simulation 1.2s ahead. A ring of 1,000 nodes settles in under a second of real time, and
-one of 20,000 in about 40 seconds.
+copy of the simulation 1.2s ahead. With the usual delays, a ring of 1,000 nodes settles in under a
+second of real time, and one of 20,000 in about 40 seconds. If delays are long and most shortcuts are
+stale, one lookup on 1,000 nodes can take over a minute.
 
 ## What's proved, and what's tested
 Proved of a node, for every state that it can be in and every message that it can get:
@@ -104,7 +105,7 @@ Proved of the whole simulation, for any number of nodes and any history:
   any owner that the asking node reports is the first live node at or after the key. It doesn't
   matter how stale the other pointers are, or which messages are lost, duplicated, or left over from
   earlier lookups and crashed nodes. The owner that an answer is judged against is the first live
-  node too. That an answer does arrive, in time and in few hops, is only tested.
+  node too. That an answer does arrive, and in few hops if the shortcuts are right, is only tested.
 - **Checks.** `check`, `settle` and the exit code go by one survey. It never calls a ring correct
   unless each live node's first successor is the next live node. If they all are, it flags nothing
   but nodes that are about to drop theirs. Which gap it names for which node, the rings of a split
