@@ -4,9 +4,10 @@
 - **Should a joiner have more than its contact to fall back on?** Here it hasn't, so it can stay out
   for good, flagged, even though a live member has answered it. That happens if the contact passes
   its lookup on and crashes, and the answer names that contact. It could instead ask whoever answered.
-- **Should a mass join be quick even if delays don't vary?** Here nodes that join at once in ascending
-  order then get in about one a second, so 1,000 need 13 minutes, where the usual delays need 27s.
-  A node could tell the predecessor that it has just replaced, but that changes every run's times.
+- **Should a mass join be quick even if delays don't vary?** Here nodes that join at once in
+  ascending order then find their places at about one a second, so 1,000 need over 13 minutes, where
+  the usual delays need 27s. A node could tell the predecessor that it has just replaced, but that
+  would change most runs' times.
 - **When is a node that takes its successor for silent sure to keep it?** It keeps it only if that
   peer happens to get in touch before another answers. Here it's flagged unless delays don't vary,
   the peer is back within 1.2s, the node has passed over no live peer that a lookup could bring in,
