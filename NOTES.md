@@ -1,20 +1,9 @@
 # Notes
 
 ## Open questions
-- **Should a joiner have more than its contact to fall back on?** Here it hasn't, so it can stay out
-  for good, flagged, even though a live member has answered it. That happens if the contact passes
-  its lookup on and crashes, and the answer names that contact. It could instead ask whoever answered.
-- **Should a mass join be quick even if delays don't vary?** Here nodes that join at once in
-  ascending order then find their places at about one a second, so 1,000 need over 13 minutes, where
-  the usual delays need 27s. A node could tell the predecessor that it has just replaced, but that
-  would change most runs' times.
-- **When is a node that takes its successor for silent sure to keep it?** It keeps it only if that
-  peer happens to get in touch before another answers. Here it's flagged unless delays don't vary,
-  the peer is back within 1.2s, the node has passed over no live peer that a lookup could bring in,
-  and the ring doesn't need a second such rescue to be correct. So a few nodes are flagged that
-  would have come through, as rule 7 comes first.
-- **While delays of 600ms or more are set, how slow may the messages to come be?** Here the check
-  allows for 599ms. A message that's already on its way keeps its delay, so it can get a node flagged.
+- **Is a word that's put twice one value or two?** Here it's one, unless another word was put for
+  that key in between. After `ann`, `bob` and `ann`, a node that still has the first `ann` is listed
+  as older, since `bob` would replace it. A get goes by the word alone, so there it's right.
 
 ## Rules that must always hold
 1. Every hop of my lookup gets strictly closer to the key going clockwise, even across zero, so it
@@ -33,6 +22,13 @@
    lookup is right and each later check says correct, until a node starts, joins or crashes or I
    change the network.
 8. Asking for a `check` never changes what happens afterward.
+9. With no crash, no entry is ever lost. With `copies N`, a latest value that N nodes have taken is
+   lost only if N nodes that had it crash, whatever the network does and whoever joins.
+10. No node swaps a value for an earlier one. Left in peace in one ring, each entry that isn't lost
+    ends up on just its holders, and every get of it is then right.
+11. Every put and get ends, whoever crashes during it.
+12. In a script with no `put`, nodes send nothing to keep entries. So one with no `copies`, `put`,
+    `get` or `entries` prints just what it would if the ring kept none.
 
 ## Other rules
 - A node can't tell a crash from a cut cable. When nobody that it knows answers, it keeps its
@@ -49,15 +45,33 @@
 - A lookup is judged by who is alive when its answer arrives. A wrong or failed one doesn't change
   the exit code.
 - A node counts as live from its `join`, so the ring has a gap until it's in. It answers no probes
-  until then. If its contact crashes before it's been told of a live successor, it stays out until
-  a node with that identifier is in a ring again.
+  until then, and no put or get. If its contact crashes before it's been told of a live successor,
+  it stays out until a node with that identifier is in a ring again.
+- A joiner has only its contact to fall back on. So it stays out, flagged, even if a live member has
+  answered its lookup, when that answer names the contact and the contact has crashed.
+- A node doesn't tell a predecessor that it has been replaced. So if delays don't vary, nodes that
+  join at once in ascending order find their places at about one a second.
 - A split heals only if some node still knows one on the other side. A node remembers its contact,
   and the last 4 successors that fell silent. Rings from separate `start`s never merge, unless
   one comes to have an identifier that the other remembers.
 - A split is flagged when the successors form more than one closed ring. Any other fault is a gap.
 - A node that would drop its successor only for an instant is flagged too.
+- A node that takes its successor for silent is flagged, unless delays don't vary, the peer is back
+  within 1.2s, the node has passed over no live peer that a lookup could bring in, and the ring
+  doesn't need a second such rescue to be correct. So a few are flagged that would have come through.
+- While delays of 600ms or more are set, a check allows 599ms for the messages to come. One that's
+  already on its way keeps its delay, so it can get a node flagged.
 - A message that's on its way when its sender crashes, or when a partition begins, still arrives.
 - A partition holds identifiers, so it applies to a node that joins later with one of them.
+- The node that asks for a put sends the copies itself, once the owner has answered with its list.
+  That's the list that `show` prints, even if the owner is in touch with nobody on it. A node that
+  confirmed is in `stored on`, even if it has crashed since.
+- A get is judged by the latest value when its answer arrives.
+- A node that has given up a surplus copy still refuses earlier values of that key, until it crashes.
+- Nodes can't tell that an entry is lost, so they go on repairing any older value of it.
+- Storing, fetching and repairing entries never changes a node's pointers. A put's or a get's lookup
+  can, like any other.
+- The counts in an `ENTRIES` line have no commas.
 - Only a script's own lookups are printed, and not those that nodes make for upkeep.
 - A script with a line that can't be parsed isn't started. One that names a node that isn't running,
   or starts one that is, stops at that line.
