@@ -1,0 +1,47 @@
+// The directory entries that one node has.
+import ./circle { Id, clockwise_rank }
+
+// Of two values of a key, the one that was put later has the higher version.
+pub type Version = Int where it >= 1
+
+pub data Entry { key: Id, value: Text, version: Version }
+
+// How many nodes should have each entry.
+pub type Copies = Int where it >= 1
+
+pub type Store {
+  pub readonly node: Id,
+  pub readonly copies: Copies,
+  pub readonly entries: Map<Id, Entry> = Map(),
+  released: Map<Id, Version> = Map(),  // The last version of each key that was given up as surplus.
+}
+  claim every key, entry in @entries { entry.key == key }
+
+pub fn Store.new(node: Id, copies: Copies) -> Store { Store { node, copies } }
+
+// The latest version of the key that the node has ever had, or 0 if it has had none.
+pub fn Store.highest(self, key: Id) -> Int {
+  @entries.get(key)?.version else @released.get(key) else 0
+}
+
+// Takes the entry, unless the node has it already or has had a later value. Returns whether it did.
+pub fn Store.accept(edit self, entry: Entry) -> Bool {
+  if @entries.get(entry.key)?.version == entry.version or entry.version < @highest(entry.key) {
+    return false
+  }
+
+  @entries[entry.key] = entry
+  true
+}
+
+// Gives the entry up if enough of `keepers`, who have all confirmed it, are nearer to its key.
+//
+// It wouldn't do to count just any of them, since two nodes could each give it up on the other's
+// word. This way, the nearest nodes that ever take a value keep it, however stale anyone's news is.
+pub fn Store.release(edit self, entry: Entry, keepers: Set<Id>) {
+  own_rank = clockwise_rank(entry.key, @node)
+  if keepers.count(peer => clockwise_rank(entry.key, peer) < own_rank) < @copies { return }
+  if @entries.get(entry.key)?.version != entry.version { return }
+  @entries.swap_remove(entry.key)
+  @released[entry.key] = entry.version
+}
