@@ -64,7 +64,8 @@ Simulated time passes only during `wait`, `settle` and `lookup`.
 | Command | What it does |
 |-|-|
 | `bits N` | Makes the circle 2^N identifiers round, for N from 1 to 64. It's 8 by default. |
-| `successors N` | Sets how many neighbors a node remembers. It's 3 by default. This and `bits` come first. |
+| `successors N` | Sets how many neighbors a node remembers. It's 3 by default. |
+| `copies N` | Sets how many nodes hold each entry, from 1 to one more than `successors`. It's 2 by default. These three come first, in any order. |
 | `start NODE` | Starts a ring of one. |
 | `join NODE... via NODE` | Starts nodes that know only that one. A crashed node may join again. |
 | `crash NODE... [in TIME]` | Stops nodes without warning. With `in`, that can be in the middle of a lookup. |

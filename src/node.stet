@@ -6,6 +6,7 @@ import ./outbox { Outbox, Pending, max_sends }
 import ./protocol { Action, Event, Lookup, Note, Purpose, Reply, Request, Serial, Ticket }
 import ./routing { decide, gets_closer }
 import ./shortcuts { Shortcuts }
+import ./store { Copies }
 import ./successors { Capacity, Successors }
 import ./truth { Truth }
 
@@ -22,7 +23,11 @@ const place_period = 4
 const max_lost = 4
 
 // What all the nodes of an overlay agree on.
-pub data Settings { circle: Circle = Circle { bits: 8 }, successor_count: Capacity = 3 }
+pub data Settings {
+  circle: Circle = Circle { bits: 8 },
+  successor_count: Capacity = 3,
+  copies: Copies = 2,
+}
 
 pub type Node {
   pub readonly successors: Successors,

@@ -3,6 +3,7 @@ import time
 import ./circle { Bits, Circle, Id }
 import ./network { Delay, Percent }
 import ./node { Settings }
+import ./store { Copies }
 import ./successors { Capacity }
 
 const default_settle_limit = 2m
@@ -32,6 +33,7 @@ pub data ScriptError { line: Int, message: Text }
 table Keyword | usage: Str {
   bits        | "bits N, from 1 to 64"
   successors  | "successors N, from 1 up"
+  copies      | "copies N, from 1 to one more than successors"
   start       | "start NODE"
   join        | "join NODE... via NODE"
   crash       | "crash NODE... [in TIME]"
@@ -50,7 +52,7 @@ table Keyword | usage: Str {
 fn Keyword.misused(self) -> Mistake { Mistake { message: "expected: {@usage}" } }
 
 pub fn parse(text: Str) -> Script {
-  var script = Script {}
+  var script = Script {}, copies_line = 0
   for index, line in text.lines() {
     (code, _comment) = line.cut('#')
     words = code.words().list()
@@ -58,6 +60,13 @@ pub fn parse(text: Str) -> Script {
     script.add(index + 1, words[0], words[1..]) catch mistake {
       fail ScriptError { line: index + 1, message: mistake.message }
     }
+
+    if words[0] == Keyword.copies.name { copies_line = index + 1 }
+  }
+
+  // The settings come in any order, so this has to wait until they've all been read.
+  if script.settings.copies - 1 > script.settings.successor_count {
+    fail ScriptError { line: copies_line, message: Keyword.copies.misused().message }
   }
 
   script
@@ -65,7 +74,7 @@ pub fn parse(text: Str) -> Script {
 
 fn Script.add(edit self, number: Int, name: Str, arguments: [Str]) {
   keyword = Keyword.from_name(name) else fail Mistake { message: "\"{name}\" isn't a command" }
-  if keyword is :bits | :successors {
+  if keyword is :bits | :successors | :copies {
     if not @lines.is_empty() {
       fail Mistake { message: "{name} has to come before the commands" }
     }
@@ -81,6 +90,8 @@ fn Script.set(edit self, keyword: Keyword, arguments: [Str]) {
   number = word.to_int() else fail keyword.misused()
   if keyword is :bits {
     @settings.circle = Circle { bits: Bits.of(number) else fail keyword.misused() }
+  } else if keyword is :copies {
+    @settings.copies = Copies.of(number) else fail keyword.misused()
   } else {
     @settings.successor_count = Capacity.of(number) else fail keyword.misused()
   }

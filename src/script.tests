@@ -46,3 +46,26 @@ test complaint {
   "wait 5us"         => `1: "5us" isn't a time in whole milliseconds, such as 250ms, 5s or 2m`
   "check now"        => "1: expected: check"
 }
+
+fn copies(text: Str) -> Int { parse(text).settings.copies }
+
+test copies {
+  "successors 1"                   => 2
+  "copies 1"                       => 1
+  "copies 4"                       => 4
+  "copies 6\nbits 4\nsuccessors 5" => 6
+  "successors 5\ncopies 6"         => 6
+}
+
+test "copies has to be from 1 to one more than successors" {
+  (text, line) = each(
+    ("copies 0", 1),
+    ("copies", 1),
+    ("bits 4\ncopies 5", 2),
+    ("copies 3\nsuccessors 1\nstart 10", 1),
+    ("successors 1\ncopies 3", 2),
+  )
+  expect complaint(text) == "{line}: expected: copies N, from 1 to one more than successors"
+}
+
+expect complaint("start 1\ncopies 1") == "2: copies has to come before the commands"
