@@ -2,6 +2,7 @@
 part node_lookups
 
 import ./circle { Circle, Id, is_between, is_up_to }
+import ./directory { Directory }
 import ./outbox { Outbox, Pending, max_sends }
 import ./protocol { Action, Event, Lookup, Note, Purpose, Reply, Request, Serial, Ticket }
 import ./routing { decide, gets_closer }
@@ -41,6 +42,7 @@ pub type Node {
   probing: Set<Id> = Set(),
   asked: Map<Ticket, Asked> = Map(),
   seen: Seen = Seen {},
+  pub readonly directory: Directory,
   pub readonly outbox: Outbox,
 }
   claim @outbox.node == @successors.node
@@ -55,7 +57,8 @@ pub fn Node.new(settings: Settings, id: Id, life: Int, contact: Id?) -> Node {
 
   var outbox = Outbox.new(id, life)
   outbox.set_timer(0s, :round)
-  Node { successors, shortcuts: Shortcuts.new(settings.circle, id), contact, outbox }
+  shortcuts = Shortcuts.new(settings.circle, id)
+  Node { successors, shortcuts, contact, directory: Directory.new(id, settings.copies), outbox }
 }
 
 pub fn Node.id(self) -> Id { @successors.node }
@@ -189,8 +192,9 @@ pub fn Node.handle(edit self, event: Event) {
 
   match event {
     :message(from, :request(serial, request)) => @on_request(from, serial, request)
-    :message(from, :reply(serial, reply)) => if @outbox.accept_reply(from, serial, reply) {
-      @on_reply(from, reply)
+    :message(from, :reply(serial, reply)) => {
+      request = @outbox.accept_reply(from, serial, reply) else return
+      @on_reply(from, request, reply)
     }
     :timer(:round) => @on_round()
     :timer(:reply_due(serial)) => if @outbox.on_reply_due(serial) is some(ignored) {
@@ -198,6 +202,23 @@ pub fn Node.handle(edit self, event: Event) {
     }
     :timer(:answer_due(ticket)) => @on_answer_due(ticket)
     :look_up(key, ticket) => @attempt(ticket, Asked { key })
+    :order(owner, order, ticket) => @directory.on_order(owner, order, ticket)
+  }
+
+  @do_chores()
+}
+
+fn Node.do_chores(edit self) {
+  claim @outbox.follows(old @outbox, none)
+  claim every truth: Truth {
+    if (old self).agrees_with(truth) { @agrees_with(truth) }
+  }
+
+  while @directory.next_chore(@successors.list) is some(chore) {
+    match chore {
+      :ask(peer, errand) => @outbox.request(peer, :errand(errand))
+      :tell(ticket, ending) => @outbox.note(ticket, :ended(ending))
+    }
   }
 }
 
@@ -273,12 +294,16 @@ fn Node.on_request(edit self, from: Id, serial: Serial, request: Request) {
       @outbox.reply(from, serial, :received)
       @on_progress(ticket)
     }
+    :errand(errand) => {
+      receipt = @directory.serve(errand, @successors.list)
+      @outbox.reply(from, serial, :receipt(receipt))
+    }
   }
 
-  @notice(from)
+  if not request.is_for_entries() { @notice(from) }
 }
 
-fn Node.on_reply(edit self, from: Id, reply: Reply) {
+fn Node.on_reply(edit self, from: Id, request: Request, reply: Reply) {
   match reply {
     :neighbors(predecessor, theirs) => {
       @probing.swap_remove(from)
@@ -286,6 +311,9 @@ fn Node.on_reply(edit self, from: Id, reply: Reply) {
       if predecessor is some(peer) { @consider(peer) }
     }
     :received => @notice(from)
+    :receipt(receipt) => if request is :errand(errand) {
+      @directory.on_receipt(from, errand, receipt)
+    }
   }
 }
 
@@ -297,7 +325,7 @@ fn Node.on_silence(edit self, ignored: Pending) {
     }
   }
 
-  @shortcuts.forget(ignored.to)
+  if not ignored.request.is_for_entries() { @shortcuts.forget(ignored.to) }
   match ignored.request {
     :probe => {
       @probing.swap_remove(ignored.to)
@@ -309,6 +337,7 @@ fn Node.on_silence(edit self, ignored: Pending) {
     :begin(_) | :progress(_) => {}
     :forward(lookup) => @on_hop_ignored(lookup, ignored)
     :answer(lookup, _) => @note(lookup, :answer_ignored(ignored.to))
+    :errand(errand) => @directory.on_receipt(ignored.to, errand, none)
   }
 }
 

@@ -121,14 +121,14 @@ pub spec fn Outbox.is_probing(self, peer: Id, serial: Serial) -> Bool {
   @pending.get(serial) is some(pending) and pending.to == peer and pending.request is :probe
 }
 
-// Returns false for a reply that's a duplicate, too late, or to something that was never asked.
-pub fn Outbox.accept_reply(edit self, from: Id, serial: Serial, reply: Reply) -> Bool {
+// Returns what was asked, or none for a reply that's a duplicate, too late, or to something that
+// was never asked.
+pub fn Outbox.accept_reply(edit self, from: Id, serial: Serial, reply: Reply) -> Request? {
   claim @follows(old self, none)
 
-  pending = @pending.get(serial) else return false
-  if pending.to != from or not reply.fits(pending.request) { return false }
-  @pending.swap_remove(serial)
-  true
+  pending = try @pending.get(serial)
+  if pending.to != from or not reply.fits(pending.request) { return none }
+  @pending.swap_remove(serial)?.request
 }
 
 // Sends the request again if it's still unanswered, or returns it once it's time to give up.

@@ -16,20 +16,20 @@ test "a request is sent six times, and then given up" {
   }
 
   expect outbox.take_actions().is_empty()
-  expect not outbox.accept_reply(7, first, neighbors)
+  expect outbox.accept_reply(7, first, neighbors) is none
 }
 
 test "a reply counts once, and ends the resending" {
   var outbox = probing_7()
   _ = outbox.take_actions()
-  expect outbox.accept_reply(7, first, neighbors)
-  expect not outbox.accept_reply(7, first, neighbors)
+  expect outbox.accept_reply(7, first, neighbors) == :probe
+  expect outbox.accept_reply(7, first, neighbors) is none
   expect outbox.on_reply_due(first) is none
   expect outbox.take_actions().is_empty()
 }
 
 test "a reply from another peer, or to an earlier life, doesn't count" {
   var outbox = probing_7()
-  expect not outbox.accept_reply(8, first, neighbors)
-  expect not outbox.accept_reply(7, Serial { life: 0, count: 1 }, neighbors)
+  expect outbox.accept_reply(8, first, neighbors) is none
+  expect outbox.accept_reply(7, Serial { life: 0, count: 1 }, neighbors) is none
 }

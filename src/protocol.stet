@@ -2,12 +2,13 @@
 // runs it delivers its events and carries out its actions.
 import ./circle { Id }
 import ./routing { Decision }
+import ./store { Entry }
 
 // Tells a node's requests apart. `life` differs each time that an identifier is started, so that a
 // reply to a node that crashed means nothing to its replacement.
 pub data Serial { life: Int, count: Int }
 
-// Tells apart the lookups that users ask for.
+// Tells apart the lookups and orders that users ask for.
 pub type Ticket = Int
 
 pub type Purpose =
@@ -26,19 +27,36 @@ pub data Lookup {
   offers: Int = 0,  // How many peers it's been handed to, whether they took it or not.
 }
 
+// What a user wants of a key's owner, and how that ends.
+pub type Order = put(Entry)
+pub type Ending = stored(on: List<Id>) | owner_silent
+
+// A message is copied each time that it's sent, so the copies share their entries.
+pub type Batch = Frozen<List<Entry>>
+
+// What one node's directory asks of another's, and the reply.
+pub type Errand = store(handover: Int, Batch)
+pub type Receipt = stored(successors: List<Id>)
+
 pub type Request =
   | probe                      // Asks for a peer's neighbors, and offers to be its predecessor.
   | begin(Lookup)              // Asks a peer to look a key up, from wherever that peer is.
   | forward(Lookup)            // Hands a lookup on.
   | answer(Lookup, owner: Id)  // Tells a lookup's origin what was found.
   | progress(Ticket)           // Tells it that the lookup is still on its way.
+  | errand(Errand)
 
-pub type Reply = neighbors(predecessor: Id?, successors: List<Id>) | received
+// Such a request, its reply and its silence never change a pointer. So a ring that's called
+// correct can't be relying on one, which a later put might make needless.
+pub fn Request.is_for_entries(self) -> Bool { self is :errand(_) }
+
+pub type Reply = neighbors(predecessor: Id?, successors: List<Id>) | received | receipt(Receipt)
 
 pub fn Reply.fits(self, request: Request) -> Bool {
   match self {
     :neighbors(_, _) => request is :probe
-    :received => request is not :probe
+    :received => request is not (:probe | :errand(_))
+    :receipt(_) => request is :errand(_)
   }
 }
 
@@ -46,9 +64,13 @@ pub type Message = request(Serial, Request) | reply(Serial, Reply)
 
 pub type Timer = round | reply_due(Serial) | answer_due(Ticket)
 
-pub type Event = message(from: Id, Message) | timer(Timer) | look_up(key: Id, Ticket)
+pub type Event =
+  | message(from: Id, Message)
+  | timer(Timer)
+  | look_up(key: Id, Ticket)
+  | order(owner: Id, Order, Ticket)
 
-// What a node says about its part in a user's lookup.
+// What a node says about its part in a user's lookup or order.
 pub type Note =
   | decided(Decision)
   | hop_ignored(by: Id)
@@ -57,5 +79,6 @@ pub type Note =
   | kept_waiting
   | found(owner: Id, hops: Int)
   | gave_up
+  | ended(Ending)
 
 pub type Action = send(to: Id, Message) | set_timer(after: Duration, Timer) | note(Ticket, Note)

@@ -1,25 +1,27 @@
-// Puts lookups and the state of the ring into words. Every line ends with a newline.
+// Puts lookups and the state of the ring into words. Every whole line ends with a newline.
 import unicode
 import ./audit { Gap }
 import ./circle { Circle, Id }
 import ./health { Health }
 import ./node { Node }
+import ./protocol { Ending }
 import ./routing { Decision, Pointer }
 import ./simulation { Outcome, Step, Trace }
 
 pub fn id_list(ids: [Id]) -> Text { ids.map(id => "{id}").join(" ") }
 
-// `owner` is the true owner at the lookup's end, if anyone is still alive.
-pub fn lookup(circle: Circle, key: Id, trace: Trace, owner: Id?) -> Text {
+// `owner` is the true owner at the lookup's end, if anyone is still alive. `began` is how long
+// the command had been running when the lookup began.
+pub fn lookup(circle: Circle, key: Id, trace: Trace, owner: Id?, began: Duration = 0s) -> Text {
   var text = ""
   for step in trace.steps {
-    if explain(circle, key, step) is some(words) { text.add(timed(step.after, words)) }
+    if explain(circle, key, step) is some(words) { text.add(timed(began + step.after, words)) }
   }
 
-  text + timed(trace.took, verdict(trace.outcome, owner))
+  text + timed(began + trace.took, verdict(trace.outcome, owner))
 }
 
-fn timed(after: Duration, words: Str) -> Text {
+pub fn timed(after: Duration, words: Str) -> Text {
   stamp = "+{after.ms()}ms"
   "  {stamp.pad_start(8)}  {words}\n"
 }
@@ -31,7 +33,7 @@ fn explain(circle: Circle, key: Id, step: Step) -> Text? {
     :answer_ignored(origin) => "{step.node} hears nothing from {origin} about its answer"
     :retried(attempt) => "{step.node} has had no answer, and begins attempt {attempt}"
     :kept_waiting => "{step.node} has heard that the lookup is still on its way, and waits on"
-    :found(_, _) | :gave_up => none  // The verdict tells these.
+    :found(_, _) | :gave_up | :ended(_) => none  // The verdict tells these.
   }
 }
 
@@ -70,6 +72,19 @@ fn verdict(outcome: Outcome, true_owner: Id?) -> Text {
     :gave_up => "FAILED: no attempt got an answer"
     :origin_crashed => "FAILED: the node that asked has crashed"
   }
+}
+
+// The last line of a put. `ending` is none if the node that asked has crashed.
+pub fn order(ending: Ending?) -> Text {
+  match ending {
+    some(:stored(holders)) => "stored on {id_list(holders)}"
+    some(:owner_silent) => "FAILED: no owner answered"
+    none => verdict(:origin_crashed, none)
+  }
+}
+
+pub fn silent_owner(origin: Id, owner: Id) -> Text {
+  "{origin} hears nothing from {owner}, and looks the key up again"
 }
 
 pub fn ring(health: Health) -> Text {

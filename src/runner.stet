@@ -2,10 +2,14 @@
 import ./circle { Id }
 import ./health
 import ./members { Members }
+import ./protocol { Order }
 import ./report { id_list }
 import ./routing { is_owner }
 import ./script { Command, Mistake, Script, ScriptError }
 import ./simulation { Simulation, end_of_time }
+
+// A put fails once this many of its lookups have named an owner that was silent.
+const max_silences = 4
 
 // Passes the output to `print` as it comes, and returns whether the ring ends up correct.
 pub fn run<E>(script: Script, seed: u64, print: fn(Str) fails E) -> Bool uses nothing {
@@ -46,6 +50,11 @@ fn perform(edit world: Simulation, command: Command) -> Text {
     }
     :crash(ids, after) => crash(edit world, ids, after)
     :look_up(key, origin) => look_up(edit world, key, origin)
+    :put(key, value, origin) => {
+      heading = stamped(world, "put {key} {value} from {origin}\n")
+      entry = world.ledger.stamp(key, value)
+      heading + ask_owner(edit world, key, origin, :put(entry))
+    }
     :wait(length) => {
       if world.now + length > end_of_time {
         fail Mistake { message: "the simulated clock ends after 10,000 years" }
@@ -111,6 +120,27 @@ fn look_up(edit world: Simulation, key: Id, origin: Id) -> Text {
   heading = stamped(world, "lookup {key} from {origin}\n")
   trace = world.look_up(origin, key)
   heading + report.lookup(world.settings.circle, key, trace, true_owner(world, key))
+}
+
+// Looks the key up from `origin`, which then takes the order to the owner that was named.
+fn ask_owner(edit world: Simulation, key: Id, origin: Id, order: Order) -> Text {
+  require_running(world, origin)
+  began = world.now
+  var text = "", silences = 0
+  loop {
+    elapsed = world.now - began
+    trace = world.look_up(origin, key)
+    text.add(report.lookup(world.settings.circle, key, trace, true_owner(world, key), elapsed))
+    :found(owner, _) = trace.outcome else return text
+
+    ending = world.order(origin, owner, order)
+    if ending == :owner_silent { silences += 1 }
+    if ending != :owner_silent or silences == max_silences {
+      return text + report.timed(world.now - began, report.order(ending))
+    }
+
+    text.add(report.timed(world.now - began, report.silent_owner(origin, owner)))
+  }
 }
 
 fn true_owner(world: Simulation, key: Id) -> Id? {

@@ -13,6 +13,7 @@ pub type Command =
   | join(List<Id>, contact: Id)
   | crash(List<Id>, after: Duration?)
   | look_up(key: Id, origin: Id)
+  | put(key: Id, value: Text, origin: Id)
   | wait(Duration)
   | settle(limit: Duration)
   | check
@@ -38,6 +39,7 @@ table Keyword | usage: Str {
   join        | "join NODE... via NODE"
   crash       | "crash NODE... [in TIME]"
   lookup      | "lookup KEY from NODE"
+  put         | "put KEY VALUE from NODE"
   wait        | "wait TIME"
   settle      | "settle [TIME]"
   check       | "check"
@@ -107,6 +109,8 @@ fn parse_command(circle: Circle, keyword: Keyword, arguments: [Str]) -> Command 
       :crash(parse_ids(circle, arguments[..count - 2]), parse_time(after))
     (:crash, [_, ..]) => :crash(parse_ids(circle, arguments), none)
     (:lookup, [key, "from", origin]) => :look_up(parse_id(circle, key), parse_id(circle, origin))
+    (:put, [key, value, "from", origin]) =>
+      :put(parse_id(circle, key), value, parse_id(circle, origin))
     (:wait, [length]) => :wait(parse_time(length))
     (:settle, []) => :settle(default_settle_limit)
     (:settle, [limit]) => :settle(parse_time(limit))

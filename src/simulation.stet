@@ -3,10 +3,11 @@
 part simulation_calm, simulation_serials, simulation_truth
 
 import ./circle { Id }
+import ./ledger { Ledger }
 import ./network { Delay, Network }
 import ./node { Node, Settings }
 import ./outbox { patience, resend_after, timer_count }
-import ./protocol { Action, Event, Message, Note, Serial, Ticket, Timer }
+import ./protocol { Action, Ending, Event, Message, Note, Order, Serial, Ticket, Timer }
 import ./routing { is_next, is_owner, owner_among }
 import ./truth { Ownership, Truth }
 
@@ -38,13 +39,20 @@ pub data Trace {
   ring_held: ProofOnly<Bool> = proof_only(false),
 }
 
-// The lookup that's being followed.
-data Watch { ticket: Ticket, began: Duration, steps: List<Step> = [], outcome: Outcome? = none }
+// The lookup or the order that's being followed.
+data Watch {
+  ticket: Ticket,
+  began: Duration,
+  steps: List<Step> = [],
+  outcome: Outcome? = none,
+  ending: Ending? = none,
+}
 
 pub type Simulation {
   pub readonly settings: Settings,
   pub readonly now: Duration = 0s,
   pub network: Network,
+  pub ledger: Ledger = Ledger.new(),
   running: Map<Id, Process> = Map(),
   lives: Int = 0,
   agenda: Heap<Scheduled> = Heap(),
@@ -236,13 +244,31 @@ pub fn Simulation.look_up(edit self, origin: Id, key: Id) -> Trace {
     @step()
   }
 
-  watch = @watch.take() else panic("only this function ends a watch")
+  watch = @watch.take() else panic("only the function that begins a watch ends it")
   Trace {
     steps: watch.steps,
     outcome: watch.outcome else :origin_crashed,
     took: @now - watch.began,
     ring_held: proof_only(ring_held),
   }
+}
+
+// Has `origin` take the order to `owner`, and runs everything until that has ended. Returns none if
+// `origin` crashes first.
+pub fn Simulation.order(edit self, origin: Id, owner: Id, order: Order) -> Ending? {
+  require @is_running(origin)
+  claim @keeps_promise_of(old self)
+
+  @tickets += 1
+  @watch = Watch { ticket: @tickets, began: @now }
+  @deliver(origin, :order(owner, order, @tickets))
+  while @is_running(origin) and @watch?.ending is none {
+    invariant @keeps_promise_of(old self)
+
+    @step()
+  }
+
+  @watch.take()?.ending
 }
 
 fn Simulation.record(edit self, node: Id, ticket: Ticket, note: Note) {
@@ -257,6 +283,7 @@ fn Simulation.record(edit self, node: Id, ticket: Ticket, note: Note) {
     watch.steps.push(Step { after: @now - watch.began, node, note })
     if note is :found(owner, hops) { watch.outcome = :found(owner, hops) }
     if note is :gave_up { watch.outcome = :gave_up }
+    if note is :ended(ending) { watch.ending = ending }
   }
 }
 

@@ -1,0 +1,62 @@
+// These tests run scripts that keep entries.
+
+data Run { is_correct: Bool, output: Text }
+
+fn run_script(text: Str) -> Run {
+  var output = ""
+  is_correct = run(script.parse(text), 1, piece => output.add(piece))
+  Run { is_correct, output }
+}
+
+const four_nodes = "delay 0ms 0ms\nstart 10\njoin 60 120 200 via 10\nwait 30100ms\n"
+
+// The lines that come after the heading of the last of these commands, up to the next heading.
+fn last_lines(commands: Str, settings: Str = "") -> List<Text> {
+  output = run_script("{settings}\n{four_nodes}{commands}\ncheck").output
+  blocks = output.split_text("\n[").list()
+  blocks[blocks.size - 2].lines()[1..].map(line => "{line.trim()}")
+}
+
+test "a put goes to the owner and then to its successor, each by a round trip" {
+  expect last_lines("delay 20ms 20ms\nput 100 ann from 10") == [
+    "+0ms  10 -> 60 by successor #1, distance to the key 90 -> 40",
+    "+20ms  60 names its successor 120, as 100 is in (60, 120]",
+    "+40ms  owner 120 after 1 hop: right",
+    "+120ms  stored on 120 200",
+  ]
+}
+
+fn last_line(settings: Str, commands: Str) -> Text { last_lines(commands, settings).last() else "" }
+
+test last_line {
+  "copies 1", "put 100 a from 60"                    => "+0ms  stored on 120"
+  "copies 4", "put 100 a from 60"                    => "+0ms  stored on 120 200 10 60"
+  "copies 9\nsuccessors 8", "put 250 a from 60"      => "+0ms  stored on 10 60 120 200"
+  "copies 4", "crash 10\nput 100 a from 60"          => "+1200ms  stored on 120 200 60"
+  "copies 4", "duplicate 100\nput 100 a from 60"     => "+0ms  stored on 120 200 10 60"
+  "", "loss 100\nput 120 a from 120"                 => "+1200ms  stored on 120"
+  "", "crash 200\ncrash 120 in 1s\nput 99 a from 60" => "+1200ms  stored on 120"
+  "", "crash 200\ncrash 60 in 1s\nput 99 a from 60"  => "+1000ms  FAILED: the node that asked has crashed"
+  "", "loss 100\njoin 5 via 10\nput 100 a from 5"    => "+75000ms  FAILED: no attempt got an answer"
+}
+
+test "a put looks its key up again while the owner is silent" {
+  expect last_lines("crash 120\nwait 1s\nput 100 ann from 60") == [
+    "+0ms  60 names its successor 120, as 100 is in (60, 120]",
+    "+0ms  owner 120 after 0 hops: WRONG, the first live node is 200",
+    "+1200ms  60 hears nothing from 120, and looks the key up again",
+    "+1200ms  60 names its successor 200, as 100 is in (60, 200]",
+    "+1200ms  owner 200 after 0 hops: right",
+    "+1200ms  stored on 200 10",
+  ]
+}
+
+test "the fourth silent owner fails a put" {
+  // Each time that 60 finds a new successor, that one crashes too.
+  lines = last_lines(
+    "join 130 140 150 via 10\nwait 30s\ncrash 120\ncrash 130 in 2300ms\ncrash 140 in 4700ms\n"
+      + "put 100 ann from 60"
+  )
+  expect lines.count(line => line.ends_with("and looks the key up again")) == 3
+  expect lines.last() == "+4800ms  FAILED: no owner answered"
+}
