@@ -59,7 +59,7 @@ once in ascending order need about 7 simulated minutes.
 
 ## Scripts
 Each line has one command, and `#` begins a comment. A time is written as `250ms`, `5s` or `2m`.
-Simulated time passes only during `wait`, `settle`, `lookup` and `put`.
+Simulated time passes only during `wait`, `settle`, `lookup`, `put` and `get`.
 
 | Command | What it does |
 |-|-|
@@ -71,6 +71,7 @@ Simulated time passes only during `wait`, `settle`, `lookup` and `put`.
 | `crash NODE... [in TIME]` | Stops nodes without warning. With `in`, that can be in the middle of a lookup. |
 | `lookup KEY from NODE` | Follows a lookup to its end, and says whether the answer is right. |
 | `put KEY VALUE from NODE` | Looks the key up, and stores one word on the owner and its next successors. |
+| `get KEY from NODE` | Looks the key up, asks the owner, and says whether it has the latest value. |
 | `wait TIME` | Lets the nodes work. |
 | `settle [TIME]` | Looks once a second until the ring is correct and every successor list and shortcut is right, or for TIME (2m), and then checks. |
 | `check` | Flags gaps and splits. Every script ends with a check. |

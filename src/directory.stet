@@ -5,7 +5,7 @@ import ./protocol { Batch, Ending, Errand, Order, Receipt, Ticket }
 import ./store { Copies, Entry, Store }
 
 // What the directory wants its node to do.
-pub type Chore = ask(peer: Id, Errand) | tell(Ticket, Ending)
+pub type Chore = ask(peer: Id, Errand) | tell(Ticket, Ending) | took(Entry)
 
 // Entries that are being handed to their owner, and then to the successors that it names.
 data Handover {
@@ -41,15 +41,20 @@ pub fn Directory.next_chore(edit self, successors: [Id]) -> Chore? {
 pub fn Directory.on_order(edit self, owner: Id, order: Order, ticket: Ticket) {
   match order {
     :put(entry) => @hand_over(owner, [entry], ticket)
+    :get(key) => @chores.push_back(:ask(owner, :fetch(key, ticket)))
   }
 }
 
 pub fn Directory.serve(edit self, errand: Errand, successors: [Id]) -> Receipt {
   match errand {
     :store(_, batch) => {
-      for entry in batch.value { _ = @store.accept(entry) }
+      for entry in batch.value {
+        if @store.accept(entry) { @chores.push_back(:took(entry)) }
+      }
+
       :stored(copy successors.first_items(@store.copies - 1))
     }
+    :fetch(key, _) => :fetched(@store.entries.get(key)?.value)
   }
 }
 
@@ -57,6 +62,15 @@ pub fn Directory.serve(edit self, errand: Errand, successors: [Id]) -> Receipt {
 pub fn Directory.on_receipt(edit self, peer: Id, errand: Errand, receipt: Receipt?) {
   match errand {
     :store(number, batch) => @on_stored(peer, number, batch, receipt)
+    :fetch(_, ticket) => {
+      ending: Ending = if receipt is some(:fetched(value)) {
+        :fetched(value)
+      } else {
+        :owner_silent
+      }
+
+      @chores.push_back(:tell(ticket, ending))
+    }
   }
 }
 

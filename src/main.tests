@@ -40,6 +40,7 @@ test "a command that can't be carried out stops the script" with scenarios {
     ("join 3 via 2", "node 2 isn't running"),
     ("lookup 1 from 2", "node 2 isn't running"),
     ("put 1 ann from 2", "node 2 isn't running"),
+    ("get 1 from 2", "node 2 isn't running"),
     ("join 1 via 1", "node 1 is already running"),
     ("wait 20000y", "the simulated clock ends after 10,000 years"),
   )

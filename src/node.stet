@@ -218,6 +218,7 @@ fn Node.do_chores(edit self) {
     match chore {
       :ask(peer, errand) => @outbox.request(peer, :errand(errand))
       :tell(ticket, ending) => @outbox.note(ticket, :ended(ending))
+      :took(entry) => @outbox.took(entry)
     }
   }
 }

@@ -4,6 +4,7 @@ part outbox_changes
 
 import ./circle { Id, is_between }
 import ./protocol { Action, Event, Note, Reply, Request, Serial, Ticket, Timer }
+import ./store { Entry }
 
 pub const max_sends = 6
 pub const resend_after = 200ms
@@ -66,6 +67,12 @@ pub fn Outbox.note(edit self, ticket: Ticket, note: Note) {
   claim @follows(old self, none)
 
   @actions.push(:note(ticket, note))
+}
+
+pub fn Outbox.took(edit self, take entry: Entry) {
+  claim @follows(old self, none)
+
+  @actions.push(:took(entry))
 }
 
 pub fn Outbox.new_serial(edit self) -> Serial {

@@ -28,15 +28,15 @@ pub data Lookup {
 }
 
 // What a user wants of a key's owner, and how that ends.
-pub type Order = put(Entry)
-pub type Ending = stored(on: List<Id>) | owner_silent
+pub type Order = put(Entry) | get(key: Id)
+pub type Ending = stored(on: List<Id>) | fetched(value: Text?) | owner_silent
 
 // A message is copied each time that it's sent, so the copies share their entries.
 pub type Batch = Frozen<List<Entry>>
 
 // What one node's directory asks of another's, and the reply.
-pub type Errand = store(handover: Int, Batch)
-pub type Receipt = stored(successors: List<Id>)
+pub type Errand = store(handover: Int, Batch) | fetch(key: Id, Ticket)
+pub type Receipt = stored(successors: List<Id>) | fetched(value: Text?)
 
 pub type Request =
   | probe                      // Asks for a peer's neighbors, and offers to be its predecessor.
@@ -81,4 +81,8 @@ pub type Note =
   | gave_up
   | ended(Ending)
 
-pub type Action = send(to: Id, Message) | set_timer(after: Duration, Timer) | note(Ticket, Note)
+pub type Action =
+  | send(to: Id, Message)
+  | set_timer(after: Duration, Timer)
+  | note(Ticket, Note)
+  | took(Entry)  // Says that the node now has this entry, for whoever is keeping score.

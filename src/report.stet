@@ -7,6 +7,7 @@ import ./node { Node }
 import ./protocol { Ending }
 import ./routing { Decision, Pointer }
 import ./simulation { Outcome, Step, Trace }
+import ./store { Entry }
 
 pub fn id_list(ids: [Id]) -> Text { ids.map(id => "{id}").join(" ") }
 
@@ -74,13 +75,20 @@ fn verdict(outcome: Outcome, true_owner: Id?) -> Text {
   }
 }
 
-// The last line of a put. `ending` is none if the node that asked has crashed.
-pub fn order(ending: Ending?) -> Text {
+// The last line of a put or a get. `ending` is none if the node that asked has crashed.
+pub fn order(owner: Id, ending: Ending?, latest: Entry?) -> Text {
   match ending {
     some(:stored(holders)) => "stored on {id_list(holders)}"
+    some(:fetched(value)) => "{owner} has {value else "no entry"}: {judge_value(value, latest)}"
     some(:owner_silent) => "FAILED: no owner answered"
     none => verdict(:origin_crashed, none)
   }
+}
+
+fn judge_value(value: Text?, latest: Entry?) -> Text {
+  if value == latest?.value { return "right" }
+  expected = latest else panic("a value that a node has was taken")
+  "WRONG, the latest is {expected.value}"
 }
 
 pub fn silent_owner(origin: Id, owner: Id) -> Text {

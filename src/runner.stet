@@ -8,7 +8,7 @@ import ./routing { is_owner }
 import ./script { Command, Mistake, Script, ScriptError }
 import ./simulation { Simulation, end_of_time }
 
-// A put fails once this many of its lookups have named an owner that was silent.
+// A put or a get fails once this many of its lookups have named an owner that was silent.
 const max_silences = 4
 
 // Passes the output to `print` as it comes, and returns whether the ring ends up correct.
@@ -54,6 +54,10 @@ fn perform(edit world: Simulation, command: Command) -> Text {
       heading = stamped(world, "put {key} {value} from {origin}\n")
       entry = world.ledger.stamp(key, value)
       heading + ask_owner(edit world, key, origin, :put(entry))
+    }
+    :get(key, origin) => {
+      heading = stamped(world, "get {key} from {origin}\n")
+      heading + ask_owner(edit world, key, origin, :get(key))
     }
     :wait(length) => {
       if world.now + length > end_of_time {
@@ -136,7 +140,8 @@ fn ask_owner(edit world: Simulation, key: Id, origin: Id, order: Order) -> Text 
     ending = world.order(origin, owner, order)
     if ending == :owner_silent { silences += 1 }
     if ending != :owner_silent or silences == max_silences {
-      return text + report.timed(world.now - began, report.order(ending))
+      words = report.order(owner, ending, world.ledger.latest.get(key))
+      return text + report.timed(world.now - began, words)
     }
 
     text.add(report.timed(world.now - began, report.silent_owner(origin, owner)))

@@ -60,3 +60,29 @@ test "the fourth silent owner fails a put" {
   expect lines.count(line => line.ends_with("and looks the key up again")) == 3
   expect lines.last() == "+4800ms  FAILED: no owner answered"
 }
+
+// 100 is put as ann first.
+fn got_after(commands: Str) -> Text {
+  last_line("", "put 100 ann from 60\n{commands}\nget 100 from 60")
+}
+
+test got_after {
+  ""                          => "+0ms  120 has ann: right"
+  "delay 20ms 20ms"           => "+40ms  120 has ann: right"
+  "put 100 bob from 10"       => "+0ms  120 has bob: right"
+  "crash 120"                 => "+2400ms  200 has ann: right"
+  "crash 120 200\nwait 30s"   => "+0ms  10 has no entry: WRONG, the latest is ann"
+  "crash 120\ncrash 60 in 1s" => "+1000ms  FAILED: the node that asked has crashed"
+  "partition 10\nwait 30s\nput 100 bob from 10" => "+0ms  120 has ann: WRONG, the latest is bob"
+}
+
+test "a put that no node has taken leaves no latest value" {
+  commands = "partition 60\ncrash 60 in 1s\nput 100 ann from 60\nwait 30s\nget 100 from 10"
+  expect last_line("", commands) == "+0ms  120 has no entry: right"
+}
+
+test "a put that failed is the latest once a node takes it" {
+  failed = "delay 500ms 500ms\ncrash 60 in 1ms\nput 120 ann from 60\ndelay 0ms 0ms\n"
+  expect last_line("", failed + "get 120 from 120") == "+0ms  120 has no entry: right"
+  expect last_line("", failed + "wait 499ms\nget 120 from 120") == "+0ms  120 has ann: right"
+}

@@ -14,6 +14,7 @@ pub type Command =
   | crash(List<Id>, after: Duration?)
   | look_up(key: Id, origin: Id)
   | put(key: Id, value: Text, origin: Id)
+  | get(key: Id, origin: Id)
   | wait(Duration)
   | settle(limit: Duration)
   | check
@@ -40,6 +41,7 @@ table Keyword | usage: Str {
   crash       | "crash NODE... [in TIME]"
   lookup      | "lookup KEY from NODE"
   put         | "put KEY VALUE from NODE"
+  get         | "get KEY from NODE"
   wait        | "wait TIME"
   settle      | "settle [TIME]"
   check       | "check"
@@ -111,6 +113,7 @@ fn parse_command(circle: Circle, keyword: Keyword, arguments: [Str]) -> Command 
     (:lookup, [key, "from", origin]) => :look_up(parse_id(circle, key), parse_id(circle, origin))
     (:put, [key, value, "from", origin]) =>
       :put(parse_id(circle, key), value, parse_id(circle, origin))
+    (:get, [key, "from", origin]) => :get(parse_id(circle, key), parse_id(circle, origin))
     (:wait, [length]) => :wait(parse_time(length))
     (:settle, []) => :settle(default_settle_limit)
     (:settle, [limit]) => :settle(parse_time(limit))

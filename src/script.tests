@@ -7,6 +7,7 @@ test command {
   "crash 1 in 30ms"  => :crash([1], 30ms)
   "lookup 9 from 1"  => :look_up(9, 1)
   "put 9 a from 1"   => :put(9, "a", 1)
+  "get 9 from 1"     => :get(9, 1)
   "wait 1m30s"       => :wait(90s)
   "settle"           => :settle(2m)
   "settle 5s"        => :settle(5s)
@@ -39,6 +40,7 @@ test complaint {
   "bits 4\nstart 16" => `2: "16" isn't an identifier from 0 to 15`
   "lookup -1 from 2" => `1: "-1" isn't an identifier from 0 to 255`
   "put 9 a b from 1" => "1: expected: put KEY VALUE from NODE"
+  "get 9 a from 1"   => "1: expected: get KEY from NODE"
   "join via 2"       => "1: expected: join NODE... via NODE"
   "crash 4 4"        => "1: 4 is listed twice"
   "partition"        => "1: expected: partition NODE..."

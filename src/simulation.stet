@@ -402,6 +402,7 @@ fn Simulation.carry_out(edit self, id: Id, actions: [Action]) {
       }
       :set_timer(after, timer) => @schedule(after, id, :alarm(@running[id].life, timer))
       :note(ticket, note) => @record(id, ticket, note)
+      :took(entry) => @ledger.on_taken(entry)
     }
   }
 }

@@ -40,7 +40,7 @@ spec fn Simulation.may_carry_out(self, id: Id, action: Action) -> Bool {
     :set_timer(after, :reply_due(serial)) =>
       after == resend_after and is_spent(@running, @lives, id, serial)
     :set_timer(after, _) => after >= 0s
-    :note(_, _) => true
+    :note(_, _) | :took(_) => true
   }
 }
 
