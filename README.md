@@ -73,9 +73,10 @@ Simulated time passes only during `wait`, `settle`, `lookup`, `put` and `get`.
 | `put KEY VALUE from NODE` | Looks the key up, and stores one word on the owner and its next successors. |
 | `get KEY from NODE` | Looks the key up, asks the owner, and says whether it has the latest value. |
 | `wait TIME` | Lets the nodes work. |
-| `settle [TIME]` | Looks once a second until the ring is correct and every successor list and shortcut is right, or for TIME (2m), and then checks. |
-| `check` | Flags gaps and splits. Every script ends with a check. |
+| `settle [TIME]` | Looks once a second until the ring is correct and no successor list, shortcut or entry is to repair, or for TIME (2m), and then checks. |
+| `check` | Flags gaps and splits, and counts the entries that are to repair or lost. Every script ends with a check. |
 | `show` | Prints each node's pointers. `+8:21` is the shortcut for 8 steps ahead. Repeats are left out. |
+| `entries` | Prints each key's latest value, and which nodes have it or an older one. |
 | `loss PERCENT`, `duplicate PERCENT` | Sets the chance for each message. Both begin at 0%. |
 | `delay SHORTEST LONGEST` | Sets how long messages take. It begins as `delay 10ms 50ms`. |
 | `partition NODE...`, `heal` | Cuts these nodes off from the rest, or mends every cut. |

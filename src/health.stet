@@ -1,5 +1,6 @@
-// Compares every node's pointers with what they should be.
+// Compares every node's pointers and entries with what they should be.
 import ./audit { Gap, Links }
+import ./census
 import ./circle { Id }
 import ./forecast
 import ./members { Members }
@@ -14,14 +15,16 @@ pub data Health {
   gaps: List<Gap>,
   stale_lists: Size,
   stale_shortcuts: Int,
+  entries_to_repair: Size = 0,
+  entries_lost: Size = 0,
 }
 
 // Lookups are right, and will be until there's new trouble. A split ring always has gaps as well.
 pub fn Health.is_correct(self) -> Bool { @gaps.is_empty() }
 
-// There's nothing left to repair.
+// There's nothing left to repair. A lost entry is past repairing.
 pub fn Health.is_settled(self) -> Bool {
-  @is_correct() and @stale_lists == 0 and @stale_shortcuts == 0
+  @is_correct() and @stale_lists == 0 and @stale_shortcuts == 0 and @entries_to_repair == 0
 }
 
 pub fn survey(simulation: Simulation) -> Health {
@@ -45,12 +48,15 @@ pub fn survey(simulation: Simulation) -> Health {
     gaps = at_risk.map(id => Gap.about_to_drop(id, members.next(id)))
   }
 
+  placements = census.placements(simulation, members)
   Health {
     size: members.ids.size,
     rings: audit.rings(links),
     gaps,
     stale_lists: members.ids.count(id => not has_right_list(members, simulation.node(id))),
     stale_shortcuts: members.ids.sum(id => count_stale_shortcuts(members, simulation.node(id))),
+    entries_to_repair: placements.count(placement => placement.is_to_repair()),
+    entries_lost: placements.count(placement => placement.is_lost()),
   }
 }
 

@@ -303,3 +303,11 @@ test "every node that goes on to drop its successor is flagged, and none that ri
     }
   }
 }
+
+test "an entry to repair keeps a ring from being settled, but not from being correct" {
+  var simulation = settled_ring([0, 8, 16, 24])
+  entry = simulation.ledger.stamp(5, "ann")
+  expect simulation.order(0, 16, :put(entry)) == :stored([16, 24])
+  found = survey(simulation)
+  expect found.entries_to_repair == 1 and found.is_correct() and not found.is_settled()
+}

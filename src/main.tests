@@ -325,3 +325,142 @@ test "a node isn't a ring of one while a newcomer is in touch with it" with scen
     expect stdout.contains("owner 250 after 0 hops: right\n")
   })
 }
+
+test "more copies than a successor list can hold are refused" with scenarios {
+  stderr = "ring: line 1: expected: copies N, from 1 to one more than successors\n"
+  with_tool(() => {
+    expect run_command("", input: "copies 3\nsuccessors 1\nstart 10\n")
+      == CommandResult { exit_code: 2, stderr }
+  })
+}
+
+fn expect_printed(script: Str, lines: Str) {
+  with_tool(() => {
+    expect run_command("", input: script) == CommandResult { stdout: "{lines}\n" }
+  })
+}
+
+test "entries are put, replaced and got" with scenarios {
+  script = """
+    delay 0ms 0ms
+    start 10
+    join 60 120 200 via 10
+    wait 30100ms
+    put 250 bob from 60
+    put 100 ann from 10
+    put 100 cy from 60
+    get 100 from 200
+    get 101 from 60
+    entries
+    """
+  printed = """
+    [0.000s] delay 0s 0s
+    [0.000s] start 10
+    [0.000s] join 60 120 200 via 10
+    [30.100s] put 250 bob from 60
+          +0ms  60 -> 200 by successor #2, distance to the key 190 -> 50
+          +0ms  200 names its successor 10, as 250 is in (200, 10]
+          +0ms  owner 10 after 1 hop: right
+          +0ms  stored on 10 60
+    [30.100s] put 100 ann from 10
+          +0ms  10 -> 60 by successor #1, distance to the key 90 -> 40
+          +0ms  60 names its successor 120, as 100 is in (60, 120]
+          +0ms  owner 120 after 1 hop: right
+          +0ms  stored on 120 200
+    [30.100s] put 100 cy from 60
+          +0ms  60 names its successor 120, as 100 is in (60, 120]
+          +0ms  owner 120 after 0 hops: right
+          +0ms  stored on 120 200
+    [30.100s] get 100 from 200
+          +0ms  200 -> 60 by successor #2, distance to the key 156 -> 40
+          +0ms  60 names its successor 120, as 100 is in (60, 120]
+          +0ms  owner 120 after 1 hop: right
+          +0ms  120 has cy: right
+    [30.100s] get 101 from 60
+          +0ms  60 names its successor 120, as 101 is in (60, 120]
+          +0ms  owner 120 after 0 hops: right
+          +0ms  120 has no entry: right
+    [30.100s] entries
+      100 = cy, on 120 200
+      250 = bob, on 10 60
+    [30.100s] end: the ring of 4 nodes is correct
+    """
+  expect_printed(script, printed)
+}
+
+test "an entry is lost with both its holders" with scenarios {
+  script = """
+    delay 0ms 0ms
+    start 10
+    join 60 120 200 via 10
+    wait 30100ms
+    put 100 ann from 60
+    put 250 bob from 200
+    crash 120 200
+    wait 30s
+    entries
+    get 100 from 60
+    settle
+    """
+  printed = """
+    [0.000s] delay 0s 0s
+    [0.000s] start 10
+    [0.000s] join 60 120 200 via 10
+    [30.100s] put 100 ann from 60
+          +0ms  60 names its successor 120, as 100 is in (60, 120]
+          +0ms  owner 120 after 0 hops: right
+          +0ms  stored on 120 200
+    [30.100s] put 250 bob from 200
+          +0ms  200 names its successor 10, as 250 is in (200, 10]
+          +0ms  owner 10 after 0 hops: right
+          +0ms  stored on 10 60
+    [30.100s] crash 120 200
+    [60.100s] entries
+      100 = ann, LOST
+      250 = bob, on 10 60
+    [60.100s] get 100 from 60
+          +0ms  60 names its successor 10, as 100 is in (60, 10]
+          +0ms  owner 10 after 0 hops: right
+          +0ms  10 has no entry: WRONG, the latest is ann
+    [60.100s] settled after 0s: the ring of 2 nodes is correct
+      ENTRIES: 0 to repair, 1 lost
+    """
+  expect_printed(script, printed)
+}
+
+test "a node needs no network to reach itself, and comes back empty" with scenarios {
+  script = """
+    loss 100%
+    start 10
+    entries
+    put 5 ann from 10
+    get 5 from 10
+    wait 30s
+    check
+    crash 10
+    start 10
+    wait 30s
+    entries
+    """
+  printed = """
+    [0.000s] loss 100%
+    [0.000s] start 10
+    [0.000s] entries
+    [0.000s] put 5 ann from 10
+          +0ms  10 names itself, as it's in touch with no other node
+          +0ms  owner 10 after 0 hops: right
+          +0ms  stored on 10
+    [0.000s] get 5 from 10
+          +0ms  10 names itself, as it's in touch with no other node
+          +0ms  owner 10 after 0 hops: right
+          +0ms  10 has ann: right
+    [30.000s] check: the ring of 1 node is correct
+    [30.000s] crash 10
+    [30.000s] start 10
+    [60.000s] entries
+      5 = ann, LOST
+    [60.000s] end: the ring of 1 node is correct
+      ENTRIES: 0 to repair, 1 lost
+    """
+  expect_printed(script, printed)
+}

@@ -1,6 +1,7 @@
 // The true membership of the overlay, which no node knows. Their work is judged against it.
 import ./circle { Id }
 import ./routing { is_next, is_owner }
+import ./store { Copies }
 
 pub type Members { pub readonly ids: List<Id> }
   claim every i in 0..@ids.size {
@@ -31,4 +32,10 @@ pub fn Members.next(self, node: Id) -> Id {
 
   at = @ids.partition_point(id => id <= node)
   if at == @ids.size { @ids[0] } else { @ids[at] }
+}
+
+// The first `count` members at or after the key, or all of them if there are fewer.
+pub fn Members.holders(self, key: Id, count: Copies) -> List<Id> {
+  first = @ids.partition_point(id => id < key)
+  List.filled_by(min(count, @ids.size), at => @ids[(first + at) % @ids.size])
 }

@@ -1,6 +1,7 @@
-// Puts lookups and the state of the ring into words. Every whole line ends with a newline.
+// Puts lookups, entries and the state of the ring into words. Every whole line ends with a newline.
 import unicode
 import ./audit { Gap }
+import ./census { Placement }
 import ./circle { Circle, Id }
 import ./health { Health }
 import ./node { Node }
@@ -95,7 +96,19 @@ pub fn silent_owner(origin: Id, owner: Id) -> Text {
   "{origin} hears nothing from {owner}, and looks the key up again"
 }
 
-pub fn ring(health: Health) -> Text {
+pub fn placement(found: Placement) -> Text {
+  on: Text = if found.is_lost() { "LOST" } else { "on {id_list(found.on)}" }
+  older: Text = if found.older_on.is_empty() { "" } else { ", older on {id_list(found.older_on)}" }
+  "  {found.latest.key} = {found.latest.value}, {on}{older}\n"
+}
+
+// All that a check says.
+pub fn check(health: Health) -> Text {
+  if health.entries_to_repair == 0 and health.entries_lost == 0 { return ring(health) }
+  ring(health) + "  ENTRIES: {health.entries_to_repair} to repair, {health.entries_lost} lost\n"
+}
+
+fn ring(health: Health) -> Text {
   if health.size == 0 { return "no nodes are running\n" }
   state = if health.is_correct() { "correct" } else { "BROKEN" }
   var text = "the ring of {health.size.with_noun("node", "nodes")} is {state}{staleness(health)}\n"

@@ -1,4 +1,5 @@
 // Carries out a script's commands on a simulation.
+import ./census
 import ./circle { Id }
 import ./health
 import ./members { Members }
@@ -72,6 +73,10 @@ fn perform(edit world: Simulation, command: Command) -> Text {
     :show => {
       rows = world.live_ids().map(id => report.pointer_row(world.node(id)))
       stamped(world, "show\n{report.pointer_table(rows)}")
+    }
+    :entries => {
+      placements = census.placements(world, Members.new(world.live_ids()))
+      stamped(world, "entries\n" + placements.map(found => report.placement(found)).join(""))
     }
     :loss(chance) => {
       world.network.loss = chance
@@ -165,9 +170,9 @@ fn settle(edit world: Simulation, limit: Duration) -> Text {
   began = world.now
   found = health.settle(edit world, limit)
   outcome = if found.is_settled() { "settled" } else { "not settled" }
-  stamped(world, "{outcome} after {world.now - began}: {report.ring(found)}")
+  stamped(world, "{outcome} after {world.now - began}: {report.check(found)}")
 }
 
 fn check(world: Simulation, label: Str) -> Text {
-  stamped(world, "{label}: {report.ring(health.survey(world))}")
+  stamped(world, "{label}: {report.check(health.survey(world))}")
 }

@@ -86,3 +86,27 @@ test "a put that failed is the latest once a node takes it" {
   expect last_line("", failed + "get 120 from 120") == "+0ms  120 has no entry: right"
   expect last_line("", failed + "wait 499ms\nget 120 from 120") == "+0ms  120 has ann: right"
 }
+
+// 100 is put as ann first, and 10 is then cut off as a ring of one.
+fn entries_after(commands: Str) -> List<Text> {
+  last_lines("put 100 ann from 60\npartition 10\nwait 30s\n{commands}\nentries")
+}
+
+test entries_after {
+  "put 61 bob from 60"            => ["61 = bob, on 120 200", "100 = ann, on 120 200"]
+  "put 100 bob from 10"           => ["100 = bob, on 10, older on 120 200"]
+  "put 100 bob from 10\ncrash 10" => ["100 = bob, LOST, older on 120 200"]
+  "crash 120 200"                 => ["100 = ann, LOST"]
+  "put 100 ann from 10\ncrash 10" => ["100 = ann, on 120 200"]
+}
+
+test "a word that's put again after another is a later value, but as right an answer" {
+  puts = "put 100 bob from 10\nput 100 ann from 10"
+  expect entries_after(puts) == ["100 = ann, on 10, older on 120 200"]
+  expect got_after("partition 10\nwait 30s\n{puts}") == "+0ms  120 has ann: right"
+}
+
+test "a check counts the entries that are lost, even when no node is left" {
+  expect run_script("start 1\nput 5 ann from 1\ncrash 1\nsettle").output
+    .ends_with("settled after 0s: no nodes are running\n  ENTRIES: 0 to repair, 1 lost\n")
+}

@@ -19,6 +19,7 @@ pub type Command =
   | settle(limit: Duration)
   | check
   | show
+  | entries
   | loss(Percent)
   | duplicate(Percent)
   | delay(Delay)
@@ -46,6 +47,7 @@ table Keyword | usage: Str {
   settle      | "settle [TIME]"
   check       | "check"
   show        | "show"
+  entries     | "entries"
   loss        | "loss PERCENT, from 0% to 100%"
   duplicate   | "duplicate PERCENT, from 0% to 100%"
   delay       | "delay SHORTEST LONGEST"
@@ -119,6 +121,7 @@ fn parse_command(circle: Circle, keyword: Keyword, arguments: [Str]) -> Command 
     (:settle, [limit]) => :settle(parse_time(limit))
     (:check, []) => :check
     (:show, []) => :show
+    (:entries, []) => :entries
     (:loss, [chance]) => :loss(parse_percent(chance) else fail keyword.misused())
     (:duplicate, [chance]) => :duplicate(parse_percent(chance) else fail keyword.misused())
     (:delay, [shortest, longest]) => :delay(parse_delay(shortest, longest))

@@ -13,6 +13,7 @@ test command {
   "settle 5s"        => :settle(5s)
   "check"            => :check
   "show"             => :show
+  "entries"          => :entries
   "loss 20%"         => :loss(20)
   "duplicate 100"    => :duplicate(100)
   "delay 0ms 1s"     => :delay(Delay { shortest: 0s, longest: 1s })
