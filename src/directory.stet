@@ -1,15 +1,22 @@
 // A node's part in keeping the directory's entries. It's told the node's pointers, but has no way
 // to change them.
-import ./circle { Id }
+//
+// Repair is a put that's done again. Each round, an owner hands its entries to its successors. Any
+// other copy that nobody has handed to its node lately is a stray: either it's surplus, or the
+// owner lacks it. The node looks that key up, and hands the entry to the owner that's named.
+import ./circle { Id, is_up_to }
 import ./protocol { Batch, Ending, Errand, Order, Receipt, Ticket }
 import ./store { Copies, Entry, Store }
+
+// How many rounds an entry may go without being handed to its node, before it's a stray.
+const stray_after = 3
 
 // What the directory wants its node to do.
 pub type Chore = ask(peer: Id, Errand) | tell(Ticket, Ending) | took(Entry)
 
 // Entries that are being handed to their owner, and then to the successors that it names.
 data Handover {
-  ticket: Ticket,
+  ticket: Ticket?,    // This is none for repair.
   holders: List<Id>,  // Those that have been asked, beginning with the owner.
   confirmed: Set<Id> = Set(),
   silent: Set<Id> = Set(),
@@ -17,6 +24,7 @@ data Handover {
 
 pub type Directory {
   pub readonly store: Store,
+  rounds_left: Map<Id, Int> = Map(),  // Until each key's entry is a stray.
   handovers: Map<Int, Handover> = Map(),
   handover_count: Int = 0,
   chores: Deque<Chore> = Deque(),
@@ -45,11 +53,40 @@ pub fn Directory.on_order(edit self, owner: Id, order: Order, ticket: Ticket) {
   }
 }
 
+// The node takes itself for the owner of the keys from just after `owned_after` up to its own
+// identifier. Returns the keys that it should look up.
+pub fn Directory.on_round(edit self, owned_after: Id?) -> List<Id> {
+  for _, edit left in @rounds_left { left -= 1 }
+  @rounds_left.retain((_, left) => left > 0)
+
+  var owned = List<Entry>(), strays = List<Id>()
+  for key, entry in @store.entries {
+    if owned_after is some(start) and is_up_to(start, key, @store.node) {
+      owned.push(entry)
+    } else if not @rounds_left.has(key) {
+      @rounds_left[key] = stray_after
+      strays.push(key)
+    }
+  }
+
+  if not owned.is_empty() { @hand_over(@store.node, owned, none) }
+  strays
+}
+
+// The lookup of a stray's key has named `owner`.
+pub fn Directory.on_found(edit self, key: Id, owner: Id) {
+  entry = @store.entries.get(key) else return
+  @hand_over(owner, [entry], none)
+}
+
 pub fn Directory.serve(edit self, errand: Errand, successors: [Id]) -> Receipt {
   match errand {
     :store(_, batch) => {
       for entry in batch.value {
         if @store.accept(entry) { @chores.push_back(:took(entry)) }
+
+        // A node that's handed an earlier value has to go on and pass its own to the owner.
+        if entry.version == @store.highest(entry.key) { @rounds_left[entry.key] = stray_after }
       }
 
       :stored(copy successors.first_items(@store.copies - 1))
@@ -74,7 +111,7 @@ pub fn Directory.on_receipt(edit self, peer: Id, errand: Errand, receipt: Receip
   }
 }
 
-fn Directory.hand_over(edit self, owner: Id, take entries: List<Entry>, ticket: Ticket) {
+fn Directory.hand_over(edit self, owner: Id, take entries: List<Entry>, ticket: Ticket?) {
   @handover_count += 1
   @handovers[@handover_count] = Handover { ticket, holders: [owner] }
   @chores.push_back(:ask(owner, :store(@handover_count, Frozen.of(entries))))
@@ -93,8 +130,13 @@ fn Directory.on_stored(edit self, peer: Id, number: Int, batch: Batch, receipt: 
   }
 
   if handover.confirmed.size + handover.silent.size < handover.holders.size { return }
-  stored_on = handover.holders.filter(holder => handover.confirmed.has(holder))
-  ending: Ending = if stored_on.is_empty() { :owner_silent } else { :stored(stored_on) }
-  @chores.push_back(:tell(handover.ticket, ending))
+  if handover.ticket is some(ticket) {
+    stored_on = handover.holders.filter(holder => handover.confirmed.has(holder))
+    ending: Ending = if stored_on.is_empty() { :owner_silent } else { :stored(stored_on) }
+    @chores.push_back(:tell(ticket, ending))
+  } else {
+    for entry in batch.value { @store.release(entry, handover.confirmed) }
+  }
+
   @handovers.swap_remove(number)
 }

@@ -464,3 +464,158 @@ test "a node needs no network to reach itself, and comes back empty" with scenar
     """
   expect_printed(script, printed)
 }
+
+test "a newcomer receives what it should hold, and a surplus copy goes" with scenarios {
+  script = """
+    copies 3
+    successors 2
+    delay 0ms 0ms
+    start 10
+    join 60 120 200 via 10
+    wait 30100ms
+    put 100 ann from 60
+    join 110 via 10
+    wait 30s
+    entries
+    get 100 from 60
+    settle
+    """
+  printed = """
+    [0.000s] delay 0s 0s
+    [0.000s] start 10
+    [0.000s] join 60 120 200 via 10
+    [30.100s] put 100 ann from 60
+          +0ms  60 names its successor 120, as 100 is in (60, 120]
+          +0ms  owner 120 after 0 hops: right
+          +0ms  stored on 120 200 10
+    [30.100s] join 110 via 10
+    [60.100s] entries
+      100 = ann, on 110 120 200
+    [60.100s] get 100 from 60
+          +0ms  60 names its successor 110, as 100 is in (60, 110]
+          +0ms  owner 110 after 0 hops: right
+          +0ms  110 has ann: right
+    [60.100s] settled after 0s: the ring of 5 nodes is correct
+    """
+  expect_printed(script, printed)
+}
+
+test "a get outlasts a crashed owner, whose copy is replaced" with scenarios {
+  script = """
+    delay 0ms 0ms
+    start 10
+    join 60 120 200 via 10
+    wait 30100ms
+    put 100 ann from 60
+    crash 120
+    check
+    get 100 from 60
+    wait 30s
+    entries
+    """
+  printed = """
+    [0.000s] delay 0s 0s
+    [0.000s] start 10
+    [0.000s] join 60 120 200 via 10
+    [30.100s] put 100 ann from 60
+          +0ms  60 names its successor 120, as 100 is in (60, 120]
+          +0ms  owner 120 after 0 hops: right
+          +0ms  stored on 120 200
+    [30.100s] crash 120
+    [30.100s] check: the ring of 3 nodes is BROKEN, with 3 successor lists and 8 shortcuts to repair
+      GAP: 60 points to 120, which has crashed
+      ENTRIES: 1 to repair, 0 lost
+    [30.100s] get 100 from 60
+          +0ms  60 names its successor 120, as 100 is in (60, 120]
+          +0ms  owner 120 after 0 hops: WRONG, the first live node is 200
+       +1200ms  60 hears nothing from 120, and looks the key up again
+       +1200ms  60 names its successor 120, as 100 is in (60, 120]
+       +1200ms  owner 120 after 0 hops: WRONG, the first live node is 200
+       +2400ms  60 hears nothing from 120, and looks the key up again
+       +2400ms  60 names its successor 200, as 100 is in (60, 200]
+       +2400ms  owner 200 after 0 hops: right
+       +2400ms  200 has ann: right
+    [62.500s] entries
+      100 = ann, on 200 10
+    [62.500s] end: the ring of 3 nodes is correct
+    """
+  expect_printed(script, printed)
+}
+
+test "the later put wins when a split heals" with scenarios {
+  script = """
+    delay 0ms 0ms
+    start 10
+    join 60 120 200 via 10
+    wait 30100ms
+    partition 10 60
+    wait 30s
+    put 100 ann from 200
+    put 100 bob from 60
+    entries
+    get 100 from 200
+    heal
+    wait 60s
+    entries
+    get 100 from 60
+    """
+  printed = """
+    [0.000s] delay 0s 0s
+    [0.000s] start 10
+    [0.000s] join 60 120 200 via 10
+    [30.100s] partition 10 60
+    [60.100s] put 100 ann from 200
+          +0ms  200 names its successor 120, as 100 is in (200, 120]
+          +0ms  owner 120 after 0 hops: right
+          +0ms  stored on 120 200
+    [60.100s] put 100 bob from 60
+          +0ms  60 names its successor 10, as 100 is in (60, 10]
+          +0ms  owner 10 after 0 hops: WRONG, the first live node is 120
+          +0ms  stored on 10 60
+    [60.100s] entries
+      100 = bob, on 10 60, older on 120 200
+    [60.100s] get 100 from 200
+          +0ms  200 names its successor 120, as 100 is in (200, 120]
+          +0ms  owner 120 after 0 hops: right
+          +0ms  120 has ann: WRONG, the latest is bob
+    [60.100s] heal
+    [120.100s] entries
+      100 = bob, on 120 200
+    [120.100s] get 100 from 60
+          +0ms  60 names its successor 120, as 100 is in (60, 120]
+          +0ms  owner 120 after 0 hops: right
+          +0ms  120 has bob: right
+    [120.100s] end: the ring of 4 nodes is correct
+    """
+  expect_printed(script, printed)
+}
+
+test "a silent successor is left out of a put, and replaced" with scenarios {
+  script = """
+    delay 0ms 0ms
+    start 10
+    join 60 120 200 via 10
+    wait 30100ms
+    crash 200
+    put 100 ann from 60
+    entries
+    wait 30s
+    entries
+    """
+  printed = """
+    [0.000s] delay 0s 0s
+    [0.000s] start 10
+    [0.000s] join 60 120 200 via 10
+    [30.100s] crash 200
+    [30.100s] put 100 ann from 60
+          +0ms  60 names its successor 120, as 100 is in (60, 120]
+          +0ms  owner 120 after 0 hops: right
+       +1200ms  stored on 120
+    [31.300s] entries
+      100 = ann, on 120
+    [61.300s] entries
+      100 = ann, on 120 10
+    [61.300s] end: the ring of 3 nodes is correct
+    """
+  expect_printed(script, printed)
+}

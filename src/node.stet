@@ -243,6 +243,7 @@ fn Node.on_round(edit self) {
 
   @refresh_shortcut()
   if @rounds % place_period == 0 { @check_place() }
+  @repair_entries()
 }
 
 fn Node.probe_all_known(edit self) {
@@ -311,7 +312,7 @@ fn Node.on_reply(edit self, from: Id, request: Request, reply: Reply) {
       @successors.on_answer(from, theirs)
       if predecessor is some(peer) { @consider(peer) }
     }
-    :received => @notice(from)
+    :received => if not request.is_for_entries() { @notice(from) }
     :receipt(receipt) => if request is :errand(errand) {
       @directory.on_receipt(from, errand, receipt)
     }

@@ -62,6 +62,20 @@ fn Node.refresh_shortcut(edit self) {
   @route(lookup, [])
 }
 
+// If one of these lookups is lost, the entry is soon a stray again.
+fn Node.repair_entries(edit self) {
+  claim @outbox.follows(old @outbox, none)
+  claim every truth: Truth {
+    if (old self).is_reliable(truth) { @agrees_with(truth) }
+  }
+
+  owned_after = if @successors.standing is :alone { @id() } else { @predecessor }
+  for key in @directory.on_round(owned_after) {
+    lookup = @new_lookup(key, :repair)
+    @route(lookup, [])
+  }
+}
+
 // The lookup ends at the node that `guide`'s ring has before this one. That node names a successor
 // for this one, and hears of it by doing so.
 fn Node.find_place(edit self, guide: Id) {
@@ -152,6 +166,7 @@ fn Node.on_found(edit self, lookup: Lookup, owner: Id) {
     }
     :shortcut(power) => @shortcuts.on_found(power, owner)
     :place => @consider(owner)
+    :repair => @directory.on_found(lookup.key, owner)
   }
 }
 

@@ -14,7 +14,8 @@ pub type Ticket = Int
 pub type Purpose =
   | user(Ticket)
   | shortcut(power: Size)
-  | place  // The origin is finding where it belongs, by looking up its own identifier.
+  | place   // The origin is finding where it belongs, by looking up its own identifier.
+  | repair  // The origin is finding where an entry that it has belongs.
 
 // One attempt to find a key's owner. It's passed from node to node, and the one that can name the
 // owner tells the origin.
@@ -48,7 +49,13 @@ pub type Request =
 
 // Such a request, its reply and its silence never change a pointer. So a ring that's called
 // correct can't be relying on one, which a later put might make needless.
-pub fn Request.is_for_entries(self) -> Bool { self is :errand(_) }
+pub fn Request.is_for_entries(self) -> Bool {
+  match self {
+    :errand(_) => true
+    :begin(lookup) | :forward(lookup) | :answer(lookup, _) => lookup.purpose is :repair
+    :probe | :progress(_) => false
+  }
+}
 
 pub type Reply = neighbors(predecessor: Id?, successors: List<Id>) | received | receipt(Receipt)
 
