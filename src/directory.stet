@@ -4,7 +4,7 @@
 // Repair is a put that's done again. Each round, an owner hands its entries to its successors. Any
 // other copy that nobody has handed to its node lately is a stray: either it's surplus, or the
 // owner lacks it. The node looks that key up, and hands the entry to the owner that's named.
-import ./circle { Id, is_up_to }
+import ./circle { Id, clockwise_rank, is_up_to }
 import ./protocol { Batch, Ending, Errand, Order, Receipt, Ticket }
 import ./store { Copies, Entry, Store }
 
@@ -25,6 +25,7 @@ data Handover {
 pub type Directory {
   pub readonly store: Store,
   rounds_left: Map<Id, Int> = Map(),  // Until each key's entry is a stray.
+  answers: Size = 0,  // How many lookups of strays have been answered in this round.
   handovers: Map<Int, Handover> = Map(),
   handover_count: Int = 0,
   chores: Deque<Chore> = Deque(),
@@ -64,19 +65,38 @@ pub fn Directory.on_round(edit self, owned_after: Id?) -> List<Id> {
     if owned_after is some(start) and is_up_to(start, key, @store.node) {
       owned.push(entry)
     } else if not @rounds_left.has(key) {
-      @rounds_left[key] = stray_after
       strays.push(key)
     }
   }
 
   if not owned.is_empty() { @hand_over(@store.node, owned, none) }
-  strays
+  @pick_strays(strays)
 }
 
-// The lookup of a stray's key has named `owner`.
+// One answer places all the strays that have the same owner, and there are usually few owners. So
+// the node begins with a few lookups, spread over the keys, and doubles them while they're
+// answered.
+fn Directory.pick_strays(edit self, strays: [Id]) -> List<Id> {
+  wanted = 2 * replace(edit @answers, 0) + min(@store.copies, strays.size)
+  count = min(wanted, strays.size)
+  sorted = strays.sorted()
+  picked = List.filled_by(count, at => sorted[at * sorted.size / count])
+  for key in picked { @rounds_left[key] = stray_after }
+  picked
+}
+
+// The lookup of a stray's key has named `owner`, which then owns all the keys from there to itself.
 pub fn Directory.on_found(edit self, key: Id, owner: Id) {
-  entry = @store.entries.get(key) else return
-  @hand_over(owner, [entry], none)
+  @answers += 1
+  var entries = List<Entry>()
+  for other, entry in @store.entries {
+    if clockwise_rank(key, other) <= clockwise_rank(key, owner) {
+      @rounds_left[other] = stray_after
+      entries.push(entry)
+    }
+  }
+
+  if not entries.is_empty() { @hand_over(owner, entries, none) }
 }
 
 pub fn Directory.serve(edit self, errand: Errand, successors: [Id]) -> Receipt {

@@ -1,0 +1,75 @@
+// These tests play the part of the node for one directory, whose identifier is 50.
+
+fn directory_with(keys: [Id]) -> Directory {
+  var directory = Directory.new(50, 2)
+  directory.hear(keys.map(key => Entry { key, value: "ann", version: 2 }))
+  directory
+}
+
+fn Directory.hear(edit self, take entries: List<Entry>) {
+  _ = @serve(:store(0, Frozen.of(entries)), [])
+  _ = @errands()
+}
+
+// What it has asked of other nodes since this was last called.
+fn Directory.errands(edit self) -> List<(Id, Errand)> {
+  var errands = List<(Id, Errand)>()
+  while @next_chore([60, 70]) is some(chore) {
+    if chore is :ask(peer, errand) { errands.push((peer, errand)) }
+  }
+
+  errands
+}
+
+fn Directory.handed_keys(edit self) -> List<(Id, List<Id>)> {
+  @errands().filter_map(((peer, errand)) => {
+    if errand is :store(_, batch) { (peer, batch.value.map(entry => entry.key)) } else { none }
+  })
+}
+
+test "an owner hands its own entries to its successor in one message" {
+  var directory = directory_with([40, 41, 50, 51])
+  expect directory.on_round(40).is_empty()
+  expect directory.handed_keys() == [(60, [41, 50])]
+}
+
+test "a copy becomes a stray unless its own value keeps being handed to it" {
+  version = each(1, 2)
+  var directory = directory_with([30]), strays = List<Id>()
+  for _ in 0..stray_after {
+    strays.extend(directory.on_round(40))
+    directory.hear([Entry { key: 30, value: "ann", version }])
+  }
+
+  expect strays.has(30) == (version == 1)
+}
+
+test "one answer places all the strays up to the owner, even across zero" {
+  var directory = directory_with([249, 250, 0, 10, 11])
+  directory.on_found(250, 10)
+  expect directory.handed_keys() == [(10, [250, 0, 10])]
+}
+
+test "lookups of strays begin few, and grow while they're answered" {
+  var directory = directory_with(List.filled_by(100, at => Id(100 + at)))
+  for _ in 1..stray_after { _ = directory.on_round(40) }
+  expect directory.on_round(40) == [100, 150]
+
+  for key in [Id(100), 150] { directory.on_found(key, key) }
+  expect directory.on_round(40).size == 6
+  expect directory.on_round(40).size == 2
+}
+
+test "a surplus copy goes only once the owner and its successor have both confirmed" {
+  last_receipt = each<Receipt?>(:stored([30]), none)
+  var directory = directory_with([5])
+  directory.on_found(5, 10)
+  to_owner = directory.errands()
+  directory.on_receipt(10, to_owner[0].1, :stored([20]))
+  to_successor = directory.errands()
+  expect to_successor[0].0 == 20 and directory.store.entries.has(5)
+
+  directory.on_receipt(20, to_successor[0].1, last_receipt)
+  expect directory.store.entries.has(5) == (last_receipt is none)
+  expect directory.handovers.is_empty()
+}
