@@ -1,0 +1,242 @@
+// What becomes of entries through joins, crashes and a bad network. These tests watch the nodes'
+// stores themselves, and then check that the ledger and the survey agree.
+import random
+import ./circle { Circle, Id }
+import ./health
+import ./network { Delay }
+import ./node { Settings }
+import ./protocol { Ending, Order }
+import ./simulation { Simulation }
+
+const keys: [Id] = [0, 5, 6, 17, 31]
+
+// Each put's word is its number in the script, so a later value is a greater number.
+data Trial {
+  simulation: Simulation,
+  rng: random.Rng,
+  puts: Int = 0,
+  highest: Map<(Id, Id), Int> = Map(),  // By node and key, since the node last started.
+  latest: Map<Id, Int> = Map(),
+  takers: Map<Id, Set<Id>> = Map(),  // Who has had each key's latest value.
+  casualties: Map<Id, Int> = Map(),  // How many have crashed with it.
+}
+
+fn Trial.new(seed: u64) -> Trial {
+  var rng = random.new(seed)
+  successor_count = rng.between(1, 4)
+  copies = rng.between(1, successor_count + 1)
+  var simulation =
+    Simulation.new(Settings { circle: Circle { bits: 5 }, successor_count, copies }, seed)
+  simulation.start(9, none)
+  Trial { simulation, rng }
+}
+
+fn Trial.value(self, id: Id, key: Id) -> Int? {
+  @simulation.node(id).directory.store.entries.get(key)?.value.to_int()
+}
+
+fn Trial.with_latest(self, key: Id) -> List<Id> {
+  latest = @latest.get(key) else return []
+  @simulation.live_ids().filter(id => @value(id, key) == latest)
+}
+
+// Looks at a node that something may just have happened to.
+fn Trial.observe(edit self, id: Id) {
+  for key in keys {
+    value = @value(id, key) else continue
+    expect value >= (@highest.put((id, key), value) else 0)
+    if value > (@latest.get(key) else 0) { @begin_count(key, value) }
+    if value == @latest[key] { @takers[key].add(id) }
+  }
+}
+
+fn Trial.begin_count(edit self, key: Id, latest: Int) {
+  @latest[key] = latest
+  @takers[key] = Set()
+  @casualties[key] = 0
+}
+
+// Only a crash may leave a value with fewer copies than it should have, or than it has had.
+fn Trial.expect_enough_copies(self) {
+  for key, takers in @takers {
+    expect @with_latest(key).size + @casualties[key]
+      >= min(@simulation.settings.copies, takers.size)
+  }
+}
+
+fn Trial.wait(edit self, length: Duration) {
+  until = @simulation.now + length
+  while @simulation.step_until(until) is some(id) {
+    if not @simulation.is_running(id) { continue }
+    @observe(id)
+    if @latest.any((key, value) => @highest.get((id, key)) == value and @value(id, key) != value) {
+      @expect_enough_copies()
+    }
+  }
+
+  @simulation.wait(until - @simulation.now)
+}
+
+fn Trial.crash(edit self, id: Id) {
+  for key in keys {
+    if @with_latest(key).has(id) { @casualties[key] += 1 }
+    @highest.swap_remove((id, key))
+  }
+
+  @simulation.crash(id)
+}
+
+fn Trial.ask(edit self, origin: Id, key: Id, order: Order) -> Ending? {
+  :found(owner, _) = @simulation.look_up(origin, key).outcome else return none
+  began = @simulation.now
+  ending = @simulation.order(origin, owner, order)
+  expect @simulation.now - began <= 2400ms
+  ending
+}
+
+// Half of the puts go to any node at all, as they might after a wrong lookup.
+fn Trial.put(edit self) {
+  @puts += 1
+  key = keys[@rng.below(keys.size)]
+  order = Order.put(@simulation.ledger.stamp(key, "{@puts}"))
+  origin = @someone()
+  anyone = @someone()
+  ending = if @rng.below(2) == 0 {
+    @ask(origin, key, order)
+  } else {
+    @simulation.order(origin, anyone, order)
+  }
+
+  for id in @simulation.live_ids() { @observe(id) }
+  if ending is some(:stored(holders)) {
+    expect @latest[key] == @puts and @with_latest(key).size >= holders.size
+  }
+}
+
+fn Trial.someone(edit self) -> Id {
+  live = @simulation.live_ids()
+  live[@rng.below(live.size)]
+}
+
+// Node 9 is everyone's contact and never crashes, so peace always brings one ring.
+fn Trial.run_riot(edit self, has_crashes: Bool) {
+  for _ in 0..@rng.between(10, 60) {
+    someone = @someone()
+    other = @someone()
+    id = Id(@rng.below(32))
+    match @rng.below(16) {
+      0..=4 => if not @simulation.is_running(id) { @simulation.start(id, 9) }
+      5 | 6 => if has_crashes and someone != 9 {
+        @crash(someone)
+        if @rng.below(2) == 0 { @simulation.start(someone, 9) }
+      }
+      7..=10 => @put()
+      11 => @simulation.network.partition([someone, other])
+      12 => @simulation.network.loss = @rng.between(0, 100)
+      13 => @simulation.network.delay = Delay { shortest: 0s, longest: [500ms, 5s][@rng.below(2)] }
+      else => @make_peace()
+    }
+
+    @wait([0s, 100ms, 1s, 8s][@rng.below(4)])
+    @expect_enough_copies()
+  }
+}
+
+fn Trial.make_peace(edit self) {
+  @simulation.network.heal()
+  @simulation.network.loss = 0
+  @simulation.network.duplication = [0, 30][@rng.below(2)]
+  @simulation.network.delay = Delay { shortest: 10ms, longest: 50ms }
+}
+
+// Walks clockwise from the key.
+fn Trial.holders(self, key: Id) -> Set<Id> {
+  live =
+    List.filled_by(32, steps => (key + Id(steps)) % 32).filter(id => @simulation.is_running(id))
+  Set.of(live.first_items(@simulation.settings.copies))
+}
+
+test "only crashes lose entries, and peace puts the rest on just their holders" (seed: u64) {
+  has_crashes = seed % 3 != 0
+  var trial = Trial.new(seed)
+  trial.run_riot(has_crashes)
+  trial.make_peace()
+  trial.wait(1m)
+
+  var lost = 0
+  for key in keys {
+    latest = trial.latest.get(key)
+    expect trial.simulation.ledger.latest.get(key)?.value.to_int() == latest
+    if latest is not none and trial.with_latest(key).is_empty() {
+      lost += 1
+      continue
+    }
+
+    having = trial.simulation.live_ids().filter(id => trial.value(id, key) is not none)
+    expect having == trial.with_latest(key)
+    expect latest is none or Set.of(having) == trial.holders(key)
+    origin = trial.someone()
+    expect trial.ask(origin, key, :get(key)) == :fetched(latest.map(number => "{number}"))
+  }
+
+  found = health.survey(trial.simulation)
+  expect found.is_settled() and found.entries_lost == lost and (has_crashes or lost == 0)
+}
+
+fn ring_of_five(seed: u64) -> Simulation {
+  var simulation = Simulation.new(Settings { copies: 3 }, seed)
+  simulation.start(10, none)
+  for id in [Id(60), 120, 160, 200] { simulation.start(id, 10) }
+  simulation.wait(20s)
+  simulation
+}
+
+test "an order ends in time, whoever crashes during it" (seed: u64, is_put: Bool) {
+  var simulation = ring_of_five(seed), rng = random.new(seed)
+  simulation.network.loss = [0, 50][rng.below(2)]
+  live = simulation.live_ids()
+  for id in live {
+    if rng.below(3) == 0 { simulation.crash_later(id, Duration.from_ms(rng.below(300))) }
+  }
+
+  origin = live[rng.below(live.size)]
+  order: Order = if is_put { :put(simulation.ledger.stamp(100, "ann")) } else { :get(100) }
+  ending = simulation.order(origin, 120, order)
+  expect (ending is none) == not simulation.is_running(origin)
+  expect simulation.now <= 20s + 2400ms
+}
+
+// With a fixed delay and no loss, the network's random draws decide nothing.
+test "keeping entries changes no node's pointers" (seed: u64) {
+  var plain = ring_of_five(seed), rng = random.new(seed)
+  plain.network.delay = Delay { shortest: 20ms, longest: 20ms }
+  var keeping = copy plain
+  for key in [Id(5), 100, 130, 190] {
+    entry = keeping.ledger.stamp(key, "ann")
+    _ = keeping.order(10, 60, :put(entry))
+  }
+
+  plain.wait(keeping.now - plain.now)
+  for _ in 0..60 {
+    id = Id(rng.between(1, 12) * 20)
+    upset = rng.below(8)
+    length = Duration.from_ms(rng.below(1500))
+    suffer(edit plain, upset, id, length)
+    suffer(edit keeping, upset, id, length)
+    for live in plain.live_ids() {
+      expect keeping.node(live).successors == plain.node(live).successors
+      expect keeping.node(live).shortcuts.by_power == plain.node(live).shortcuts.by_power
+    }
+  }
+}
+
+fn suffer(edit simulation: Simulation, upset: Int, id: Id, length: Duration) {
+  match upset {
+    0 => if simulation.is_running(id) { simulation.crash(id) }
+    1 | 2 => if not simulation.is_running(id) { simulation.start(id, 10) }
+    3 => simulation.network.partition([id])
+    else => simulation.network.heal()
+  }
+
+  simulation.wait(length)
+}
