@@ -30,6 +30,8 @@ pub type Directory {
   handover_count: Int = 0,
   chores: Deque<Chore> = Deque(),
 }
+  // The node never swaps a value for an earlier one, even after giving it up.
+  claim every method { @store.has_not_gone_back(old @store) }
 
 pub fn Directory.new(node: Id, copies: Copies) -> Directory {
   Directory { store: Store.new(node, copies) }
@@ -100,6 +102,11 @@ pub fn Directory.on_found(edit self, key: Id, owner: Id) {
 }
 
 pub fn Directory.serve(edit self, errand: Errand, successors: [Id]) -> Receipt {
+  // A node confirms only what it has taken, or has had a later value of.
+  claim if errand is :store(_, batch) {
+    every entry in batch.value { @store.highest(entry.key) >= entry.version }
+  }
+
   match errand {
     :store(_, batch) => {
       for entry in batch.value {

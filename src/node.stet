@@ -205,10 +205,17 @@ pub fn Node.handle(edit self, event: Event) {
     :order(owner, order, ticket) => @directory.on_order(owner, order, ticket)
   }
 
+  prove @outbox.follows(old @outbox, event)
+  prove @has_handled(old self, event)
+  prove every truth: Truth {
+    if (old self).is_reliable(truth) and truth.allows_event(event) { @agrees_with(truth) }
+  }
+
   @do_chores()
 }
 
 fn Node.do_chores(edit self) {
+  claim @successors == old @successors
   claim @outbox.follows(old @outbox, none)
   claim every truth: Truth {
     if (old self).agrees_with(truth) { @agrees_with(truth) }
@@ -242,6 +249,7 @@ fn Node.on_round(edit self) {
   if @successors.awaited() is some(peer) { @probe(peer) } else { @probe_all_known() }
 
   @refresh_shortcut()
+  prove @outbox.follows(old @outbox, none)
   if @rounds % place_period == 0 { @check_place() }
   @repair_entries()
 }
@@ -258,6 +266,11 @@ fn Node.probe_all_known(edit self) {
 // Probing can't mend a ring that has split, or that goes twice round the circle, since each node's
 // neighbors look right to it. So a node keeps joining again, through each of these peers in turn.
 fn Node.check_place(edit self) {
+  claim @outbox.follows(old @outbox, none)
+  claim every truth: Truth {
+    if (old self).agrees_with(truth) { @agrees_with(truth) }
+  }
+
   guides = @lost + [@contact, @successors.list.first()].filter_map(peer => peer)
   if not guides.is_empty() { @find_place(guides[@rounds / place_period % guides.size]) }
 }
@@ -302,10 +315,19 @@ fn Node.on_request(edit self, from: Id, serial: Serial, request: Request) {
     }
   }
 
+  prove every truth: Truth {
+    if (old self).is_reliable(truth) and truth.allows_request(request) { @agrees_with(truth) }
+  }
+
   if not request.is_for_entries() { @notice(from) }
 }
 
 fn Node.on_reply(edit self, from: Id, request: Request, reply: Reply) {
+  claim @outbox.follows(old @outbox, none)
+  claim every truth: Truth {
+    if (old self).agrees_with(truth) { @agrees_with(truth) }
+  }
+
   match reply {
     :neighbors(predecessor, theirs) => {
       @probing.swap_remove(from)
@@ -352,6 +374,11 @@ fn Node.remember_lost(edit self, peer: Id) {
 // Any sender may be a neighbor that the node has missed. But a node that's joining would take
 // anyone at all, so it waits to be told where it belongs.
 fn Node.notice(edit self, sender: Id) {
+  claim @outbox.follows(old @outbox, none)
+  claim every truth: Truth {
+    if (old self).agrees_with(truth) { @agrees_with(truth) }
+  }
+
   if not @is_joining() { @consider(sender) }
 }
 
