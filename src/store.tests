@@ -42,3 +42,23 @@ test "a value that was given up can come back, but an earlier one can't" {
   expect not store.accept(ann) and store.entries.is_empty()
   expect store.accept(bob)
 }
+
+// There are few of these, so that they often rely on each other.
+type Peer = Int where 0 <= it < 5
+
+type FewCopies = Int where 1 <= it <= 3
+
+test "nodes that all give an entry up on each other's word still keep enough copies" (
+  copies: FewCopies,
+  key: u8,
+  releases: List<(Peer, List<Peer>)>,
+) {
+  entry = Entry { key, value: "ann", version: 1 }
+  var stores = List.filled_by(5, at => Store.new(Id(at * 60), copies))
+  for edit store in stores { _ = store.accept(entry) }
+  for (at, keepers) in releases {
+    stores[at].release(entry, Set.of(keepers.map(peer => Id(peer * 60))))
+  }
+
+  expect stores.count(store => store.entries.has(key)) >= copies
+}
