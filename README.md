@@ -2,7 +2,8 @@
 
 Runs a [Chord](https://en.wikipedia.org/wiki/Chord_(peer-to-peer)) overlay on a simulated,
 unreliable network. Give it a script of joins, crashes and lookups. It explains every hop of every
-lookup, and flags gaps and splits in the ring.
+lookup, and flags gaps and splits in the ring. The nodes can also keep a directory's entries, so you
+can see whether those survive.
 
     stet build
     tmp/main examples/tour.ring
@@ -57,6 +58,24 @@ can leave two faults, which stay flagged:
 Repair can take longer than `settle` waits by default. If delays don't vary, 500 nodes that join at
 once in ascending order need about 7 simulated minutes.
 
+## Entries
+`put` stores a word on the owner that its lookup names, and on the first N − 1 of that node's
+successors, where N is `copies`. `get` asks the named owner, and ends with a line such as
+`120 has ann: right` or `120 has no entry: WRONG, the latest is ann`. If the owner is silent, either
+one looks the key up again, and fails at the fourth silence.
+
+A key's *latest* value is that of the last put that any node has taken, even if that put failed. Its
+*holders* are the first N live nodes at or after it. `entries` lists the live nodes that have the
+latest value, and those that have an earlier one, clockwise from the key:
+
+      100 = bob, on 10 60, older on 120 200
+      130 = cy, LOST
+
+An entry that isn't lost is *to repair* unless just its holders have it, each with the latest value.
+While any is lost or to repair, each check ends with a line such as `ENTRIES: 1 to repair, 0 lost`.
+Neither those nor wrong gets change the ring's verdict or the exit code. A correct ring can still
+give a wrong get for a few seconds, as when a newcomer has yet to receive its entries.
+
 ## Scripts
 Each line has one command, and `#` begins a comment. A time is written as `250ms`, `5s` or `2m`.
 Simulated time passes only during `wait`, `settle`, `lookup`, `put` and `get`.
@@ -87,11 +106,20 @@ between them. If the successor is silent, it probes the rest of its list and the
 nearest first. It also refreshes one shortcut each second. It joins by having a peer look up its own
 identifier, and repeats that every four seconds, which is what merges a split ring.
 
+Each round, a node also hands the entries that it owns to its first N − 1 successors. If it has
+another entry that nobody has handed to it for three rounds, it looks that key up, and hands the
+entry to the owner and its successors. It gives up its own copy only if N nodes that are nearer to
+the key confirm. So the N nearest nodes that ever take a value keep it until they crash, or a later
+one comes.
+
 The nodes' rules begin in src/node.stet, and use no clock or socket. src/simulation.stet runs them,
 and src/health.stet judges them. To see who is about to drop a successor, src/forecast.stet runs a
 copy of the simulation 1.2s ahead. With the usual delays, a ring of 1,000 nodes settles in under a
 second of real time, and one of 20,000 in about 40 seconds. If delays are long and most shortcuts are
 stale, one lookup on 1,000 nodes can take over a minute.
+
+On 1,000 nodes, 10,000 puts take over a minute with the usual delays, since the whole ring runs for
+the 50 simulated minutes that they add up to. After `delay 0ms 0ms`, they take under a second.
 
 ## What's proved, and what's tested
 Proved of a node, for every state that it can be in and every message that it can get:
@@ -103,6 +131,10 @@ Proved of a node, for every state that it can be in and every message that it ca
   the node is holding out for a nearer peer. The list never becomes empty again. The only successor
   that a node takes up without such an answer is itself. That it does so only when nobody that it
   knows answers is only tested.
+- **Entries.** It never takes an earlier value of a key than one that it has had since it last
+  started. It confirms only a value that it has taken, or has had a later one of. Its store gives a
+  copy up only when it's given N nodes that are nearer to the key. That those are nodes that have
+  confirmed that copy is only tested.
 
 Proved of the whole simulation, for any number of nodes and any history:
 - **Owners.** If the same nodes run all through a lookup, each with its right first successor, then
@@ -117,10 +149,10 @@ Proved of the whole simulation, for any number of nodes and any history:
 - **Staying correct.** A check skips its forecast when every node is steady: it isn't searching, is
   waiting on nobody that it would adopt instead, and has time to resend all that it has asked its
   successor and get a reply. If a ring is called correct that way, with no loss, no cut and every
-  delay under 600ms, then through any waits and lookups no node drops its successor, no lookup names
-  a wrong owner, and each check says correct. That lasts until a node starts, joins or crashes, the
-  network is changed, or the clock nears 10,000 years. For a ring that's called correct by its
-  forecast, the same promise is only tested.
+  delay under 600ms, then through any waits, lookups, puts and gets no node drops its successor, no
+  lookup names a wrong owner, and each check says correct. That lasts until a node starts, joins or
+  crashes, the network is changed, or the clock nears 10,000 years. For a ring that's called correct
+  by its forecast, the same promise is only tested.
 
 The proofs don't rule out a panic, or a run that never ends. That the simulation is only asked about
 running nodes, and never for a negative wait, is checked at run time. The compiler makes sure that a
@@ -130,6 +162,10 @@ Also only tested, with generated joins, crashes, instant rejoins, losses, delays
 on 1,000 nodes:
 - That the ring, the lists and the shortcuts are repaired once the trouble stops, as far as "Where
   repair stops" says.
+- That an entry is lost only if N nodes that had it crash, or all that did if there were fewer, and
+  that in peace the others end up on just their holders, with every get right.
+- That every put and get ends, that keeping entries changes no pointer, and which entries are called
+  latest, lost or to repair.
 - That the right nodes are flagged as about to drop their successors.
 - How often the network loses and duplicates, reading scripts, carrying out their commands and all
   that's printed.
