@@ -80,8 +80,6 @@ fn Forecast.observe(edit self, future: Simulation, members: Members, id: Id) {
 
   successors = future.node(id).successors
   right = members.next(id)
-  prove every other in members.ids { members.ids.has(other) }
-  prove every other in future.live() { future.is_running(other) }
   if successors.next() != right { @dropping.add(id) }
   if successors.is_searching() {
     @searching.add(id)

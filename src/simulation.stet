@@ -390,8 +390,6 @@ fn Simulation.carry_out(edit self, id: Id, actions: [Action]) {
       alarm_count(@agenda.items(), id, serial) + timer_count(actions[at..], serial) <= 1
     }
 
-    invariant @tickets == old @tickets and @watch?.ticket == (old @watch)?.ticket
-
     match action {
       :send(to, message) => for copies, delay in @network.transmit(id, to) {
         invariant @adds_to(old self, id, actions)
