@@ -118,7 +118,7 @@ copy of the simulation 1.2s ahead. With the usual delays, a ring of 1,000 nodes 
 second of real time, and one of 20,000 in about 40 seconds. If delays are long and most shortcuts are
 stale, one lookup on 1,000 nodes can take over a minute.
 
-On 1,000 nodes, 10,000 puts take over a minute with the usual delays, since the whole ring runs for
+On 1,000 nodes, 10,000 puts take about a minute with the usual delays, since the whole ring runs for
 the 50 simulated minutes that they add up to. After `delay 0ms 0ms`, they take under a second.
 
 ## What's proved, and what's tested
