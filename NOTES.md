@@ -1,9 +1,9 @@
 # Notes
 
 ## Open questions
-- **Is a word that's put twice one value or two?** Here it's one, unless another word was put for
-  that key in between. After `ann`, `bob` and `ann`, a node that still has the first `ann` is listed
-  as older, since `bob` would replace it. A get goes by the word alone, so there it's right.
+- **May a node with entries leave a ring that has no more nodes than `copies`?** Here it stays, even
+  if all the others have its entries. Otherwise fewer than N crashes could lose them, which rule 9
+  forbids. So a ring with entries can't shrink below N nodes by leaves.
 
 ## Rules that must always hold
 1. Every hop of my lookup gets strictly closer to the key going clockwise, even across zero, so it
@@ -11,24 +11,30 @@
 2. Once the ring is correct, my lookup names the first live node at or after the key.
 3. A node never drops its last successor for an unverified one. A peer is verified when it has
    itself just answered a probe from this node. Being on a neighbor's list isn't enough.
-4. Left in peace after joins and crashes, the nodes repair their successor lists and shortcuts. Each
-   ends up in the same ring as its contact, and as the last 4 of its successors that fell silent,
-   if they're in one. So all end up in one ring, unless a joiner's contact is in none, or nobody
-   remembers a live node across a split. Even then each ring is repaired, and the fault is flagged.
+4. Left in peace after joins, leaves and crashes, the nodes repair their successor lists and
+   shortcuts. Each ends up in the same ring as its contact, and as the last 4 of its successors that
+   fell silent, if they're in one. So all end up in one ring, unless a joiner's contact is in none,
+   or nobody remembers a live node across a split. Even then each ring is repaired, and the fault is
+   flagged.
 5. A ring with a gap or a split is never called correct, and a correct one is never flagged. A node
    that may still drop its right successor, for what has already happened, is a gap.
 6. The same script and seed always print the same thing.
 7. Once the ring is called correct, with no loss, no cut and every delay under 600ms, each later
-   lookup is right and each later check says correct, until a node starts, joins or crashes or I
-   change the network.
+   lookup is right and each later check says correct, until a node starts, joins, leaves or crashes
+   or I change the network. A leave that fails doesn't count.
 8. Asking for a `check` never changes what happens afterward.
 9. With no crash, no entry is ever lost. With `copies N`, a latest value that N nodes have taken is
-   lost only if N nodes that had it crash, whatever the network does and whoever joins.
+   lost only if N nodes that had it crash, whatever the network does and whoever joins or leaves.
 10. No node swaps a value for an earlier one. Left in peace in one ring, each entry that isn't lost
     ends up on just its holders, and every get of it is then right.
-11. Every put and get ends, whoever crashes during it.
+11. Every put, get and leave ends, whoever crashes during it.
 12. In a script with no `put`, nodes send nothing to keep entries. So one with no `copies`, `put`,
     `get` or `entries` prints just what it would if the ring kept none.
+13. On a settled ring with more nodes than `copies`, the usual delays and no other trouble, a leave
+    succeeds. Half a second after it, the ring is correct, and every get that was right before is
+    right.
+14. In a script with no `leave`, nodes do nothing for the sake of leaving. So it prints just what it
+    would if they couldn't.
 
 ## Other rules
 - A node can't tell a crash from a cut cable. When nobody that it knows answers, it keeps its
@@ -45,10 +51,10 @@
 - A lookup is judged by who is alive when its answer arrives. A wrong or failed one doesn't change
   the exit code.
 - A node counts as live from its `join`, so the ring has a gap until it's in. It answers no probes
-  until then, and no put or get. If its contact crashes before it's been told of a live successor,
-  it stays out until a node with that identifier is in a ring again.
+  until then, and no put or get. If its contact crashes or leaves before it's been told of a live
+  successor, it stays out until a node with that identifier is in a ring again.
 - A joiner has only its contact to fall back on. So it stays out, flagged, even if a live member has
-  answered its lookup, when that answer names the contact and the contact has crashed.
+  answered its lookup, when that answer names the contact and the contact has gone.
 - A node doesn't tell a predecessor that it has been replaced. So if delays don't vary, nodes that
   join at once in ascending order find their places at about one a second.
 - A split heals only if some node still knows one on the other side. A node remembers its contact,
@@ -61,17 +67,30 @@
   doesn't need a second such rescue to be correct. So a few are flagged that would have come through.
 - While delays of 600ms or more are set, a check allows 599ms for the messages to come. One that's
   already on its way keeps its delay, so it can get a node flagged.
-- A message that's on its way when its sender crashes, or when a partition begins, still arrives.
+- A message that's on its way when its sender crashes or leaves, or when a partition begins, still
+  arrives.
 - A partition holds identifiers, so it applies to a node that joins later with one of them.
 - The node that asks for a put sends the copies itself, once the owner has answered with its list.
   That's the list that `show` prints, even if the owner is in touch with nobody on it. A node that
   confirmed is in `stored on`, even if it has crashed since.
+- A word that's put twice is one value, unless another word was put for that key in between. After
+  `ann`, `bob` and `ann`, a node that still has the first `ann` is listed as older, since `bob` would
+  replace it. A get goes by the word alone, so there it's right.
 - A get is judged by the latest value when its answer arrives.
-- A node that has given up a surplus copy still refuses earlier values of that key, until it crashes.
+- A node that has given up a surplus copy still refuses earlier values of that key, until it stops.
 - Nodes can't tell that an entry is lost, so they go on repairing any older value of it.
 - Storing, fetching and repairing entries never changes a node's pointers. A put's or a get's lookup
   can, like any other.
-- The counts in an `ENTRIES` line have no commas.
+- The counts in an `ENTRIES` line have no commas. A leave's count has them, as in `1,000 entries`.
+- A node takes no entries while it's leaving. If it has to stay, the copies that it has handed on are
+  surplus, and repair removes them.
+- A leaving node tells each peer that has probed it in the last 3 rounds, since any may be its
+  predecessor, and waits up to 1.2s for them. It tells its successor too, but doesn't wait for that.
+- A node that has left isn't remembered as a successor that fell silent, if its farewell arrived.
+- A farewell that arrives after its sender has joined again is ignored, once the predecessor has had
+  an answer from the new node. A predecessor that won't have had one in 1.2s is flagged.
+- A gap says `which has left` or `which has crashed` by how that identifier last stopped. A crash
+  that was scheduled for a node does nothing once it has left.
 - Only a script's own lookups are printed, and not those that nodes make for upkeep.
 - A script with a line that can't be parsed isn't started. One that names a node that isn't running,
   or starts one that is, stops at that line.
