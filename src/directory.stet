@@ -4,7 +4,11 @@
 // Repair is a put that's done again. Each round, an owner hands its entries to its successors. Any
 // other copy that nobody has handed to its node lately is a stray: either it's surplus, or the
 // owner lacks it. The node looks that key up, and hands the entry to the owner that's named.
+//
+// A node that's leaving bequeaths all its entries to as many other nodes as there should be copies.
+// It takes no more meanwhile, since nobody may come to rely on it.
 import ./circle { Id, clockwise_rank, is_up_to }
+import ./heirs { Heirs }
 import ./protocol { Batch, Ending, Errand, Order, Receipt, Ticket }
 import ./store { Copies, Entry, Store }
 
@@ -29,6 +33,7 @@ pub type Directory {
   handovers: Map<Int, Handover> = Map(),
   handover_count: Int = 0,
   chores: Deque<Chore> = Deque(),
+  pub readonly heirs: Heirs? = none,  // From the node's last attempt to leave.
 }
   // The node never swaps a value for an earlier one, even after giving it up.
   claim every method { @store.has_not_gone_back(old @store) }
@@ -54,6 +59,35 @@ pub fn Directory.on_order(edit self, owner: Id, order: Order, ticket: Ticket) {
     :put(entry) => @hand_over(owner, [entry], ticket)
     :get(key) => @chores.push_back(:ask(owner, :fetch(key, ticket)))
   }
+}
+
+// Begins to leave. `successors` are the first to be asked.
+pub fn Directory.hand_on(edit self, successors: [Id]) {
+  wanted = if @store.entries.is_empty() { 0 } else { @store.copies }
+  @heirs = Heirs.new(@store.node, wanted, successors)
+  @ask_heirs(Frozen.of(@store.entries.values()))
+}
+
+pub fn Directory.is_handing_on(self) -> Bool { @heirs is some(heirs) and heirs.is_waiting() }
+
+pub fn Directory.has_handed_on(self) -> Bool { @heirs is some(heirs) and heirs.are_enough() }
+
+fn Directory.is_leaving(self) -> Bool { @is_handing_on() or @has_handed_on() }
+
+fn Directory.ask_heirs(edit self, batch: Batch) {
+  edit heirs = @heirs else panic("only a leaving node has heirs to ask")
+  while heirs.next_to_ask() is some(peer) { @chores.push_back(:ask(peer, :bequeath(batch))) }
+}
+
+fn Directory.on_bequeathed(edit self, peer: Id, batch: Batch, receipt: Receipt?) {
+  edit heirs = @heirs else panic("only a leaving node has heirs to ask")
+  if receipt is some(:stored(successors)) {
+    heirs.on_confirmed(peer, successors)
+  } else {
+    heirs.on_silence(peer)
+  }
+
+  @ask_heirs(batch)
 }
 
 // The node takes itself for the owner of the keys from just after `owned_after` up to its own
@@ -101,14 +135,16 @@ pub fn Directory.on_found(edit self, key: Id, owner: Id) {
   if not entries.is_empty() { @hand_over(owner, entries, none) }
 }
 
-pub fn Directory.serve(edit self, errand: Errand, successors: [Id]) -> Receipt {
+// Returns none if the node should stay silent.
+pub fn Directory.serve(edit self, errand: Errand, successors: [Id]) -> Receipt? {
   // A node confirms only what it has taken, or has had a later value of.
-  claim if errand is :store(_, batch) {
+  claim if result is not none and errand is :store(_, batch) | :bequeath(batch) {
     every entry in batch.value { @store.highest(entry.key) >= entry.version }
   }
 
   match errand {
-    :store(_, batch) => {
+    :store(_, batch) | :bequeath(batch) => {
+      if @is_leaving() { return none }
       for entry in batch.value {
         if @store.accept(entry) { @chores.push_back(:took(entry)) }
 
@@ -126,6 +162,7 @@ pub fn Directory.serve(edit self, errand: Errand, successors: [Id]) -> Receipt {
 pub fn Directory.on_receipt(edit self, peer: Id, errand: Errand, receipt: Receipt?) {
   match errand {
     :store(number, batch) => @on_stored(peer, number, batch, receipt)
+    :bequeath(batch) => @on_bequeathed(peer, batch, receipt)
     :fetch(_, ticket) => {
       ending: Ending = if receipt is some(:fetched(value)) {
         :fetched(value)

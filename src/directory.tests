@@ -73,3 +73,16 @@ test "a surplus copy goes only once the owner and its successor have both confir
   expect directory.store.entries.has(5) == (last_receipt is none)
   expect directory.handovers.is_empty()
 }
+
+test "a node confirms nothing while it's leaving, and does again if it has to stay" {
+  receipt = each<Receipt?>(:stored([]), none)
+  late = Errand.store(0, Frozen.of([Entry { key: 6, value: "bob", version: 1 }]))
+  var directory = directory_with([5])
+  directory.hand_on([60, 70])
+  asked = directory.errands()
+  expect directory.serve(late, []) is none and not directory.store.entries.has(6)
+
+  for (peer, errand) in asked { directory.on_receipt(peer, errand, receipt) }
+  expect directory.has_handed_on() == (receipt is not none)
+  expect (directory.serve(late, []) is none) == directory.has_handed_on()
+}

@@ -37,6 +37,7 @@ test "a script that can't be parsed isn't started" with scenarios {
 test "a command that can't be carried out stops the script" with scenarios {
   (line, message) = each(
     ("crash 2", "node 2 isn't running"),
+    ("leave 2", "node 2 isn't running"),
     ("join 3 via 2", "node 2 isn't running"),
     ("lookup 1 from 2", "node 2 isn't running"),
     ("put 1 ann from 2", "node 2 isn't running"),

@@ -203,6 +203,7 @@ pub fn Node.handle(edit self, event: Event) {
     :timer(:answer_due(ticket)) => @on_answer_due(ticket)
     :look_up(key, ticket) => @attempt(ticket, Asked { key })
     :order(owner, order, ticket) => @directory.on_order(owner, order, ticket)
+    :hand_on => @directory.hand_on(@successors.prospects())
   }
 
   prove @outbox.follows(old @outbox, event)
@@ -309,8 +310,7 @@ fn Node.on_request(edit self, from: Id, serial: Serial, request: Request) {
       @outbox.reply(from, serial, :received)
       @on_progress(ticket)
     }
-    :errand(errand) => {
-      receipt = @directory.serve(errand, @successors.list)
+    :errand(errand) => if @directory.serve(errand, @successors.list) is some(receipt) {
       @outbox.reply(from, serial, :receipt(receipt))
     }
   }

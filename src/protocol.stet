@@ -36,7 +36,7 @@ pub type Ending = stored(on: List<Id>) | fetched(value: Text?) | owner_silent
 pub type Batch = Frozen<List<Entry>>
 
 // What one node's directory asks of another's, and the reply.
-pub type Errand = store(handover: Int, Batch) | fetch(key: Id, Ticket)
+pub type Errand = store(handover: Int, Batch) | bequeath(Batch) | fetch(key: Id, Ticket)
 pub type Receipt = stored(successors: List<Id>) | fetched(value: Text?)
 
 pub type Request =
@@ -76,6 +76,7 @@ pub type Event =
   | timer(Timer)
   | look_up(key: Id, Ticket)
   | order(owner: Id, Order, Ticket)
+  | hand_on  // The node is to leave, and first has to find heirs for its entries.
 
 // What a node says about its part in a user's lookup or order.
 pub type Note =

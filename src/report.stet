@@ -7,8 +7,8 @@ import ./health { Health }
 import ./node { Node }
 import ./protocol { Ending }
 import ./routing { Decision, Pointer }
-import ./simulation { Outcome, Step, Trace }
-import ./store { Entry }
+import ./simulation { Departure, Outcome, Step, Trace }
+import ./store { Copies, Entry }
 
 pub fn id_list(ids: [Id]) -> Text { ids.map(id => "{id}").join(" ") }
 
@@ -94,6 +94,19 @@ fn judge_value(value: Text?, latest: Entry?) -> Text {
 
 pub fn silent_owner(origin: Id, owner: Id) -> Text {
   "{origin} hears nothing from {owner}, and looks the key up again"
+}
+
+// The last line of a leave.
+pub fn departure(node: Id, outcome: Departure, copies: Copies) -> Text {
+  match outcome {
+    :left(0) => "{node} has left"
+    :left(entries) => "{node} has left, handing on {entries.with_noun("entry", "entries")}"
+    :stayed(heirs) => {
+      needed = copies.with_noun("other node", "other nodes")
+      "FAILED: {node} stays, as its entries need {needed}, and it found {heirs.with_commas()}"
+    }
+    :crashed => verdict(:origin_crashed, none)
+  }
 }
 
 pub fn placement(found: Placement) -> Text {

@@ -50,6 +50,7 @@ fn perform(edit world: Simulation, command: Command) -> Text {
       stamped(world, "join {id_list(ids)} via {contact}\n")
     }
     :crash(ids, after) => crash(edit world, ids, after)
+    :leave(id) => leave(edit world, id)
     :look_up(key, origin) => look_up(edit world, key, origin)
     :put(key, value, origin) => {
       heading = stamped(world, "put {key} {value} from {origin}\n")
@@ -122,6 +123,14 @@ fn crash(edit world: Simulation, ids: [Id], after: Duration?) -> Text {
 
   timing = if after is some(delay) { " in {delay}" } else { "" }
   stamped(world, "crash {id_list(ids)}{timing}\n")
+}
+
+fn leave(edit world: Simulation, id: Id) -> Text {
+  require_running(world, id)
+  heading = stamped(world, "leave {id}\n")
+  began = world.now
+  departure = world.leave(id)
+  heading + report.timed(world.now - began, report.departure(id, departure, world.settings.copies))
 }
 
 fn look_up(edit world: Simulation, key: Id, origin: Id) -> Text {

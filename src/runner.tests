@@ -110,3 +110,29 @@ test "a check counts the entries that are lost, even when no node is left" {
   expect run_script("start 1\nput 5 ann from 1\ncrash 1\nsettle").output
     .ends_with("settled after 0s: no nodes are running\n  ENTRIES: 0 to repair, 1 lost\n")
 }
+
+// 120 owns the key 100, and has a copy of 50 too if there's more than one.
+fn left_after(settings: Str, commands: Str) -> Text {
+  last_line(settings, "put 100 ann from 60\nput 50 bob from 60\n{commands}\nleave 120")
+}
+
+test left_after {
+  "", ""                                    => "+0ms  120 has left, handing on 2 entries"
+  "copies 1", ""                            => "+0ms  120 has left, handing on 1 entry"
+  "successors 1", ""                        => "+0ms  120 has left, handing on 2 entries"
+  "", "crash 200"                           => "+1200ms  120 has left, handing on 2 entries"
+  "", "crash 120\nwait 9s\njoin 120 via 10" => "+0ms  120 has left"
+  "copies 4", ""                            => "+0ms  FAILED: 120 stays, as its entries need 4 other nodes, and it found 3"
+  "copies 1", "loss 100"                    => "+3600ms  FAILED: 120 stays, as its entries need 1 other node, and it found 0"
+  "", "loss 100\ncrash 120 in 1s"           => "+1000ms  FAILED: the node that asked has crashed"
+}
+
+test "the last node stays while it has an entry, and goes on taking more" {
+  result = run_script("start 1\nput 5 ann from 1\nleave 1\nput 6 bob from 1\nentries")
+  expect result.output.contains("FAILED: 1 stays, as ") and result.is_correct
+  expect result.output.contains("  5 = ann, on 1\n  6 = bob, on 1\n")
+}
+
+test "a leave doesn't let fewer crashes than there are copies lose an entry" {
+  expect last_lines("put 100 ann from 60\nleave 120\ncrash 200\nentries") == ["100 = ann, on 10"]
+}

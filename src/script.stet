@@ -12,6 +12,7 @@ pub type Command =
   | start(Id)
   | join(List<Id>, contact: Id)
   | crash(List<Id>, after: Duration?)
+  | leave(Id)
   | look_up(key: Id, origin: Id)
   | put(key: Id, value: Text, origin: Id)
   | get(key: Id, origin: Id)
@@ -40,6 +41,7 @@ table Keyword | usage: Str {
   start       | "start NODE"
   join        | "join NODE... via NODE"
   crash       | "crash NODE... [in TIME]"
+  leave       | "leave NODE"
   lookup      | "lookup KEY from NODE"
   put         | "put KEY VALUE from NODE"
   get         | "get KEY from NODE"
@@ -112,6 +114,7 @@ fn parse_command(circle: Circle, keyword: Keyword, arguments: [Str]) -> Command 
     (:crash, [_, .., "in", after]) =>
       :crash(parse_ids(circle, arguments[..count - 2]), parse_time(after))
     (:crash, [_, ..]) => :crash(parse_ids(circle, arguments), none)
+    (:leave, [id]) => :leave(parse_id(circle, id))
     (:lookup, [key, "from", origin]) => :look_up(parse_id(circle, key), parse_id(circle, origin))
     (:put, [key, value, "from", origin]) =>
       :put(parse_id(circle, key), value, parse_id(circle, origin))

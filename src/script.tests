@@ -5,6 +5,7 @@ test command {
   "join 1 255 via 0" => :join([1, 255], 0)
   "crash 1 2"        => :crash([1, 2], none)
   "crash 1 in 30ms"  => :crash([1], 30ms)
+  "leave 1"          => :leave(1)
   "lookup 9 from 1"  => :look_up(9, 1)
   "put 9 a from 1"   => :put(9, "a", 1)
   "get 9 from 1"     => :get(9, 1)
@@ -33,7 +34,8 @@ fn complaint(text: Str) -> Text {
 }
 
 test complaint {
-  "\nleave 3"        => `2: "leave" isn't a command`
+  "\nquit 3"         => `2: "quit" isn't a command`
+  "leave 3 4"        => "1: expected: leave NODE"
   "bits 0"           => "1: expected: bits N, from 1 to 64"
   "bits 65"          => "1: expected: bits N, from 1 to 64"
   "successors 0"     => "1: expected: successors N, from 1 up"

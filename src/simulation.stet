@@ -39,6 +39,8 @@ pub data Trace {
   ring_held: ProofOnly<Bool> = proof_only(false),
 }
 
+pub type Departure = left(entries: Size) | stayed(heirs: Size) | crashed
+
 // The lookup or the order that's being followed.
 data Watch {
   ticket: Ticket,
@@ -269,6 +271,21 @@ pub fn Simulation.order(edit self, origin: Id, owner: Id, order: Order) -> Endin
   }
 
   @watch.take()?.ending
+}
+
+// Runs everything until the node has left, or can't.
+pub fn Simulation.leave(edit self, id: Id) -> Departure {
+  require @is_running(id)
+
+  entries = @node(id).directory.store.entries.size
+  @deliver(id, :hand_on)
+  while @is_running(id) and @node(id).directory.is_handing_on() { @step() }
+  if not @is_running(id) { return :crashed }
+  heirs = @node(id).directory.heirs else panic("the node has looked for heirs")
+  if not heirs.are_enough() { return :stayed(heirs.confirmed.size) }
+
+  @running.swap_remove(id)
+  :left(entries)
 }
 
 fn Simulation.record(edit self, node: Id, ticket: Ticket, note: Note) {

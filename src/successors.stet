@@ -61,6 +61,12 @@ pub fn Successors.would_adopt(self, peer: Id) -> Bool {
   is_up_to(@node, peer, awaited)
 }
 
+// The awaited peer, and the rest of the list from there on.
+pub fn Successors.prospects(self) -> List<Id> {
+  awaited = @awaited() else return []
+  [awaited] + @list.filter(peer => not @would_adopt(peer))
+}
+
 // `peer` has answered a probe, and `theirs` is its own list.
 pub fn Successors.on_answer(edit self, peer: Id, theirs: [Id]) {
   claim @node == old @node
