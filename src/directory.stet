@@ -7,6 +7,10 @@
 //
 // A node that's leaving bequeaths all its entries to as many other nodes as there should be copies.
 // It takes no more meanwhile, since nobody may come to rely on it.
+//
+// What it confirmed earlier may still be on its way, though, and so may the word of nodes that went
+// on to trust that. So a leave begins a new era, which spreads with each batch, and a node gives a
+// copy up only on confirmations that it asked for in the era that it's now in.
 import ./circle { Id, clockwise_rank, is_up_to }
 import ./heirs { Heirs }
 import ./protocol { Batch, Ending, Errand, Order, Receipt, Ticket }
@@ -33,6 +37,7 @@ pub type Directory {
   handovers: Map<Int, Handover> = Map(),
   handover_count: Int = 0,
   chores: Deque<Chore> = Deque(),
+  era: Int = 0,
   pub readonly heirs: Heirs? = none,  // From the node's last attempt to leave.
 }
   // The node never swaps a value for an earlier one, even after giving it up.
@@ -65,7 +70,8 @@ pub fn Directory.on_order(edit self, owner: Id, order: Order, ticket: Ticket) {
 pub fn Directory.hand_on(edit self, successors: [Id]) {
   wanted = if @store.entries.is_empty() { 0 } else { @store.copies }
   @heirs = Heirs.new(@store.node, wanted, successors)
-  @ask_heirs(Frozen.of(@store.entries.values()))
+  @era += 1
+  @ask_heirs(@batch_of(@store.entries.values()))
 }
 
 pub fn Directory.is_handing_on(self) -> Bool { @heirs is some(heirs) and heirs.is_waiting() }
@@ -139,13 +145,14 @@ pub fn Directory.on_found(edit self, key: Id, owner: Id) {
 pub fn Directory.serve(edit self, errand: Errand, successors: [Id]) -> Receipt? {
   // A node confirms only what it has taken, or has had a later value of.
   claim if result is not none and errand is :store(_, batch) | :bequeath(batch) {
-    every entry in batch.value { @store.highest(entry.key) >= entry.version }
+    every entry in batch.entries.value { @store.highest(entry.key) >= entry.version }
   }
 
   match errand {
     :store(_, batch) | :bequeath(batch) => {
       if @is_leaving() { return none }
-      for entry in batch.value {
+      @era = max(@era, batch.era)
+      for entry in batch.entries.value {
         if @store.accept(entry) { @chores.push_back(:took(entry)) }
 
         // A node that's handed an earlier value has to go on and pass its own to the owner.
@@ -178,7 +185,11 @@ pub fn Directory.on_receipt(edit self, peer: Id, errand: Errand, receipt: Receip
 fn Directory.hand_over(edit self, owner: Id, take entries: List<Entry>, ticket: Ticket?) {
   @handover_count += 1
   @handovers[@handover_count] = Handover { ticket, holders: [owner] }
-  @chores.push_back(:ask(owner, :store(@handover_count, Frozen.of(entries))))
+  @chores.push_back(:ask(owner, :store(@handover_count, @batch_of(entries))))
+}
+
+fn Directory.batch_of(self, take entries: List<Entry>) -> Batch {
+  Batch { entries: Frozen.of(entries), era: @era }
 }
 
 fn Directory.on_stored(edit self, peer: Id, number: Int, batch: Batch, receipt: Receipt?) {
@@ -198,8 +209,8 @@ fn Directory.on_stored(edit self, peer: Id, number: Int, batch: Batch, receipt: 
     stored_on = handover.holders.filter(holder => handover.confirmed.has(holder))
     ending: Ending = if stored_on.is_empty() { :owner_silent } else { :stored(stored_on) }
     @chores.push_back(:tell(ticket, ending))
-  } else {
-    for entry in batch.value { @store.release(entry, handover.confirmed) }
+  } else if batch.era == @era {
+    for entry in batch.entries.value { @store.release(entry, handover.confirmed) }
   }
 
   @handovers.swap_remove(number)

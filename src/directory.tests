@@ -7,7 +7,7 @@ fn directory_with(keys: [Id]) -> Directory {
 }
 
 fn Directory.hear(edit self, take entries: List<Entry>) {
-  _ = @serve(:store(0, Frozen.of(entries)), [])
+  _ = @serve(:store(0, Batch { entries: Frozen.of(entries) }), [])
   _ = @errands()
 }
 
@@ -23,7 +23,11 @@ fn Directory.errands(edit self) -> List<(Id, Errand)> {
 
 fn Directory.handed_keys(edit self) -> List<(Id, List<Id>)> {
   @errands().filter_map(((peer, errand)) => {
-    if errand is :store(_, batch) { (peer, batch.value.map(entry => entry.key)) } else { none }
+    if errand is :store(_, batch) {
+      (peer, batch.entries.value.map(entry => entry.key))
+    } else {
+      none
+    }
   })
 }
 
@@ -76,7 +80,8 @@ test "a surplus copy goes only once the owner and its successor have both confir
 
 test "a node confirms nothing while it's leaving, and does again if it has to stay" {
   receipt = each<Receipt?>(:stored([]), none)
-  late = Errand.store(0, Frozen.of([Entry { key: 6, value: "bob", version: 1 }]))
+  entry = Entry { key: 6, value: "bob", version: 1 }
+  late = Errand.store(0, Batch { entries: Frozen.of([entry]) })
   var directory = directory_with([5])
   directory.hand_on([60, 70])
   asked = directory.errands()
