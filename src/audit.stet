@@ -10,20 +10,22 @@ pub type Links = Map<Id, Id?>
 pub type Gap =
   | joining(node: Id)
   | dead_successor(node: Id, successor: Id)
+  | departed_successor(node: Id, successor: Id)
   | skips(node: Id, successor: Id, missed: Id)
   | about_to_drop(node: Id, successor: Id)  // The links don't show this one. A forecast does.
 
-fn gap_after(members: Members, node: Id, successor: Id?) -> Gap? {
+fn gap_after(members: Members, departed: Set<Id>, node: Id, successor: Id?) -> Gap? {
   require not members.ids.is_empty()
   claim (result is none) == (successor is some(next) and is_next(members.ids, node, next))
 
   next = successor else return :joining(node)
   expected = members.next(node)
   if next == expected { return none }
-  if members.has(next) { :skips(node, next, expected) } else { :dead_successor(node, next) }
+  if members.has(next) { return :skips(node, next, expected) }
+  if departed.has(next) { :departed_successor(node, next) } else { :dead_successor(node, next) }
 }
 
-pub fn gaps(members: Members, links: Links) -> List<Gap> {
+pub fn gaps(members: Members, departed: Set<Id>, links: Links) -> List<Gap> {
   require members.ids.all(node => links.has(node))
   claim result.is_empty() == every node in members.ids {
     links[node] is some(next) and is_next(members.ids, node, next)
@@ -33,7 +35,7 @@ pub fn gaps(members: Members, links: Links) -> List<Gap> {
 
   var found = List<Gap>()
   for node in members.ids {
-    if gap_after(members, node, links[node]) is some(gap) { found.push(gap) }
+    if gap_after(members, departed, node, links[node]) is some(gap) { found.push(gap) }
   }
 
   found

@@ -1,6 +1,6 @@
 fn linked(pairs: [(Id, Id?)]) -> Links { Map.of(pairs, pair => pair) }
 
-fn gaps_in(links: Links) -> List<Gap> { gaps(Members.new(links.keys()), links) }
+fn gaps_in(links: Links) -> List<Gap> { gaps(Members.new(links.keys()), Set.of([Id(99)]), links) }
 
 test "a correct ring has no gaps" {
   links = linked([(30, 10), (10, 20), (20, 30)])
@@ -13,6 +13,7 @@ test "each kind of gap is named" {
   links = linked([(10, 30), (20, none), (30, 40)])
   expect gaps_in(links) == [:skips(10, 30, 20), :joining(20), :dead_successor(30, 40)]
   expect rings(links).is_empty()
+  expect gaps_in(linked([(10, 99)])) == [:departed_successor(10, 99)]
 }
 
 test "separate rings are a split, but a node that hangs off a ring isn't" {

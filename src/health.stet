@@ -42,7 +42,7 @@ pub fn survey(simulation: Simulation) -> Health {
   members = Members.new(simulation.live_ids())
   links = Map.of(members.ids, id => (id, simulation.node(id).successors.next()))
   proof links_show_the_ring(simulation, members.ids, links)
-  var gaps = audit.gaps(members, links)
+  var gaps = audit.gaps(members, simulation.departed, links)
   if gaps.is_empty() {
     at_risk = forecast.about_to_drop(simulation, members)
     gaps = at_risk.map(id => Gap.about_to_drop(id, members.next(id)))

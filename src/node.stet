@@ -1,5 +1,5 @@
 // The rules that each node follows. A node knows only its own pointers and what it's told.
-part node_lookups
+part node_leaving, node_lookups
 
 import ./circle { Circle, Id, is_between, is_up_to }
 import ./directory { Directory }
@@ -35,6 +35,7 @@ pub type Node {
   pub readonly shortcuts: Shortcuts,
   pub readonly predecessor: Id? = none,
   predecessor_heard_in: Int = 0,
+  probers: Map<Id, Int> = Map(),  // Who has probed the node lately, and in which round.
   contact: Id?,
   // Successors that fell silent, in the order that they last did. They may just be cut off.
   pub readonly lost: List<Id> = [],
@@ -64,6 +65,10 @@ pub fn Node.new(settings: Settings, id: Id, life: Int, contact: Id?) -> Node {
 pub fn Node.id(self) -> Id { @successors.node }
 
 fn Node.is_joining(self) -> Bool { @successors.standing is :joining }
+
+// Until it has a successor, a node mustn't become anyone else's, or the ring would end at it. Nor
+// may it once it has said farewell.
+fn Node.is_outside(self) -> Bool { @is_joining() or @outbox.is_parting }
 
 // Whether nothing that the node is waiting for can cost it its successor, so long as that one
 // replies within `round_trip` from now on.
@@ -108,7 +113,7 @@ pub spec fn Node.has_handled(self, before: Node, event: Event) -> Bool {
   @outbox.follows(before.outbox, event)
     and match event {
       :message(from, :request(serial, :probe)) =>
-        before.is_joining() or @has_answered_probe(from, serial)
+        before.is_outside() or @has_answered_probe(from, serial)
       :message(from, :reply(serial, :neighbors(_, _))) => not @outbox.is_probing(from, serial)
       else => true
     }
@@ -204,6 +209,7 @@ pub fn Node.handle(edit self, event: Event) {
     :look_up(key, ticket) => @attempt(ticket, Asked { key })
     :order(owner, order, ticket) => @directory.on_order(owner, order, ticket)
     :hand_on => @directory.hand_on(@successors.prospects())
+    :say_farewell => @say_farewell()
   }
 
   prove @outbox.follows(old @outbox, event)
@@ -237,31 +243,37 @@ fn Node.on_round(edit self) {
     if (old self).is_reliable(truth) { @agrees_with(truth) }
   }
 
+  if @outbox.is_parting { return }
   @outbox.set_timer(round, :round)
   @rounds += 1
   @seen.age()
   if @rounds - @predecessor_heard_in > predecessor_patience { @predecessor = none }
+  @probers.retain((_, heard_in) => @rounds - heard_in <= predecessor_patience)
 
   if @is_joining() {
     if @contact is some(peer) { @find_place(peer) }
     return
   }
 
-  if @successors.awaited() is some(peer) { @probe(peer) } else { @probe_all_known() }
-
+  @probe_ahead()
   @refresh_shortcut()
   prove @outbox.follows(old @outbox, none)
   if @rounds % place_period == 0 { @check_place() }
   @repair_entries()
 }
 
-fn Node.probe_all_known(edit self) {
+// Probes the peer that the node is waiting for, or if it's alone, all that it knows.
+fn Node.probe_ahead(edit self) {
   claim @outbox.follows(old @outbox, none)
   claim every truth: Truth {
     if (old self).agrees_with(truth) { @agrees_with(truth) }
   }
 
-  for peer in @successors.list + @other_peers() { @consider(peer) }
+  if @successors.awaited() is some(peer) {
+    @probe(peer)
+  } else {
+    for peer in @successors.list + @other_peers() { @consider(peer) }
+  }
 }
 
 // Probing can't mend a ring that has split, or that goes twice round the circle, since each node's
@@ -278,7 +290,7 @@ fn Node.check_place(edit self) {
 
 fn Node.on_request(edit self, from: Id, serial: Serial, request: Request) {
   claim @outbox.follows(old @outbox, Event.message(from, :request(serial, request)))
-  claim if request is :probe and not (old self).is_joining() { @has_answered_probe(from, serial) }
+  claim if request is :probe and not (old self).is_outside() { @has_answered_probe(from, serial) }
   claim if request is :answer(lookup, owner)
       and lookup.purpose is :user(ticket)
       and (old @asked).has(ticket) {
@@ -289,8 +301,7 @@ fn Node.on_request(edit self, from: Id, serial: Serial, request: Request) {
     if (old self).is_reliable(truth) and truth.allows_request(request) { @agrees_with(truth) }
   }
 
-  // Until it has a successor, a node mustn't become anyone else's, or the ring would end at it.
-  if @is_joining() and request is not :answer(_, _) { return }
+  if @is_outside() and request is not :answer(_, _) { return }
 
   match request {
     :probe => @answer_probe(from, serial)
@@ -309,6 +320,11 @@ fn Node.on_request(edit self, from: Id, serial: Serial, request: Request) {
     :progress(ticket) => {
       @outbox.reply(from, serial, :received)
       @on_progress(ticket)
+    }
+    :farewell(next) => {
+      @outbox.reply(from, serial, :received)
+      @on_farewell(from, next)
+      return
     }
     :errand(errand) => if @directory.serve(errand, @successors.list) is some(receipt) {
       @outbox.reply(from, serial, :receipt(receipt))
@@ -358,7 +374,7 @@ fn Node.on_silence(edit self, ignored: Pending) {
       @successors.on_silence(ignored.to, @other_peers())
       if @successors.awaited() is some(peer) { @probe(peer) }
     }
-    :begin(_) | :progress(_) => {}
+    :begin(_) | :progress(_) | :farewell(_) => {}
     :forward(lookup) => @on_hop_ignored(lookup, ignored)
     :answer(lookup, _) => @note(lookup, :answer_ignored(ignored.to))
     :errand(errand) => @directory.on_receipt(ignored.to, errand, none)
@@ -397,6 +413,7 @@ fn Node.probe(edit self, peer: Id) {
 }
 
 fn Node.answer_probe(edit self, from: Id, serial: Serial) {
+  @probers[from] = @rounds
   known = @predecessor else from
   if from == known or is_between(known, from, @id()) {
     @predecessor = from

@@ -36,6 +36,7 @@ pub type Outbox {
   pub readonly count: Int = 0,
   pub readonly pending: Map<Serial, Pending> = Map(),
   pub readonly actions: List<Action> = [],
+  pub readonly is_parting: Bool = false,            // Whether the node has said farewell.
   taken: ProofOnly<List<Action>> = proof_only([]),  // All that `take_actions` has returned.
 }
   // A node waits only for replies to what it has really sent, in this life.
@@ -113,6 +114,16 @@ pub fn Outbox.request(edit self, to: Id, take request: Request, take passed_over
 
   serial = @new_serial()
   @send(serial, Pending { to, request, passed_over })
+}
+
+pub fn Outbox.say_farewell(edit self, peers: [Id], next: Id?) {
+  @is_parting = true
+  for peer in peers { @request(peer, :farewell(next)) }
+}
+
+// Any answer to the probe is then ignored.
+pub fn Outbox.withdraw_probe(edit self, peer: Id) {
+  @pending.retain((_, each) => each.to != peer or each.request is not :probe)
 }
 
 fn Outbox.send(edit self, serial: Serial, take pending: Pending) {

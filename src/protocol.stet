@@ -43,11 +43,12 @@ pub type Errand = store(handover: Int, Batch) | bequeath(Batch) | fetch(key: Id,
 pub type Receipt = stored(successors: List<Id>) | fetched(value: Text?)
 
 pub type Request =
-  | probe                      // Asks for a peer's neighbors, and offers to be its predecessor.
-  | begin(Lookup)              // Asks a peer to look a key up, from wherever that peer is.
-  | forward(Lookup)            // Hands a lookup on.
+  | probe  // Asks for a peer's neighbors, and offers to be its predecessor.
+  | begin(Lookup)  // Asks a peer to look a key up, from wherever that peer is.
+  | forward(Lookup)  // Hands a lookup on.
   | answer(Lookup, owner: Id)  // Tells a lookup's origin what was found.
-  | progress(Ticket)           // Tells it that the lookup is still on its way.
+  | progress(Ticket)  // Tells it that the lookup is still on its way.
+  | farewell(next: Id?)  // Tells a neighbor that the sender is leaving, and who comes after it.
   | errand(Errand)
 
 // Such a request, its reply and its silence never change a pointer. So a ring that's called
@@ -56,7 +57,7 @@ pub fn Request.is_for_entries(self) -> Bool {
   match self {
     :errand(_) => true
     :begin(lookup) | :forward(lookup) | :answer(lookup, _) => lookup.purpose is :repair
-    :probe | :progress(_) => false
+    :probe | :progress(_) | :farewell(_) => false
   }
 }
 
@@ -79,7 +80,8 @@ pub type Event =
   | timer(Timer)
   | look_up(key: Id, Ticket)
   | order(owner: Id, Order, Ticket)
-  | hand_on  // The node is to leave, and first has to find heirs for its entries.
+  | hand_on       // The node is to leave, and first has to find heirs for its entries.
+  | say_farewell  // It has found them, and stops once its predecessor has been told.
 
 // What a node says about its part in a user's lookup or order.
 pub type Note =

@@ -151,6 +151,7 @@ fn explain_gap(gap: Gap) -> Text {
   match gap {
     :joining(node) => "{node} is still joining, and has no successor"
     :dead_successor(node, successor) => "{node} points to {successor}, which has crashed"
+    :departed_successor(node, successor) => "{node} points to {successor}, which has left"
     :skips(node, successor, missed) => "{node} points to {successor}, skipping {missed}"
     :about_to_drop(node, successor) =>
       "{node} is about to drop {successor}, which is its right successor"

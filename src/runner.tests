@@ -136,3 +136,31 @@ test "the last node stays while it has an entry, and goes on taking more" {
 test "a leave doesn't let fewer crashes than there are copies lose an entry" {
   expect last_lines("put 100 ann from 60\nleave 120\ncrash 200\nentries") == ["100 = ann, on 10"]
 }
+
+test "a leave takes a round trip to the heirs, and then one to the predecessor" {
+  expect left_after("", "delay 20ms 20ms") == "+80ms  120 has left, handing on 2 entries"
+}
+
+// Nobody has any entries.
+fn leave_line(commands: Str) -> Text { last_line("", "{commands}\nleave 120") }
+
+test leave_line {
+  "crash 60"                             => "+1200ms  120 has left"
+  "crash 200"                            => "+0ms  120 has left"
+  "loss 100"                             => "+1200ms  120 has left"
+  "leave 60"                             => "+0ms  120 has left"
+  "leave 200"                            => "+0ms  120 has left"
+  "crash 60\ncrash 120 in 1s"            => "+1000ms  FAILED: the node that asked has crashed"
+  "crash 120\nloss 100\njoin 120 via 10" => "+0ms  120 has left"
+}
+
+// 60 is cut off, so it doesn't hear that 120 is leaving.
+fn gap_after_leave(commands: Str) -> Text {
+  last_lines("partition 60\ncrash 120 in 1300ms\nleave 120\n{commands}\ncheck").join("\n")
+}
+
+test gap_after_leave {
+  ""                           => "GAP: 60 points to 120, which has left"
+  "wait 200ms"                 => "GAP: 60 points to 120, which has left"
+  "join 120 via 10\ncrash 120" => "GAP: 60 points to 120, which has crashed"
+}

@@ -56,6 +56,7 @@ pub type Simulation {
   pub network: Network,
   pub ledger: Ledger = Ledger.new(),
   running: Map<Id, Process> = Map(),
+  pub readonly departed: Set<Id> = Set(),  // Those that have left, and haven't started again.
   lives: Int = 0,
   agenda: Heap<Scheduled> = Heap(),
   scheduled_count: Int = 0,
@@ -152,6 +153,7 @@ pub fn Simulation.start(edit self, id: Id, contact: Id?) {
   require not @is_running(id), @settings.circle.has(id)
 
   @lives += 1
+  @departed.swap_remove(id)
   var node = Node.new(@settings, id, @lives, contact)
   actions = node.take_actions()
   @running[id] = Process { life: @lives, node }
@@ -284,7 +286,11 @@ pub fn Simulation.leave(edit self, id: Id) -> Departure {
   heirs = @node(id).directory.heirs else panic("the node has looked for heirs")
   if not heirs.are_enough() { return :stayed(heirs.confirmed.size) }
 
+  @deliver(id, :say_farewell)
+  while @is_running(id) and @node(id).is_saying_farewell() { @step() }
+  if not @is_running(id) { return :crashed }
   @running.swap_remove(id)
+  @departed.add(id)
   :left(entries)
 }
 

@@ -110,6 +110,17 @@ pub fn Successors.on_silence(edit self, peer: Id, others: [Id]) {
   }
 }
 
+// The awaited peer is leaving, and says that `next` comes after it. The list stays as it is until
+// someone answers.
+pub fn Successors.move_on(edit self, next: Id) {
+  claim @node == old @node and @list == old @list
+  claim @next() == (old self).next() or @next() == @node
+
+  leaver = @awaited() else return
+  later = @list.filter(peer => peer != leaver and peer != next)
+  @standing = if next == @node { :alone } else { :searching(next, later, [leaver]) }
+}
+
 // Each of these once, apart from the node itself.
 fn Successors.nearest_first(self, peers: [Id]) -> List<Id> {
   var sorted = peers.filter(peer => peer != @node)

@@ -24,7 +24,7 @@ pub spec fn Truth.allows_lookup(self, lookup: Lookup) -> Bool {
 
 pub spec fn Truth.allows_request(self, request: Request) -> Bool {
   match request {
-    :probe | :progress(_) | :errand(_) => true
+    :probe | :progress(_) | :farewell(_) | :errand(_) => true
     :begin(lookup) | :forward(lookup) => @allows_lookup(lookup)
     :answer(lookup, owner) => if lookup.purpose is :user(ticket) {
       @allows_key(ticket, lookup.key) and @allows_owner(ticket, owner)
@@ -36,7 +36,7 @@ pub spec fn Truth.allows_event(self, event: Event) -> Bool {
   match event {
     :message(_, :request(_, request)) => @allows_request(request)
     :look_up(key, ticket) => @allows_key(ticket, key)
-    :message(_, :reply(_, _)) | :timer(_) | :order(_, _, _) | :hand_on => true
+    :message(_, :reply(_, _)) | :timer(_) | :order(_, _, _) | :hand_on | :say_farewell => true
   }
 }
 
