@@ -4,7 +4,7 @@ part node_leaving, node_lookups
 import ./circle { Circle, Id, is_between, is_up_to }
 import ./directory { Directory }
 import ./outbox { Outbox, Pending, max_sends }
-import ./protocol { Action, Event, Lookup, Note, Purpose, Reply, Request, Serial, Ticket }
+import ./protocol { Action, Event, Farewell, Lookup, Note, Purpose, Reply, Request, Serial, Ticket }
 import ./routing { decide, gets_closer }
 import ./shortcuts { Shortcuts }
 import ./store { Copies }
@@ -321,9 +321,9 @@ fn Node.on_request(edit self, from: Id, serial: Serial, request: Request) {
       @outbox.reply(from, serial, :received)
       @on_progress(ticket)
     }
-    :farewell(next) => {
+    :farewell(farewell) => {
       @outbox.reply(from, serial, :received)
-      @on_farewell(from, next)
+      @on_farewell(from, farewell)
       return
     }
     :errand(errand) => if @directory.serve(errand, @successors.list) is some(receipt) {
@@ -412,13 +412,17 @@ fn Node.probe(edit self, peer: Id) {
   if @probing.add(peer) { @outbox.request(peer, :probe) }
 }
 
-fn Node.answer_probe(edit self, from: Id, serial: Serial) {
-  @probers[from] = @rounds
-  known = @predecessor else from
-  if from == known or is_between(known, from, @id()) {
-    @predecessor = from
+fn Node.remember_prober(edit self, peer: Id) {
+  @probers[peer] = @rounds
+  known = @predecessor else peer
+  if peer == known or is_between(known, peer, @id()) {
+    @predecessor = peer
     @predecessor_heard_in = @rounds
   }
+}
+
+fn Node.answer_probe(edit self, from: Id, serial: Serial) {
+  @remember_prober(from)
 
   // A list whose head has fallen silent isn't worth passing on.
   list: List<Id> = if @successors.standing is :linked { @successors.list } else { [] }

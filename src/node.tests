@@ -238,7 +238,7 @@ test "a node is alone only once all that it knows have ignored it" (news: List<N
 test "the node that a farewell names is probed at once, and adopted only once it answers" {
   next = each(Id(65), 70, 80)
   var node = linked_node()
-  node.hear(60, :farewell(next))
+  node.hear(60, :farewell(Farewell { next }))
   to_next = node.probe_of(next)
   expect node.successors.list == [60, 70, 80] and node.predecessor is none
 
@@ -249,7 +249,7 @@ test "the node that a farewell names is probed at once, and adopted only once it
 test "the rest of the list is tried if a farewell names nobody, or a node that's silent" {
   next = each<Id?>(none, 65)
   var node = linked_node()
-  node.hear(60, :farewell(next))
+  node.hear(60, :farewell(Farewell { next }))
   if next is some(named) {
     to_named = node.probe_of(named)
     node.wait_in_vain(to_named)
@@ -261,7 +261,7 @@ test "the rest of the list is tried if a farewell names nobody, or a node that's
 test "an answer that a farewell has overtaken doesn't bring its sender back" {
   var node = linked_node()
   to_60 = node.next_round(60)
-  node.hear(60, :farewell(70))
+  node.hear(60, :farewell(Farewell { next: 70 }))
   to_70 = node.probe_of(70)
   node.hear_neighbors(70, to_70, none, [80])
   node.hear_neighbors(60, to_60, 50, [70, 80])
@@ -270,7 +270,7 @@ test "an answer that a farewell has overtaken doesn't bring its sender back" {
 
 test "a farewell from anyone but the successor changes no successor" {
   var node = linked_node()
-  node.hear(each(Id(40), 55, 70), :farewell(80))
+  node.hear(each(Id(40), 55, 70), :farewell(Farewell { next: 80 }))
   expect node.successors == linked_node().successors and node.requests().is_empty()
 }
 
@@ -285,7 +285,7 @@ test "a node says farewell to its successor and its recent probers, and then ans
   node.handle(:hand_on)
   node.handle(:say_farewell)
   expect node.requests().map(sent => (sent.0, sent.2))
-    == [Id(60), 40, 30].map(peer => (peer, Request.farewell(60)))
+    == [Id(60), 40, 30].map(peer => (peer, Request.farewell(Farewell { previous: 40, next: 60 })))
 
   node.hear(40, :probe)
   expect node.take_actions().is_empty()

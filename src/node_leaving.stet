@@ -11,7 +11,7 @@ fn Node.say_farewell(edit self) {
   var peers = Set<Id>()
   if next is some(successor) { peers.add(successor) }
   peers.extend(@probers.keys())
-  @outbox.say_farewell(peers.keys(), next)
+  @outbox.say_farewell(peers.keys(), Farewell { previous: @predecessor, next })
 }
 
 // Whether a peer that may be the predecessor has yet to confirm the farewell, or to fall silent.
@@ -19,17 +19,22 @@ pub fn Node.is_saying_farewell(self) -> Bool {
   @outbox.pending.any((_, each) => each.request is :farewell(_) and @probers.has(each.to))
 }
 
-// `next` is only hearsay, so like any other successor it has to answer a probe first.
-fn Node.on_farewell(edit self, from: Id, next: Id?) {
+fn Node.on_farewell(edit self, from: Id, farewell: Farewell) {
   @probers.swap_remove(from)
   if @predecessor == from { @predecessor = none }
+
+  // This node may be the next to leave, before its new predecessor's first probe has arrived.
+  if farewell.next == @id() and farewell.previous is some(peer) and peer != @id() {
+    @remember_prober(peer)
+  }
 
   // The peer answers no more probes, but an answer that's on its way would bring it back.
   @probing.swap_remove(from)
   @outbox.withdraw_probe(from)
 
+  // Like any other successor, the one that's named has to answer a probe first.
   if @successors.awaited() != from { return }
-  if next is some(peer) {
+  if farewell.next is some(peer) {
     @successors.move_on(peer)
   } else {
     @successors.on_silence(from, @other_peers())

@@ -3,7 +3,7 @@
 part outbox_changes
 
 import ./circle { Id, is_between }
-import ./protocol { Action, Event, Note, Reply, Request, Serial, Ticket, Timer }
+import ./protocol { Action, Event, Farewell, Note, Reply, Request, Serial, Ticket, Timer }
 import ./store { Entry }
 
 pub const max_sends = 6
@@ -116,9 +116,9 @@ pub fn Outbox.request(edit self, to: Id, take request: Request, take passed_over
   @send(serial, Pending { to, request, passed_over })
 }
 
-pub fn Outbox.say_farewell(edit self, peers: [Id], next: Id?) {
+pub fn Outbox.say_farewell(edit self, peers: [Id], farewell: Farewell) {
   @is_parting = true
-  for peer in peers { @request(peer, :farewell(next)) }
+  for peer in peers { @request(peer, :farewell(farewell)) }
 }
 
 // Any answer to the probe is then ignored.

@@ -42,13 +42,16 @@ pub data Batch {
 pub type Errand = store(handover: Int, Batch) | bequeath(Batch) | fetch(key: Id, Ticket)
 pub type Receipt = stored(successors: List<Id>) | fetched(value: Text?)
 
+// A leaving node's neighbors, as far as it knows them.
+pub data Farewell { previous: Id? = none, next: Id? }
+
 pub type Request =
-  | probe  // Asks for a peer's neighbors, and offers to be its predecessor.
-  | begin(Lookup)  // Asks a peer to look a key up, from wherever that peer is.
-  | forward(Lookup)  // Hands a lookup on.
+  | probe                      // Asks for a peer's neighbors, and offers to be its predecessor.
+  | begin(Lookup)              // Asks a peer to look a key up, from wherever that peer is.
+  | forward(Lookup)            // Hands a lookup on.
   | answer(Lookup, owner: Id)  // Tells a lookup's origin what was found.
-  | progress(Ticket)  // Tells it that the lookup is still on its way.
-  | farewell(next: Id?)  // Tells a neighbor that the sender is leaving, and who comes after it.
+  | progress(Ticket)           // Tells it that the lookup is still on its way.
+  | farewell(Farewell)         // Tells a neighbor that the sender is leaving.
   | errand(Errand)
 
 // Such a request, its reply and its silence never change a pointer. So a ring that's called

@@ -164,3 +164,14 @@ test gap_after_leave {
   "wait 200ms"                 => "GAP: 60 points to 120, which has left"
   "join 120 via 10\ncrash 120" => "GAP: 60 points to 120, which has crashed"
 }
+
+test "nodes can leave one straight after another, in any order" {
+  ids = [10, 60, 120, 200]
+  first = each(ids)
+  second = each(ids.filter(id => id != first))
+  third = each(ids.filter(id => id != first and id != second))
+  leaves = "leave {first}\nleave {second}\nleave {third}\n"
+  result = run_script("copies 1\n{four_nodes}put 100 ann from 60\n{leaves}wait 1ms")
+  expect result.output.count("has left") == 3 and not result.output.contains("ENTRIES")
+  expect result.output.contains("[30.101s] end: the ring of 1 node is correct")
+}
