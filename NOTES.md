@@ -88,7 +88,7 @@
   predecessor, and waits up to 1.2s for them. It tells its successor too, but doesn't wait for that.
 - A node that has left isn't remembered as a successor that fell silent, if its farewell arrived.
 - A farewell that arrives after its sender has joined again is ignored, once the predecessor has had
-  an answer from the new node. A predecessor that won't have had one in 1.2s is flagged.
+  an answer from the new node. A predecessor that may get the farewell first is flagged.
 - A gap says `which has left` or `which has crashed` by how that identifier last stopped. A crash
   that was scheduled for a node does nothing once it has left.
 - Only a script's own lookups are printed, and not those that nodes make for upkeep.

@@ -1,8 +1,10 @@
 // Finds the nodes whose first successor is right, but that may yet drop it for what has already
-// happened: a probe may go unanswered for too long, or a peer that has crashed may have answered
-// one. It runs a copy of the simulation ahead, so asking changes nothing.
+// happened: a probe may go unanswered for too long, a peer that has crashed may have answered one,
+// or a successor's farewell may have outlasted it. It runs a copy of the simulation ahead, so
+// asking changes nothing.
 import ./circle { Id }
 import ./members { Members }
+import ./node { round }
 import ./outbox { patience }
 import ./simulation { Simulation, end_of_time, longest_calm_delay, steady_ring_is_secure }
 
@@ -31,7 +33,8 @@ pub fn about_to_drop(simulation: Simulation, members: Members) -> List<Id> {
   delay = min(simulation.network.delay.longest, longest_calm_delay)
 
   // Running ahead is slow, and most rings don't need it.
-  if members.ids.all(id => simulation.node(id).is_steady(delay * 2)) { return [] }
+  are_steady = members.ids.all(id => simulation.node(id).is_steady(delay * 2))
+  if are_steady and not simulation.has_farewell_ahead() { return [] }
 
   Forecast { dropping, searching } = run_ahead(simulation.at_peace(delay), members)
 
@@ -69,7 +72,22 @@ fn run_ahead(take future: Simulation, members: Members) -> Forecast {
 
   // Beyond here, a lookup that meets a crashed node can change the routes, so no rescue is sure.
   forecast.dropping.extend(members.ids.filter(id => future.node(id).successors.is_searching()))
+  forecast.dropping.add_all(misled_by_farewells(future))
   forecast
+}
+
+// A farewell from a successor's earlier life can come at any time. But it's ignored once the new
+// node has answered a probe, so it has to come before the next round's answer does.
+fn misled_by_farewells(take future: Simulation) -> Set<Id> {
+  exposed = Set.of(future.due_to_move_on())
+  var misled = Set<Id>()
+  if exposed.is_empty() { return misled }
+  horizon = future.now + round + patience
+  while future.step_until(horizon) is some(id) {
+    if exposed.has(id) and future.node(id).successors.standing is not :linked { misled.add(id) }
+  }
+
+  misled
 }
 
 fn Forecast.observe(edit self, future: Simulation, members: Members, id: Id) {

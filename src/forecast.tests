@@ -135,3 +135,30 @@ test "a reply from a node's old life can't hide that its new one is still joinin
   expect health.survey(simulation).gaps == [:joining(60)]
   expect health.settle(edit simulation, 1m).is_settled()
 }
+
+// 120 crashes just after saying a farewell that takes `delay`. It starts again, and a lookup that
+// reaches it leads it to its successor. 60 next probes it in 900ms, and learns that it's a new
+// node.
+fn flagged_by_late_farewell(delay: Duration, later_delay: Duration) -> List<Id> {
+  var simulation = ring_of([10, 60, 120, 200])
+  simulation.wait(100ms)
+  simulation.network.delay = Delay { shortest: delay, longest: delay }
+  simulation.crash_later(120, 0s)
+  expect simulation.leave(120) == :crashed
+  simulation.network.delay = Delay { shortest: 0s, longest: 0s }
+  simulation.start(120, none)
+  _ = simulation.look_up(10, 150)
+  simulation.wait(0s)
+  expect simulation.live_ids().map(id => simulation.node(id).successors.next())
+    == [60, 120, 200, 10]
+  simulation.network.delay = Delay { shortest: later_delay, longest: later_delay }
+  flagged(simulation)
+}
+
+test flagged_by_late_farewell {
+  899ms, 0ms    => [60]
+  901ms, 0ms    => []
+  1899ms, 500ms => [60]
+  1901ms, 500ms => []
+  1m, 599ms     => []
+}

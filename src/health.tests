@@ -143,7 +143,7 @@ test "a correct ring gives right answers while other pointers are still stale" (
   expect_right_lookups(edit simulation)
 }
 
-type Mishap = cut | loss | lag | crash | visit | rebirth
+type Mishap = cut | loss | lag | crash | visit | rebirth | leave
 
 fn random_time(edit rng: random.Rng, most: Duration) -> Duration {
   Duration.from_ms(rng.between(0, most.ms()))
@@ -219,9 +219,23 @@ fn suffer(edit simulation: Simulation, edit rng: random.Rng, mishap: Mishap) {
 
       simulation.network.delay = usual
       simulation.start(victim, 0)
-      deadline = simulation.now + 20s
-      while not has_right_successors(simulation) and simulation.now < deadline {
-        simulation.wait(10ms)
+      await_right_successors(edit simulation)
+    }
+    // A node leaves, or crashes as it does, and is back while its farewell may still be on its way.
+    :leave => if victim != 0 {
+      usual = simulation.network.delay
+      longest = [usual.longest, 2s, 10s][rng.below(3)]
+      simulation.network.delay = Delay { shortest: 0s, longest }
+      if rng.below(2) == 0 { simulation.crash_later(victim, 0s) }
+      _ = simulation.leave(victim)
+      simulation.network.delay = usual
+
+      // As a ring of its own, it's back soonest, but only if the others still remember it.
+      simulation.start(victim, if rng.below(2) == 0 { 0 } else { none })
+      await_right_successors(edit simulation)
+      if simulation.node(victim).successors.list.is_empty() {
+        simulation.crash(victim)
+        simulation.start(victim, 0)
       }
     }
     // A newcomer crashes at about the time when it answers its predecessor's first probe.
@@ -246,6 +260,11 @@ fn has_right_successor(simulation: Simulation, id: Id) -> Bool {
 
 fn has_right_successors(simulation: Simulation) -> Bool {
   simulation.live_ids().all(id => has_right_successor(simulation, id))
+}
+
+fn await_right_successors(edit simulation: Simulation) {
+  deadline = simulation.now + 20s
+  while not has_right_successors(simulation) and simulation.now < deadline { simulation.wait(10ms) }
 }
 
 test "a ring that's called correct stays so, and its lookups are right" (seed: u64) {

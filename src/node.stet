@@ -32,6 +32,7 @@ pub data Settings {
 
 pub type Node {
   pub readonly successors: Successors,
+  successor_life: Int = 0,  // That of the first on the list, when it last answered.
   pub readonly shortcuts: Shortcuts,
   pub readonly predecessor: Id? = none,
   predecessor_heard_in: Int = 0,
@@ -114,7 +115,7 @@ pub spec fn Node.has_handled(self, before: Node, event: Event) -> Bool {
     and match event {
       :message(from, :request(serial, :probe)) =>
         before.is_outside() or @has_answered_probe(from, serial)
-      :message(from, :reply(serial, :neighbors(_, _))) => not @outbox.is_probing(from, serial)
+      :message(from, :reply(serial, :neighbors(_, _, _))) => not @outbox.is_probing(from, serial)
       else => true
     }
     and if before.successors.standing is :linked | :alone and not before.is_upset_by(event) {
@@ -125,7 +126,7 @@ pub spec fn Node.has_handled(self, before: Node, event: Event) -> Bool {
 
 spec fn Node.has_answered_probe(self, from: Id, serial: Serial) -> Bool {
   any action in @outbox.actions {
-    action is :send(to, :reply(answered, :neighbors(_, _))) and to == from and answered == serial
+    action is :send(to, :reply(answered, :neighbors(_, _, _))) and to == from and answered == serial
   }
 }
 
@@ -153,20 +154,20 @@ pub fn Node.handle(edit self, event: Event) {
   // The successors change only when a peer answers a probe that was sent to it, and then that very
   // peer is the first of them.
   claim if @successors.list != old @successors.list {
-    event is :message(from, :reply(serial, :neighbors(_, _)))
+    event is :message(from, :reply(serial, :neighbors(_, _, _)))
       and (old @outbox).is_probing(from, serial)
       and @successors.list.first() == from
   }
 
   // Nor does it come to rely on anyone else without such an answer, unless that's itself.
   claim if @successors.next() != (old @successors).next() and @successors.next() != @id() {
-    event is :message(from, :reply(serial, :neighbors(_, _)))
+    event is :message(from, :reply(serial, :neighbors(_, _, _)))
       and (old @outbox).is_probing(from, serial)
       and @successors.next() == from
   }
 
   // Such an answer is never ignored, unless the node is holding out for a nearer peer.
-  claim if event is :message(from, :reply(serial, :neighbors(_, _)))
+  claim if event is :message(from, :reply(serial, :neighbors(_, _, _)))
       and (old @outbox).is_probing(from, serial)
       and (old @successors).would_adopt(from) {
     @successors.next() == from
@@ -323,7 +324,7 @@ fn Node.on_request(edit self, from: Id, serial: Serial, request: Request) {
     }
     :farewell(farewell) => {
       @outbox.reply(from, serial, :received)
-      @on_farewell(from, farewell)
+      if @heeds_farewell(from, serial) { @on_farewell(from, farewell) }
       return
     }
     :errand(errand) => if @directory.serve(errand, @successors.list) is some(receipt) {
@@ -345,8 +346,9 @@ fn Node.on_reply(edit self, from: Id, request: Request, reply: Reply) {
   }
 
   match reply {
-    :neighbors(predecessor, theirs) => {
+    :neighbors(life, predecessor, theirs) => {
       @probing.swap_remove(from)
+      if @successors.would_adopt(from) { @successor_life = life }
       @successors.on_answer(from, theirs)
       if predecessor is some(peer) { @consider(peer) }
     }
@@ -426,7 +428,7 @@ fn Node.answer_probe(edit self, from: Id, serial: Serial) {
 
   // A list whose head has fallen silent isn't worth passing on.
   list: List<Id> = if @successors.standing is :linked { @successors.list } else { [] }
-  @outbox.reply(from, serial, :neighbors(@predecessor, list))
+  @outbox.reply(from, serial, :neighbors(@outbox.life, @predecessor, list))
 }
 
 // The peers that the node knows of, apart from its successors.

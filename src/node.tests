@@ -16,7 +16,7 @@ fn Node.probe_of(edit self, peer: Id) -> Serial {
 }
 
 fn Node.hear_neighbors(edit self, from: Id, serial: Serial, predecessor: Id?, list: List<Id>) {
-  @handle(:message(from, :reply(serial, :neighbors(predecessor, list))))
+  @handle(:message(from, :reply(serial, :neighbors(9, predecessor, list))))
 }
 
 fn Node.hear(edit self, from: Id, request: Request) {
@@ -289,4 +289,11 @@ test "a node says farewell to its successor and its recent probers, and then ans
 
   node.hear(40, :probe)
   expect node.take_actions().is_empty()
+}
+
+test "a farewell from an earlier life of the successor is ignored" {
+  life = each(8, 9, 10)
+  var node = linked_node()
+  node.handle(:message(60, :request(Serial { life, count: 1 }, :farewell(Farewell { next: 70 }))))
+  expect node.successors.awaited() == if life < 9 { 60 } else { 70 }
 }

@@ -19,6 +19,11 @@ pub fn Node.is_saying_farewell(self) -> Bool {
   @outbox.pending.any((_, each) => each.request is :farewell(_) and @probers.has(each.to))
 }
 
+// A farewell can be so late that its sender has joined again, and is the successor once more.
+pub fn Node.heeds_farewell(self, from: Id, serial: Serial) -> Bool {
+  from != @successors.list.first() or serial.life >= @successor_life
+}
+
 fn Node.on_farewell(edit self, from: Id, farewell: Farewell) {
   @probers.swap_remove(from)
   if @predecessor == from { @predecessor = none }

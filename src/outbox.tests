@@ -1,5 +1,5 @@
 const first = Serial { life: 1, count: 1 }
-const neighbors = Reply.neighbors(none, [])
+const neighbors = Reply.neighbors(1, none, [])
 
 fn probing_7() -> Outbox {
   var outbox = Outbox.new(3, 1)

@@ -4,8 +4,8 @@ import ./circle { Id }
 import ./routing { Decision }
 import ./store { Entry }
 
-// Tells a node's requests apart. `life` differs each time that an identifier is started, so that a
-// reply to a node that crashed means nothing to its replacement.
+// Tells a node's requests apart. `life` is higher each time that an identifier is started, so that
+// a reply to a node that crashed means nothing to its replacement.
 pub data Serial { life: Int, count: Int }
 
 // Tells apart the lookups and orders that users ask for.
@@ -64,11 +64,14 @@ pub fn Request.is_for_entries(self) -> Bool {
   }
 }
 
-pub type Reply = neighbors(predecessor: Id?, successors: List<Id>) | received | receipt(Receipt)
+pub type Reply =
+  | neighbors(life: Int, predecessor: Id?, successors: List<Id>)
+  | received
+  | receipt(Receipt)
 
 pub fn Reply.fits(self, request: Request) -> Bool {
   match self {
-    :neighbors(_, _) => request is :probe
+    :neighbors(_, _, _) => request is :probe
     :received => request is not (:probe | :errand(_))
     :receipt(_) => request is :errand(_)
   }

@@ -148,6 +148,23 @@ pub fn Simulation.node(self, id: Id) -> read Node {
   @running[id].node
 }
 
+pub fn Simulation.has_farewell_ahead(self) -> Bool {
+  @agenda.unordered().any(each => each.occurrence is :delivery(_, :request(_, :farewell(_))))
+}
+
+// The nodes that would heed a farewell from their successor that's on its way, if it came now.
+pub fn Simulation.due_to_move_on(self) -> List<Id> {
+  @agenda.unordered().filter_map(each => {
+    :delivery(from, :request(serial, :farewell(_))) = each.occurrence else return none
+    node = (try @running.get(each.node)).node
+    if node.successors.next() == from and node.heeds_farewell(from, serial) {
+      each.node
+    } else {
+      none
+    }
+  })
+}
+
 // Starts a node, which remembers nothing of any that had its identifier before.
 pub fn Simulation.start(edit self, id: Id, contact: Id?) {
   require not @is_running(id), @settings.circle.has(id)

@@ -146,7 +146,7 @@ test "an answer to a node's old life isn't taken for the answer to its new looku
 fn Node.teach(edit self, next: Id, rest: List<Id>, shortcuts: [(Size, Id)]) {
   serial = Serial { life: 0, count: 0 }
   @handle(:message(next, :request(serial, :probe)))
-  @handle(:message(next, :reply(@outbox.last_serial(), Reply.neighbors(none, rest))))
+  @handle(:message(next, :reply(@outbox.last_serial(), Reply.neighbors(0, none, rest))))
   for (power, owner) in shortcuts {
     lookup = Lookup {
       origin: @id(),

@@ -69,7 +69,7 @@ spec fn Scheduled.brings(self, probe: Probe) -> Bool {
 
 spec fn Scheduled.answers(self, probe: Probe) -> Bool {
   @node == probe.from
-    and @occurrence is :delivery(from, :reply(serial, :neighbors(_, _)))
+    and @occurrence is :delivery(from, :reply(serial, :neighbors(_, _, _)))
     and from == probe.to
     and serial == probe.serial
 }
