@@ -620,3 +620,212 @@ test "a silent successor is left out of a put, and replaced" with scenarios {
     """
   expect_printed(script, printed)
 }
+
+test "a node leaves, and its predecessor moves on at once" with scenarios {
+  script = """
+    delay 0ms 0ms
+    start 10
+    join 60 120 200 via 10
+    wait 30100ms
+    leave 120
+    wait 100ms
+    lookup 100 from 60
+    wait 30s
+    """
+  printed = """
+    [0.000s] delay 0s 0s
+    [0.000s] start 10
+    [0.000s] join 60 120 200 via 10
+    [30.100s] leave 120
+          +0ms  120 has left
+    [30.200s] lookup 100 from 60
+          +0ms  60 names its successor 200, as 100 is in (60, 200]
+          +0ms  owner 200 after 0 hops: right
+    [60.200s] end: the ring of 3 nodes is correct
+    """
+  expect_printed(script, printed)
+}
+
+test "a leave keeps the only copies of its entries" with scenarios {
+  script = """
+    copies 1
+    delay 0ms 0ms
+    start 10
+    join 60 120 200 via 10
+    wait 30100ms
+    put 100 ann from 60
+    put 110 bob from 60
+    leave 120
+    wait 100ms
+    get 100 from 60
+    wait 30s
+    entries
+    """
+  printed = """
+    [0.000s] delay 0s 0s
+    [0.000s] start 10
+    [0.000s] join 60 120 200 via 10
+    [30.100s] put 100 ann from 60
+          +0ms  60 names its successor 120, as 100 is in (60, 120]
+          +0ms  owner 120 after 0 hops: right
+          +0ms  stored on 120
+    [30.100s] put 110 bob from 60
+          +0ms  60 names its successor 120, as 110 is in (60, 120]
+          +0ms  owner 120 after 0 hops: right
+          +0ms  stored on 120
+    [30.100s] leave 120
+          +0ms  120 has left, handing on 2 entries
+    [30.200s] get 100 from 60
+          +0ms  60 names its successor 200, as 100 is in (60, 200]
+          +0ms  owner 200 after 0 hops: right
+          +0ms  200 has ann: right
+    [60.200s] entries
+      100 = ann, on 200
+      110 = bob, on 200
+    [60.200s] end: the ring of 3 nodes is correct
+    """
+  expect_printed(script, printed)
+}
+
+test "a leave closes the ring across zero, with lists of one" with scenarios {
+  script = """
+    successors 1
+    delay 0ms 0ms
+    start 10
+    join 60 120 200 via 10
+    wait 30100ms
+    leave 10
+    wait 100ms
+    lookup 5 from 200
+    wait 30s
+    """
+  printed = """
+    [0.000s] delay 0s 0s
+    [0.000s] start 10
+    [0.000s] join 60 120 200 via 10
+    [30.100s] leave 10
+          +0ms  10 has left
+    [30.200s] lookup 5 from 200
+          +0ms  200 names its successor 60, as 5 is in (200, 60]
+          +0ms  owner 60 after 0 hops: right
+    [60.200s] end: the ring of 3 nodes is correct
+    """
+  expect_printed(script, printed)
+}
+
+test "a leave hands on its copies too, and repair puts them in place" with scenarios {
+  script = """
+    delay 0ms 0ms
+    start 10
+    join 60 120 200 via 10
+    wait 30100ms
+    put 100 ann from 60
+    put 50 bob from 10
+    leave 120
+    wait 30s
+    entries
+    """
+  printed = """
+    [0.000s] delay 0s 0s
+    [0.000s] start 10
+    [0.000s] join 60 120 200 via 10
+    [30.100s] put 100 ann from 60
+          +0ms  60 names its successor 120, as 100 is in (60, 120]
+          +0ms  owner 120 after 0 hops: right
+          +0ms  stored on 120 200
+    [30.100s] put 50 bob from 10
+          +0ms  10 names its successor 60, as 50 is in (10, 60]
+          +0ms  owner 60 after 0 hops: right
+          +0ms  stored on 60 120
+    [30.100s] leave 120
+          +0ms  120 has left, handing on 2 entries
+    [60.100s] entries
+      50 = bob, on 60 200
+      100 = ann, on 200 10
+    [60.100s] end: the ring of 3 nodes is correct
+    """
+  expect_printed(script, printed)
+}
+
+test "a node that has left joins again, and gets its entry back" with scenarios {
+  script = """
+    copies 1
+    delay 0ms 0ms
+    start 10
+    join 60 120 200 via 10
+    wait 30100ms
+    put 100 ann from 60
+    leave 120
+    wait 30s
+    entries
+    join 120 via 10
+    wait 30s
+    entries
+    """
+  printed = """
+    [0.000s] delay 0s 0s
+    [0.000s] start 10
+    [0.000s] join 60 120 200 via 10
+    [30.100s] put 100 ann from 60
+          +0ms  60 names its successor 120, as 100 is in (60, 120]
+          +0ms  owner 120 after 0 hops: right
+          +0ms  stored on 120
+    [30.100s] leave 120
+          +0ms  120 has left, handing on 1 entry
+    [60.100s] entries
+      100 = ann, on 200
+    [60.100s] join 120 via 10
+    [90.100s] entries
+      100 = ann, on 120
+    [90.100s] end: the ring of 4 nodes is correct
+    """
+  expect_printed(script, printed)
+}
+
+test "the last two nodes can leave" with scenarios {
+  script = """
+    delay 0ms 0ms
+    start 10
+    join 60 via 10
+    wait 30100ms
+    leave 60
+    wait 30s
+    check
+    leave 10
+    """
+  printed = """
+    [0.000s] delay 0s 0s
+    [0.000s] start 10
+    [0.000s] join 60 via 10
+    [30.100s] leave 60
+          +0ms  60 has left
+    [60.100s] check: the ring of 1 node is correct
+    [60.100s] leave 10
+          +0ms  10 has left
+    [60.100s] end: no nodes are running
+    """
+  expect_printed(script, printed)
+}
+
+test "a node that has left can't leave again" with scenarios {
+  script = """
+    delay 0ms 0ms
+    start 10
+    join 60 120 200 via 10
+    wait 30100ms
+    leave 120
+    leave 120
+    """
+  printed = """
+    [0.000s] delay 0s 0s
+    [0.000s] start 10
+    [0.000s] join 60 120 200 via 10
+    [30.100s] leave 120
+          +0ms  120 has left
+    """
+  stderr = "ring: line 6: node 120 isn't running\n"
+  with_tool(() => {
+    expect run_command("", input: script)
+      == CommandResult { exit_code: 2, stdout: "{printed}\n", stderr }
+  })
+}
