@@ -1,5 +1,5 @@
-// How far repair goes, when any node may be a contact and any may crash. These tests judge the
-// nodes by walking round the circle, and then check that the survey agrees.
+// How far repair goes, when any node may be a contact and any may crash or leave. These tests judge
+// the nodes by walking round the circle, and then check that the survey agrees.
 import random
 import ./circle { Circle, Id }
 import ./health
@@ -49,7 +49,7 @@ fn run_riot(edit simulation: Simulation, edit rng: random.Rng) -> Map<Id, Id?> {
     live = simulation.live_ids()
     someone = live[rng.below(live.size)]
     other = live[rng.below(live.size)]
-    match rng.below(12) {
+    match rng.below(14) {
       0..=5 => {
         // If that node is running, it crashes and comes back at once.
         id = if rng.below(4) == 0 { other } else { Id(rng.below(32)) }
@@ -61,7 +61,8 @@ fn run_riot(edit simulation: Simulation, edit rng: random.Rng) -> Map<Id, Id?> {
       8 => simulation.network.partition([someone, other])
       9 => simulation.network.loss = rng.between(0, 100)
       10 => simulation.network.delay = Delay { shortest: 0s, longest: 3s }
-      else => make_peace(edit simulation)
+      11 => make_peace(edit simulation)
+      else => if live.size > 1 { expect simulation.leave(someone) == :left(0) }
     }
 
     simulation.wait([0s, 100ms, 1s, 8s][rng.below(4)])

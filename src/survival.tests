@@ -1,5 +1,5 @@
-// What becomes of entries through joins, crashes and a bad network. These tests watch the nodes'
-// stores themselves, and then check that the ledger and the survey agree.
+// What becomes of entries through joins, leaves, crashes and a bad network. These tests watch the
+// nodes' stores themselves, and then check that the ledger and the survey agree.
 import random
 import ./circle { Circle, Id }
 import ./health
@@ -86,6 +86,14 @@ fn Trial.crash(edit self, id: Id) {
   @simulation.crash(id)
 }
 
+fn Trial.leave(edit self, id: Id) {
+  if @simulation.leave(id) is :left(_) {
+    for key in keys { @highest.swap_remove((id, key)) }
+  }
+
+  for live in @simulation.live_ids() { @observe(live) }
+}
+
 fn Trial.ask(edit self, origin: Id, key: Id, order: Order) -> Ending? {
   :found(owner, _) = @simulation.look_up(origin, key).outcome else return none
   began = @simulation.now
@@ -118,13 +126,13 @@ fn Trial.someone(edit self) -> Id {
   live[@rng.below(live.size)]
 }
 
-// Node 9 is everyone's contact and never crashes, so peace always brings one ring.
-fn Trial.run_riot(edit self, has_crashes: Bool) {
+// Node 9 is everyone's contact and never goes, so peace always brings one ring.
+fn Trial.run_riot(edit self, has_crashes: Bool, has_leaves: Bool) {
   for _ in 0..@rng.between(10, 60) {
     someone = @someone()
     other = @someone()
     id = Id(@rng.below(32))
-    match @rng.below(16) {
+    match @rng.below(if has_leaves { 20 } else { 16 }) {
       0..=4 => if not @simulation.is_running(id) { @simulation.start(id, 9) }
       5 | 6 => if has_crashes and someone != 9 {
         @crash(someone)
@@ -134,7 +142,8 @@ fn Trial.run_riot(edit self, has_crashes: Bool) {
       11 => @simulation.network.partition([someone, other])
       12 => @simulation.network.loss = @rng.between(0, 100)
       13 => @simulation.network.delay = Delay { shortest: 0s, longest: [500ms, 5s][@rng.below(2)] }
-      else => @make_peace()
+      14 | 15 => @make_peace()
+      else => if someone != 9 { @leave(someone) }
     }
 
     @wait([0s, 100ms, 1s, 8s][@rng.below(4)])
@@ -156,10 +165,13 @@ fn Trial.holders(self, key: Id) -> Set<Id> {
   Set.of(live.first_items(@simulation.settings.copies))
 }
 
-test "only crashes lose entries, and peace puts the rest on just their holders" (seed: u64) {
+test "only crashes lose entries, and peace puts the rest on just their holders" (
+  seed: u64,
+  has_leaves: Bool,
+) {
   has_crashes = seed % 3 != 0
   var trial = Trial.new(seed)
-  trial.run_riot(has_crashes)
+  trial.run_riot(has_crashes, has_leaves)
   trial.make_peace()
   trial.wait(1m)
 

@@ -1,0 +1,152 @@
+// What a leave promises, on drawn rings that have a history of joins, leaves and crashes.
+import random
+import ./circle { Circle, Id }
+import ./health
+import ./network { Delay }
+import ./node { Settings }
+import ./protocol { Ending, Order }
+import ./simulation { Simulation }
+
+data Trial { simulation: Simulation, rng: random.Rng, keys: Set<Id> = Set() }
+
+// A small circle settles sooner, and so more often while its nodes still remember one that's gone.
+fn Trial.new(seed: u64) -> Trial {
+  var rng = random.new(seed)
+  successor_count = rng.between(1, 4)
+  settings = Settings {
+    circle: Circle { bits: rng.between(3, 6) },
+    successor_count,
+    copies: rng.between(1, successor_count + 1),
+  }
+
+  var trial = Trial { simulation: Simulation.new(settings, seed), rng }
+  first = trial.any_point()
+  trial.simulation.start(first, none)
+  for _ in 0..trial.rng.between(1, 12) { trial.join() }
+  trial.settle()
+  for _ in 0..trial.rng.below(6) { trial.put() }
+  trial
+}
+
+fn Trial.any_point(edit self) -> Id { Id(@rng.below(1 << @simulation.settings.circle.bits)) }
+
+fn Trial.someone(edit self) -> Id {
+  live = @simulation.live_ids()
+  live[@rng.below(live.size)]
+}
+
+fn Trial.pause(edit self, most: Duration) {
+  @simulation.wait(Duration.from_ms(@rng.below(most.ms())))
+}
+
+fn Trial.join(edit self) {
+  id = @any_point()
+  contact = @someone()
+  if not @simulation.is_running(id) { @simulation.start(id, contact) }
+  @pause(300ms)
+}
+
+// Stops far sooner than the command would, which only looks once a second.
+fn Trial.settle(edit self) {
+  deadline = @simulation.now + 2m
+  while not health.survey(@simulation).is_settled() {
+    expect @simulation.now < deadline
+    @pause(200ms)
+  }
+}
+
+fn Trial.ask(edit self, key: Id, order: Order) -> Ending? {
+  origin = @someone()
+  :found(owner, _) = @simulation.look_up(origin, key).outcome else return none
+  @simulation.order(origin, owner, order)
+}
+
+fn Trial.put(edit self) {
+  key = @any_point()
+  entry = @simulation.ledger.stamp(key, "{@simulation.now}")
+  expect @ask(key, :put(entry)) is some(:stored(_))
+  @keys.add(key)
+}
+
+// Each get is made on a copy, so that they all begin now.
+fn Trial.right_keys(self) -> Set<Id> {
+  var right = Set<Id>()
+  for key in @keys {
+    var trial = copy self
+    if trial.ask(key, :get(key)) == :fetched(@simulation.ledger.latest[key].value) {
+      right.add(key)
+    }
+  }
+
+  right
+}
+
+test "half a second after a leave from a settled ring, all is as right as it was" (seed: u64) {
+  var trial = Trial.new(seed)
+  for _ in 0..8 {
+    trial.settle()
+    id = trial.someone()
+    size = trial.simulation.live_ids().size
+    match trial.rng.below(5) {
+      0 | 1 => trial.join()
+      2 => if size > 2 { trial.simulation.crash(id) }
+      else => if size > trial.simulation.settings.copies {
+        right = trial.right_keys()
+        entries = trial.simulation.node(id).directory.store.entries.size
+        expect trial.simulation.leave(id) == :left(entries) and not trial.simulation.is_running(id)
+
+        var later = copy trial
+        later.simulation.wait(500ms)
+        expect health.survey(later.simulation).is_correct() and later.right_keys().has_all(right)
+      }
+    }
+  }
+}
+
+test "a leave from a ring that's too small fails just if there are entries, and upsets nothing" (
+  seed: u64,
+) {
+  var trial = Trial.new(seed)
+  while trial.simulation.live_ids().size > trial.simulation.settings.copies {
+    trial.settle()
+    id = trial.someone()
+    expect trial.simulation.leave(id) is :left(_)
+  }
+
+  trial.settle()
+  id = trial.someone()
+  others = trial.simulation.live_ids().size - 1
+  departure = trial.simulation.leave(id)
+  expect departure == if trial.keys.is_empty() { :left(0) } else { :stayed(others) }
+  if departure is :left(_) { return }
+  for _ in 0..20 {
+    expect health.survey(trial.simulation).is_settled()
+    trial.pause(500ms)
+  }
+
+  expect trial.simulation.is_running(id) and trial.right_keys() == trial.keys
+}
+
+test "a leave ends in time, whoever crashes during it" (seed: u64) {
+  var trial = Trial.new(seed)
+  edit simulation = trial.simulation
+  edit rng = trial.rng
+  simulation.network.loss = [0, 50, 100][rng.below(3)]
+  simulation.network.duplication = [0, 50][rng.below(2)]
+  simulation.network.delay = Delay { shortest: 0s, longest: [50ms, 2s][rng.below(2)] }
+  live = simulation.live_ids()
+  for id in live {
+    if rng.below(3) == 0 {
+      simulation.crash_later(id, [1ms, 20ms][rng.below(2)] * rng.below(150))
+    }
+  }
+
+  began = simulation.now
+  id = live[rng.below(live.size)]
+  departure = simulation.leave(id)
+  expect simulation.is_running(id) == (departure is :stayed(_))
+  expect simulation.departed.has(id) == (departure is :left(_))
+
+  // At worst, it waits for each other node in turn, and then for its predecessor.
+  expect simulation.now - began <= 1200ms * live.size
+}
