@@ -148,6 +148,11 @@ pub fn Directory.serve(edit self, errand: Errand, successors: [Id]) -> Receipt? 
     every entry in batch.entries.value { @store.highest(entry.key) >= entry.version }
   }
 
+  // While it's leaving, it takes nothing and confirms nothing.
+  claim if (old self).is_leaving() {
+    identical(@store, old @store) and result is not some(:stored(_))
+  }
+
   match errand {
     :store(_, batch) | :bequeath(batch) => {
       if @is_leaving() { return none }

@@ -79,6 +79,8 @@ fn run_ahead(take future: Simulation, members: Members) -> Forecast {
 // A farewell from a successor's earlier life can come at any time. But it's ignored once the new
 // node has answered a probe, so it has to come before the next round's answer does.
 fn misled_by_farewells(take future: Simulation) -> Set<Id> {
+  claim if (old future).is_secure() { result.is_empty() }
+
   exposed = Set.of(future.due_to_move_on())
   var misled = Set<Id>()
   if exposed.is_empty() { return misled }

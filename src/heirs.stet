@@ -10,6 +10,9 @@ pub type Heirs {
   awaited: Set<Id> = Set(),
   pub readonly confirmed: Set<Id> = Set(),
 }
+  // A node never counts on itself.
+  claim not @confirmed.has(@node) and not @awaited.has(@node)
+  claim every peer in @unasked.items() { peer != @node }
 
 pub fn Heirs.new(node: Id, wanted: Size, successors: [Id]) -> Heirs {
   var heirs = Heirs { node, wanted }
@@ -33,6 +36,8 @@ pub fn Heirs.next_to_ask(edit self) -> Id? {
 
 // A list can be one short of the copies that are wanted, so each heir names its own successors.
 pub fn Heirs.on_confirmed(edit self, peer: Id, successors: [Id]) {
+  require @awaited.has(peer)
+
   @awaited.swap_remove(peer)
   @confirmed.add(peer)
   @hear_of(successors)

@@ -72,8 +72,9 @@ fn Node.is_joining(self) -> Bool { @successors.standing is :joining }
 fn Node.is_outside(self) -> Bool { @is_joining() or @outbox.is_parting }
 
 // Whether nothing that the node is waiting for can cost it its successor, so long as that one
-// replies within `round_trip` from now on.
+// replies within `round_trip` from now on. A node that has said farewell isn't steady.
 pub fn Node.is_steady(self, round_trip: Duration) -> Bool {
+  if @outbox.is_parting { return false }
   @successors.standing is :linked | :alone and @outbox.pending.all((_, request) => {
     if request.to == @successors.awaited() {
       request.time_left() > round_trip
@@ -94,13 +95,14 @@ pub spec fn Node.is_reliable(self, truth: Truth) -> Bool {
   @agrees_with(truth) and truth.allows_successors(@successors)
 }
 
-// Whether the event is one of the two that can cost a node its successor: a nearer peer answers a
-// probe, or the successor's time to answer one runs out.
+// Whether the event is one of the three that can cost a node its successor: a nearer peer answers a
+// probe, the successor's time to answer one runs out, or it says farewell.
 pub spec fn Node.is_upset_by(self, event: Event) -> Bool {
   match event {
     :message(from, :reply(serial, _)) => @outbox.is_probing(from, serial)
       and @successors.would_adopt(from)
       and @successors.awaited() != from
+    :message(from, :request(_, :farewell(_))) => @successors.awaited() == from
     :timer(:reply_due(serial)) => @successors.awaited() is some(peer)
       and @outbox.is_probing(peer, serial)
       and @outbox.pending[serial].sends >= max_sends
@@ -190,8 +192,10 @@ pub fn Node.handle(edit self, event: Event) {
     @outbox.actions.has(:note(ticket, :found(owner, lookup.hops)))
   }
 
-  // No event takes a steady node's successor from it.
-  claim if (old self).is_steady(0s) { @successors.next() == (old @successors).next() }
+  // No event takes a steady node's successor from it, but that successor's own farewell.
+  claim if (old self).is_steady(0s) and @successors.next() != (old @successors).next() {
+    event is :message(from, :request(_, :farewell(_))) and (old @successors).next() == from
+  }
 
   // A node that has a successor is never left without one.
   claim if old @successors.list.size > 0 { @successors.list.size > 0 }

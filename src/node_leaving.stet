@@ -6,6 +6,10 @@ part of node
 // which would otherwise go on taking it for its predecessor.
 fn Node.say_farewell(edit self) {
   require @directory.has_handed_on()
+  claim @outbox.follows(old @outbox, Event.say_farewell)
+  claim every truth: Truth {
+    if (old self).agrees_with(truth) { @agrees_with(truth) }
+  }
 
   next = @successors.awaited()
   var peers = Set<Id>()
@@ -25,6 +29,11 @@ pub fn Node.heeds_farewell(self, from: Id, serial: Serial) -> Bool {
 }
 
 fn Node.on_farewell(edit self, from: Id, farewell: Farewell) {
+  claim @outbox.follows(old @outbox, none)
+  claim every truth: Truth {
+    if (old self).agrees_with(truth) { @agrees_with(truth) }
+  }
+
   @probers.swap_remove(from)
   if @predecessor == from { @predecessor = none }
 

@@ -55,6 +55,11 @@ pub type Outbox {
     }
   }
 
+  // Only a node that's leaving says farewell.
+  claim @is_parting or every _, each in @pending { each.request is not :farewell(_) }
+  claim @is_parting
+    or every action in @actions { action is not :send(_, :request(_, :farewell(_))) }
+
 pub fn Outbox.new(node: Id, life: Int) -> Outbox { Outbox { node, life } }
 
 pub fn Outbox.take_actions(edit self) -> List<Action> {
@@ -109,7 +114,7 @@ pub fn Outbox.reply(edit self, to: Id, serial: Serial, take reply: Reply) {
 }
 
 pub fn Outbox.request(edit self, to: Id, take request: Request, take passed_over: List<Id> = []) {
-  proved require is_onward(@node, to, request)
+  proved require is_onward(@node, to, request), @is_parting or request is not :farewell(_)
   claim @follows(old self, none)
 
   serial = @new_serial()
@@ -117,17 +122,22 @@ pub fn Outbox.request(edit self, to: Id, take request: Request, take passed_over
 }
 
 pub fn Outbox.say_farewell(edit self, peers: [Id], farewell: Farewell) {
+  claim @follows(old self, Event.say_farewell)
+
   @is_parting = true
   for peer in peers { @request(peer, :farewell(farewell)) }
 }
 
 // Any answer to the probe is then ignored.
 pub fn Outbox.withdraw_probe(edit self, peer: Id) {
+  claim @follows(old self, none)
+
   @pending.retain((_, each) => each.to != peer or each.request is not :probe)
 }
 
 fn Outbox.send(edit self, serial: Serial, take pending: Pending) {
   proved require is_onward(@node, pending.to, pending.request), @has_issued(serial)
+  proved require @is_parting or pending.request is not :farewell(_)
 
   @actions.push(:send(pending.to, :request(serial, pending.request)))
   @set_timer(resend_after, :reply_due(serial))

@@ -10,12 +10,13 @@ pub spec fn timer_count(actions: [Action], serial: Serial) -> Int {
   actions.count(action => action is :set_timer(_, :reply_due(due)) and due == serial)
 }
 
-// Whether the outbox can have come from `before` by new requests, and by the reply or the resend
-// that `event` calls for.
+// Whether the outbox can have come from `before` by new requests, and by the reply, the resend or
+// the farewell that `event` calls for.
 pub spec fn Outbox.follows(self, before: Outbox, event: Event?) -> Bool {
   opaque
 
   @life == before.life
+    and (@is_parting == before.is_parting or event is some(:say_farewell))
     and @count >= before.count
     and (every action in before.actions { @actions.has(action) })
     and (every action in @actions { before.actions.has(action) or is_invited(action, event) })

@@ -123,7 +123,8 @@ pub spec fn Simulation.is_calm(self) -> Bool { @network.delivers_within(longest_
 pub spec fn Simulation.is_secure(self) -> Bool { @is_secure_with(@agenda.items()) }
 
 pub spec fn Simulation.is_steady(self) -> Bool {
-  every id in @live() { @node(id).is_steady(@network.delay.longest * 2) }
+  not @has_farewell_ahead()
+    and every id in @live() { @node(id).is_steady(@network.delay.longest * 2) }
 }
 
 pub spec fn Simulation.has_crash_ahead(self) -> Bool {
@@ -154,10 +155,12 @@ pub fn Simulation.has_farewell_ahead(self) -> Bool {
 
 // The nodes that would heed a farewell from their successor that's on its way, if it came now.
 pub fn Simulation.due_to_move_on(self) -> List<Id> {
+  claim if @is_secure() { result.is_empty() }
+
   @agenda.unordered().filter_map(each => {
     :delivery(from, :request(serial, :farewell(_))) = each.occurrence else return none
     node = (try @running.get(each.node)).node
-    if node.successors.next() == from and node.heeds_farewell(from, serial) {
+    if node.successors.awaited() == from and node.heeds_farewell(from, serial) {
       each.node
     } else {
       none
@@ -296,9 +299,18 @@ pub fn Simulation.order(edit self, origin: Id, owner: Id, order: Order) -> Endin
 pub fn Simulation.leave(edit self, id: Id) -> Departure {
   require @is_running(id)
 
+  // A leave that fails upsets nothing.
+  claim if result is :stayed(_) { @keeps_promise_of(old self) and @is_running(id) }
+  claim if result is not :stayed(_) { not @is_running(id) }
+
   entries = @node(id).directory.store.entries.size
   @deliver(id, :hand_on)
-  while @is_running(id) and @node(id).directory.is_handing_on() { @step() }
+  while @is_running(id) and @node(id).directory.is_handing_on() {
+    invariant @keeps_promise_of(old self)
+
+    @step()
+  }
+
   if not @is_running(id) { return :crashed }
   heirs = @node(id).directory.heirs else panic("the node has looked for heirs")
   if not heirs.are_enough() { return :stayed(heirs.confirmed.size) }

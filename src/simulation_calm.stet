@@ -1,7 +1,7 @@
 // The proof that a ring of steady nodes keeps its successors for good, on a calm network.
 part of simulation
 
-// The nodes' own state is enough to tell, whatever is on its way to them.
+// The nodes' own state is enough to tell, whatever is on its way to them but a farewell.
 pub proof fn steady_ring_is_secure(simulation: Simulation) {
   claim if simulation.is_calm() and simulation.is_one_ring() and simulation.is_steady() {
     simulation.is_secure()
@@ -13,6 +13,7 @@ spec fn Simulation.is_secure_with(self, agenda: [Scheduled]) -> Bool {
   @is_calm()
     and @is_one_ring()
     and (every _, process in @running { process.node.successors.standing is :linked | :alone })
+    and (every _, process in @running { not process.node.outbox.is_parting })
     and are_harmless(@running, agenda, @network.delay.longest)
 }
 
@@ -22,7 +23,8 @@ spec fn are_harmless(running: Map<Id, Process>, agenda: [Scheduled], delay: Dura
   every each in agenda { is_harmless(running, agenda, delay, each) }
 }
 
-// No reply would be from a nearer peer, and no timer would give the successor up.
+// No reply would be from a nearer peer, no farewell from the successor, and no timer would give
+// the successor up.
 spec fn is_harmless(
   running: Map<Id, Process>,
   agenda: [Scheduled],
@@ -104,7 +106,7 @@ spec fn Scheduled.is_event(self, at: Duration, id: Id, event: Event) -> Bool {
 
 // Whether the event is a user's, or has just come off `agenda`, and nothing else has.
 spec fn Simulation.has_taken(self, agenda: [Scheduled], id: Id, event: Event) -> Bool {
-  (event is :look_up(_, _) | :order(_, _, _)
+  (event is :look_up(_, _) | :order(_, _, _) | :hand_on
       or any each in agenda { each.is_event(@now, id, event) })
     and (every each in @agenda.items() { agenda.has(each) })
     and every each in agenda { @agenda.items().has(each) or each.is_event(@now, id, event) }
@@ -123,7 +125,7 @@ spec fn Simulation.adds_to(self, before: Simulation, id: Id, actions: [Action]) 
 
 spec fn Scheduled.comes_from(self, now: Duration, id: Id, actions: [Action]) -> Bool {
   match @occurrence {
-    :delivery(from, _) => from == id
+    :delivery(from, message) => from == id and actions.has(:send(@node, message))
     :alarm(_, :reply_due(serial)) =>
       @node == id and @at == now + resend_after and timer_count(actions, serial) > 0
     :alarm(_, _) => true
@@ -158,6 +160,7 @@ spec fn is_delivery(
     })
     and handled.has_handled(before.node(id), event)
     and after.node(id).successors == handled.successors
+    and after.node(id).outbox.is_parting == handled.outbox.is_parting
     and identical(after.node(id).outbox.pending, handled.outbox.pending)
     and after.adds_to(before, id, handled.outbox.actions)
     and every action in handled.outbox.actions { after.will_deliver(id, action) }
@@ -221,6 +224,12 @@ proof fn stays_harmless(
       // Its serial was spent, so it can't answer a new probe.
       prove was.outbox.is_probing(from, serial)
     }
+  }
+
+  if each.occurrence is :delivery(_, :request(_, :farewell(_))) {
+    // Nobody is leaving, so it was on its way already.
+    prove not handled.outbox.is_parting
+    prove not is_new
   }
 
   if each.occurrence is :alarm(_, :reply_due(serial))
