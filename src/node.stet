@@ -37,6 +37,7 @@ pub type Node {
   pub readonly predecessor: Id? = none,
   predecessor_heard_in: Int = 0,
   probers: Map<Id, Int> = Map(),  // Who has probed the node lately, and in which round.
+  last_prober: Id? = none,
   contact: Id?,
   // Successors that fell silent, in the order that they last did. They may just be cut off.
   pub readonly lost: List<Id> = [],
@@ -420,6 +421,7 @@ fn Node.probe(edit self, peer: Id) {
 
 fn Node.remember_prober(edit self, peer: Id) {
   @probers[peer] = @rounds
+  @last_prober = peer
   known = @predecessor else peer
   if peer == known or is_between(known, peer, @id()) {
     @predecessor = peer

@@ -285,7 +285,7 @@ test "a node says farewell to its successor and its recent probers, and then ans
   node.handle(:hand_on)
   node.handle(:say_farewell)
   expect node.requests().map(sent => (sent.0, sent.2))
-    == [Id(60), 40, 30].map(peer => (peer, Request.farewell(Farewell { previous: 40, next: 60 })))
+    == [Id(60), 40, 30].map(peer => (peer, Request.farewell(Farewell { previous: 30, next: 60 })))
 
   node.hear(40, :probe)
   expect node.take_actions().is_empty()
@@ -296,4 +296,16 @@ test "a farewell from an earlier life of the successor is ignored" {
   var node = linked_node()
   node.handle(:message(60, :request(Serial { life, count: 1 }, :farewell(Farewell { next: 70 }))))
   expect node.successors.awaited() == if life < 9 { 60 } else { 70 }
+}
+
+test "a farewell doesn't pass on a predecessor that has left, whose last probe came late" {
+  var node = linked_node()
+  node.hear(40, :farewell(Farewell { previous: 30, next: 50 }))
+  node.hear(40, :probe)
+  node.hear(30, :probe)
+  node.handle(:hand_on)
+  _ = node.take_actions()
+  node.handle(:say_farewell)
+  expect node.predecessor == 40
+  expect node.requests()[0].2 == :farewell(Farewell { previous: 30, next: 60 })
 }

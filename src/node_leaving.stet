@@ -15,7 +15,10 @@ fn Node.say_farewell(edit self) {
   var peers = Set<Id>()
   if next is some(successor) { peers.add(successor) }
   peers.extend(@probers.keys())
-  @outbox.say_farewell(peers.keys(), Farewell { previous: @predecessor, next })
+
+  // If it named the predecessor on record, one that has gone would be passed from leaver to leaver.
+  previous = if @last_prober is some(peer) and @probers.has(peer) { peer } else { @predecessor }
+  @outbox.say_farewell(peers.keys(), Farewell { previous, next })
 }
 
 // Whether a peer that may be the predecessor has yet to confirm the farewell, or to fall silent.
