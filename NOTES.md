@@ -86,6 +86,8 @@
   surplus, and repair removes them.
 - A leaving node tells each peer that has probed it in the last 3 rounds, since any may be its
   predecessor, and waits up to 1.2s for them. It tells its successor too, but doesn't wait for that.
+  So a leave straight after other trouble may miss the predecessor, which then waits for the silence.
+- A node whose leaving successor names it as next is a ring of one at once, until a peer answers it.
 - A node that has left isn't remembered as a successor that fell silent, if its farewell arrived.
 - A farewell that arrives after its sender has joined again is ignored, once the predecessor has had
   an answer from the new node. A predecessor that may get the farewell first is flagged.

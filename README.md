@@ -1,9 +1,9 @@
 # ring
 
 Runs a [Chord](https://en.wikipedia.org/wiki/Chord_(peer-to-peer)) overlay on a simulated,
-unreliable network. Give it a script of joins, crashes and lookups. It explains every hop of every
-lookup, and flags gaps and splits in the ring. The nodes can also keep a directory's entries, so you
-can see whether those survive.
+unreliable network. Give it a script of joins, leaves, crashes and lookups. It explains every hop of
+every lookup, and flags gaps and splits in the ring. The nodes can also keep a directory's entries,
+so you can see whether those survive.
 
     stet build
     tmp/main examples/tour.ring
@@ -37,8 +37,8 @@ is BROKEN, with a line for each such node, in ascending order:
 
 Once the ring is called correct, each later lookup is right and each later check says correct.
 Asking for a check never changes what happens afterward. The promise has these limits:
-- It needs no loss, no cut and every delay under 600ms. It ends when a node starts, joins or
-  crashes, or you change the network.
+- It needs no loss, no cut and every delay under 600ms. It ends when a node starts, joins,
+  leaves or crashes, or you change the network.
 - Trouble that's still to come isn't flagged: loss or a cut that's still set, a scheduled crash, or
   delays of 600ms or more. So a ring can be called correct just before those break it.
 - It covers first successors. The rest of each list, and the shortcuts, may still need repair, so a
@@ -52,7 +52,7 @@ drop its successor, and with lucky delays it won't.
 Left in peace, each node ends up in the same ring as its contact, and as the last 4 of its
 successors that fell silent, if they're in one. Every ring gets its lists and shortcuts right. That
 can leave two faults, which stay flagged:
-- A joiner stays out if its contact has crashed, or is stuck outside too.
+- A joiner stays out if its contact has crashed or left, or is stuck outside too.
 - A split stays if nobody remembers a live node on the other side.
 
 Repair can take longer than `settle` waits by default. If delays don't vary, 500 nodes that join at
@@ -76,9 +76,26 @@ While any is lost or to repair, each check ends with a line such as `ENTRIES: 1 
 Neither those nor wrong gets change the ring's verdict or the exit code. A correct ring can still
 give a wrong get for a few seconds, as when a newcomer has yet to receive its entries.
 
+## Leaving
+`leave` takes a node out tidily. It hands all its entries, owned or not, to N other nodes. Then it
+tells its predecessor who comes next, and stops. The predecessor probes that node at once.
+
+    [30.100s] leave 120
+         +80ms  120 has left, handing on 2 entries
+
+On a settled ring with more than N nodes, the usual delays and no other trouble, a leave succeeds.
+Half a second later the ring is correct, and every get that was right before is right. A check
+straight after it may still show `GAP: 60 points to 120, which has left`. A predecessor that's
+silent, or that the node hasn't heard from lately, finds out as it would after a crash.
+
+A node with entries stays, and goes on running, unless N others confirm them. So it can't leave a
+ring of N nodes or fewer, or while it's cut off. That doesn't change the exit code:
+
+          +0ms  FAILED: 120 stays, as its entries need 2 other nodes, and it found 1
+
 ## Scripts
 Each line has one command, and `#` begins a comment. A time is written as `250ms`, `5s` or `2m`.
-Simulated time passes only during `wait`, `settle`, `lookup`, `put` and `get`.
+Simulated time passes only during `wait`, `settle`, `lookup`, `put`, `get` and `leave`.
 
 | Command | What it does |
 |-|-|
@@ -86,8 +103,9 @@ Simulated time passes only during `wait`, `settle`, `lookup`, `put` and `get`.
 | `successors N` | Sets how many neighbors a node remembers. It's 3 by default. |
 | `copies N` | Sets how many nodes hold each entry, from 1 to one more than `successors`. It's 2 by default. These three come first, in any order. |
 | `start NODE` | Starts a ring of one. |
-| `join NODE... via NODE` | Starts nodes that know only that one. A crashed node may join again. |
+| `join NODE... via NODE` | Starts nodes that know only that one. One that has crashed or left may join again, and comes back empty. |
 | `crash NODE... [in TIME]` | Stops nodes without warning. With `in`, that can be in the middle of a lookup. |
+| `leave NODE` | Has a node hand on its entries, tell its predecessor who comes next, and stop. |
 | `lookup KEY from NODE` | Follows a lookup to its end, and says whether the answer is right. |
 | `put KEY VALUE from NODE` | Looks the key up, and stores one word on the owner and its next successors. |
 | `get KEY from NODE` | Looks the key up, asks the owner, and says whether it has the latest value. |
@@ -109,17 +127,19 @@ identifier, and repeats that every four seconds, which is what merges a split ri
 Each round, a node also hands the entries that it owns to its first N − 1 successors. If it has
 another entry that nobody has handed to it for three rounds, it looks that key up, and hands the
 entry to the owner and its successors. It gives up its own copy only if N nodes that are nearer to
-the key confirm. So the N nearest nodes that ever take a value keep it until they crash, or a later
-one comes.
+the key confirm. So the N nearest nodes that ever take a value keep it until they crash or leave, or
+a later one comes. A node that's leaving confirms nothing, and its heirs no longer count what anyone
+confirmed before.
 
 The nodes' rules begin in src/node.stet, and use no clock or socket. src/simulation.stet runs them,
 and src/health.stet judges them. To see who is about to drop a successor, src/forecast.stet runs a
-copy of the simulation 1.2s ahead. With the usual delays, a ring of 1,000 nodes settles in under a
-second of real time, and one of 20,000 in about 40 seconds. If delays are long and most shortcuts are
-stale, one lookup on 1,000 nodes can take over a minute.
+copy of the simulation 1.2s ahead, or 3.4s if a late farewell is on its way. With the usual delays, a
+ring of 1,000 nodes settles in under a second of real time, and one of 20,000 in about 40 seconds. If
+delays are long and most shortcuts are stale, one lookup on 1,000 nodes can take over a minute.
 
 On 1,000 nodes, 10,000 puts take about a minute with the usual delays, since the whole ring runs for
-the 50 simulated minutes that they add up to. After `delay 0ms 0ms`, they take under a second.
+the 50 simulated minutes that they add up to. After `delay 0ms 0ms`, they take under a second. All
+those nodes can leave, one after another, in about 5 seconds.
 
 ## What's proved, and what's tested
 Proved of a node, for every state that it can be in and every message that it can get:
@@ -130,11 +150,13 @@ Proved of a node, for every state that it can be in and every message that it ca
   it last started, and that peer is then first on the list. Such an answer is always taken, unless
   the node is holding out for a nearer peer. The list never becomes empty again. The only successor
   that a node takes up without such an answer is itself. That it does so only when nobody that it
-  knows answers is only tested.
+  knows answers, or a leaving successor names it as next, is only tested.
 - **Entries.** It never takes an earlier value of a key than one that it has had since it last
   started. It confirms only a value that it has taken, or has had a later one of. Its store gives a
   copy up only when it's given N nodes that are nearer to the key. That those are nodes that have
   confirmed that copy is only tested.
+- **Leaving.** While it's leaving, its directory takes and confirms nothing that it's handed. It
+  never counts itself as an heir. That it leaves only once N heirs have confirmed is only tested.
 
 Proved of the whole simulation, for any number of nodes and any history:
 - **Owners.** If the same nodes run all through a lookup, each with its right first successor, then
@@ -146,26 +168,28 @@ Proved of the whole simulation, for any number of nodes and any history:
   unless each live node's first successor is the next live node. If they all are, it flags nothing
   but nodes that are about to drop theirs. Which gap it names for which node, the rings of a split
   and the counts of pointers to repair are only tested.
-- **Staying correct.** A check skips its forecast when every node is steady: it isn't searching, is
-  waiting on nobody that it would adopt instead, and has time to resend all that it has asked its
-  successor and get a reply. If a ring is called correct that way, with no loss, no cut and every
-  delay under 600ms, then through any waits, lookups, puts and gets no node drops its successor, no
-  lookup names a wrong owner, and each check says correct. That lasts until a node starts, joins or
-  crashes, the network is changed, or the clock nears 10,000 years. For a ring that's called correct
-  by its forecast, the same promise is only tested.
+- **Staying correct.** A check skips its forecast when no farewell is on its way and every node is
+  steady: it isn't searching, is waiting on nobody that it would adopt instead, and has time to
+  resend all that it has asked its successor and get a reply. If a ring is called correct that way,
+  with no loss, no cut and every delay under 600ms, then through any waits, lookups, puts, gets and
+  leaves in which the node stays, no node drops its successor, no lookup names a wrong owner, and
+  each check says correct. That lasts until a node starts, joins, leaves or crashes, the network is
+  changed, or the clock nears 10,000 years. For a ring that's called correct by its forecast, the
+  same promise is only tested.
 
 The proofs don't rule out a panic, or a run that never ends. That the simulation is only asked about
 running nodes, and never for a negative wait, is checked at run time. The compiler makes sure that a
 run reads no clock, file or randomness beyond its seed, and that a check can't edit the simulation.
 
-Also only tested, with generated joins, crashes, instant rejoins, losses, delays and partitions, and
-on 1,000 nodes:
+Also only tested, with generated joins, leaves, crashes, instant rejoins, losses, delays and
+partitions, and on 1,000 nodes:
 - That the ring, the lists and the shortcuts are repaired once the trouble stops, as far as "Where
   repair stops" says.
 - That an entry is lost only if N nodes that had it crash, or all that did if there were fewer, and
   that in peace the others end up on just their holders, with every get right.
 - That every put and get ends, that keeping entries changes no pointer, and which entries are called
   latest, lost or to repair.
+- That every leave ends, and all that "Leaving" promises of one from a settled ring.
 - That the right nodes are flagged as about to drop their successors.
 - How often the network loses and duplicates, reading scripts, carrying out their commands and all
   that's printed.
