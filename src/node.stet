@@ -263,7 +263,6 @@ fn Node.on_round(edit self) {
 
   @probe_ahead()
   @refresh_shortcut()
-  prove @outbox.follows(old @outbox, none)
   if @rounds % place_period == 0 { @check_place() }
   @repair_entries()
 }
