@@ -147,16 +147,21 @@ Proved of a node, for every state that it can be in and every message that it ca
   key going clockwise, including across zero. While its successor answers, it always decides on an
   owner or a hop.
 - **Successors.** Its list changes only when a peer answers a probe that this node has sent it since
-  it last started, and that peer is then first on the list. Such an answer is always taken, unless
-  the node is holding out for a nearer peer. The list never becomes empty again. The only successor
-  that a node takes up without such an answer is itself. That it does so only when nobody that it
-  knows answers, or a leaving successor names it as next, is only tested.
+  it last started, and that peer is then first on the list. An answer that the node is still waiting
+  for is always taken, unless it's holding out for a nearer peer. The list never becomes empty again.
+  Without such an answer, the only new successor that it can take is itself, as a ring of one. That
+  it does so only when nobody that it knows answers, or a leaving successor names it as next, is only
+  tested.
+
+Proved of the part of a node that keeps entries. That the rest of the node keeps that part intact, and
+passes its messages in and out unchanged, is only tested.
 - **Entries.** It never takes an earlier value of a key than one that it has had since it last
-  started. It confirms only a value that it has taken, or has had a later one of. Its store gives a
-  copy up only when it's given N nodes that are nearer to the key. That those are nodes that have
-  confirmed that copy is only tested.
-- **Leaving.** While it's leaving, its directory takes and confirms nothing that it's handed. It
-  never counts itself as an heir. That it leaves only once N heirs have confirmed is only tested.
+  started. It confirms a value only if it has taken it, or has had a later one. It gives a copy up
+  only on the word of N nodes that are nearer to the key. That those nodes really confirmed that copy
+  is only tested.
+- **Leaving.** While it's marked as leaving, it takes and confirms no entries. It never counts itself
+  among the N nodes that have to take its own. That it's marked all through a leave, hands on every
+  entry, and goes only once N others have confirmed them is only tested.
 
 Proved of the whole simulation, for any number of nodes and any history:
 - **Owners.** If the same nodes run all through a lookup, each with its right first successor, then
@@ -168,14 +173,15 @@ Proved of the whole simulation, for any number of nodes and any history:
   unless each live node's first successor is the next live node. If they all are, it flags nothing
   but nodes that are about to drop theirs. Which gap it names for which node, the rings of a split
   and the counts of pointers to repair are only tested.
-- **Staying correct.** A check skips its forecast when no farewell is on its way and every node is
-  steady: it isn't searching, is waiting on nobody that it would adopt instead, and has time to
-  resend all that it has asked its successor and get a reply. If a ring is called correct that way,
-  with no loss, no cut and every delay under 600ms, then through any waits, lookups, puts, gets and
-  leaves in which the node stays, no node drops its successor, no lookup names a wrong owner, and
-  each check says correct. That lasts until a node starts, joins, leaves or crashes, the network is
-  changed, or the clock nears 10,000 years. For a ring that's called correct by its forecast, the
-  same promise is only tested.
+- **Staying correct.** A correct ring that's *steady* stays correct, given no loss, no cut and every
+  delay under 600ms. Through any waits, lookups, puts, gets and leaves in which the node stays, no node
+  drops its successor, no lookup names a wrong owner, and each check says correct. That lasts until a
+  node starts, joins, leaves or crashes, the network is changed, or the clock nears 10,000 years.
+
+  A ring is steady when no leaving node's farewell is on its way, no node is looking for a new
+  successor or waiting to hear from a nearer one, and each has time to resend all that it has asked its
+  successor and get a reply. A check can call other rings correct too, by running a copy of the
+  simulation ahead, and doesn't tell you when it has. For those, the same promise is only tested.
 
 The proofs don't rule out a panic, or a run that never ends. That the simulation is only asked about
 running nodes, and never for a negative wait, is checked at run time. The compiler makes sure that a
@@ -189,7 +195,8 @@ partitions, and on 1,000 nodes:
   that in peace the others end up on just their holders, with every get right.
 - That every put and get ends, that keeping entries changes no pointer, and which entries are called
   latest, lost or to repair.
-- That every leave ends, and all that "Leaving" promises of one from a settled ring.
+- That every leave ends, and all that "Leaving" promises of one from a settled ring. REVIEWS.md has
+  a case that the tests miss, in which the ring is still broken half a second later.
 - That the right nodes are flagged as about to drop their successors.
 - How often the network loses and duplicates, reading scripts, carrying out their commands and all
   that's printed.
