@@ -109,3 +109,119 @@ output as a script. At size: 900 of 1,000 nodes leaving in three orders, a rolli
 leave during a join of 5,000, and a leave from a ring with 100,000 entries. On 200 nodes with
 `successors 199`, `copies 150` and 2,000 entries, a script with one leave or one crash was stopped
 after 4 minutes. That isn't counted as a bug, since it takes 77s with neither.
+
+## 2027-01-06, a second look
+
+This one looked at entries on a bad network at full size, lost entries, rings of more than 11 nodes,
+and whether the printed reports agree. The code hasn't changed, so the three bugs above still stand.
+`;` and RING are used as above. Up to four timed runs shared four cores.
+
+### Bugs, worst first
+
+**4. With 10,000 entries on 1,000 nodes, a short spell of bad network takes minutes and gigabytes.**
+The ticket for entries asks for that size. `copies` and `successors` are left at their defaults.
+This prints the script:
+
+    python3 -c '
+    ids = [i * 2654435761 % 2**32 for i in range(1, 1000)]
+    print("bits 32\nstart 0")
+    print("join", *ids, "via 0\nsettle\ndelay 0ms 0ms")
+    for i in range(10000): print("put", i * 429496, "w from 0")
+    print("delay 10ms 50ms")
+    print("loss 80\nwait 2m\nloss 0\nsettle")'
+
+It should take seconds, as it does with just the entries or just the trouble. Seeing whether entries
+survive trouble is what they're for, and README.md warns of no such cost. With each of these in the
+last `print`:
+
+| Ending | With the puts | Without them |
+|-|-|-|
+| `wait 2m` | 4s, 36MB | |
+| `loss 60; wait 2m; loss 0; settle` | 97s, 281MB | |
+| `loss 80; wait 2m; loss 0; settle` | 253s, 3.4GB | 3s, 15MB |
+| `delay 0ms 3s; wait 30s` | 26s, 732MB | |
+| `delay 0ms 3s; wait 1m` | stopped at 122s and 4.3GB | 9s, 38MB |
+
+A minute into `loss 80`, `entries` lists 3.7 million copies, where 20,000 are wanted. Both runs with
+loss do settle, with nothing lost. On other identifiers, `delay 1s 1m; wait 2m` had reached 13.9GB
+when it was stopped after 150s. Delays that long are slow with no entries too: that run was stopped
+at 100s and 1.3GB.
+
+**5. Growing a ring that has entries takes minutes if delays are near 600ms.** There's no loss, cut
+or crash here, and every delay is within the limit of README.md's promise:
+
+    python3 -c '
+    ids = [i * 2654435761 % 2**32 for i in range(1, 1000)]
+    print("bits 32\nstart 0\ndelay 0ms 0ms")
+    for i in range(10000): print("put", i * 429496, "w from 0")
+    print("delay 400ms 599ms\njoin", *ids, "via 0\nsettle")'
+
+It should take seconds. It takes 1.4s and 38MB with the usual delays, and 9s and 49MB without the
+puts. The program took 183s and 766MB for 57 simulated seconds, and then said that the ring had
+settled.
+
+**6. A leave can erase an entry that it says it handed on, and make a right get wrong.**
+
+    copies 1
+    start 10
+    join 60 120 200 via 10
+    settle
+    put 100 ann from 10
+    partition 120
+    wait 10s
+    put 100 bob from 10
+    put 100 ann from 10
+    join 110 via 10
+    wait 10s
+    crash 110
+    heal
+    wait 1m
+    settle
+    get 100 from 60
+    leave 120
+    wait 500ms
+    get 100 from 60
+
+The crash loses the last put, but 120 still has the first `ann`. The ring is settled, and has had a
+minute's peace. So by the ticket's rule 1 (rule 13 in NOTES.md), the second get should end with
+`200 has ann: right`. With each seed from 1 to 20, the last three commands end with:
+
+    120 has ann: right
+    120 has left, handing on 1 entry
+    200 has no entry: WRONG, the latest is ann
+
+No node has a value for the key after that. Without the second `put 100 ann`, the leave erases the
+last surviving value just the same: `100 = bob, LOST, older on 120` becomes `100 = bob, LOST`.
+
+### For the owner to decide
+- **Repair too can erase the last older value of a lost entry,** though its node never stops. After
+  `copies 1; RING; put 100 ann from 10; partition 120; wait 10s; join 115 via 10; wait 10s;
+  put 100 bob from 10; join 110 via 10; wait 10s; crash 110`, `entries` says `LOST, older on 120`.
+  After `heal; wait 1m` it says just `LOST`. NOTES.md says that nodes go on repairing such a value,
+  but also that a node that has given up a copy refuses earlier ones. Here those two rules conflict.
+- **A `partition` can mend an earlier cut,** with no `heal`. After
+  `RING; partition 60; partition 120; wait 10s; partition 60 120; wait 30s`, 60 and 120 are a ring of
+  two. Neither README.md nor NOTES.md says how cuts combine.
+- **`settle` and the exit code ignore a crash that's due now.** `RING; crash 120 in 0ms; settle` says
+  that the ring of 4 nodes is correct, and exits with 0. With `wait 0s` in place of that `settle`, it's
+  BROKEN and exits with 1. README.md does say that a scheduled crash isn't flagged.
+
+### What was tried, with no other bug found
+55,200 drawn scripts ran on the built program, 5,000 of them with 15 to 90 identifiers. Those were
+spread out, bunched around zero or next to powers of two, on circles of 2 to 64 bits. The scripts had
+joins, second starts, leaves, crashes, puts, gets, overlapping cuts, loss, duplicates and delays of up
+to 30s. A separate program read just their output:
+- It worked out each hop's distances and each lookup's verdict. From `show` and `entries`, it worked
+  out which nodes have gaps, the rings of a split, and all four counts of a check. All agreed.
+- No ring that was called correct on a calm network went on to a wrong lookup or a BROKEN check.
+- In peace, each node ended in its contact's ring, if that was in one, and each ring had its lists and
+  shortcuts right. Where one ring was left, each entry that wasn't lost was on just its holders.
+
+On 1,000 nodes with 10,000 entries, each of these took 16s or less: a split into ten, 900 crashes, 300
+crashes with delays of 599ms, 50% loss with every message duplicated, joins in ascending order, in
+descending order and in a chain, every key on one owner, and 1,000 checks. An idle hour took 103s, in
+line with README.md.
+
+By hand: 28 ways to write a time, huge delays, odd numbers and percentages, values that look like
+keywords, and odd arguments. A lone CR doesn't end a line, so a script with only those line ends that
+begins with a comment runs as an empty one.
