@@ -829,3 +829,123 @@ test "a node that has left can't leave again" with scenarios {
       == CommandResult { exit_code: 2, stdout: "{printed}\n", stderr }
   })
 }
+
+test "a get that was right stays right after a leave, though the latest put is lost"
+    with scenarios {
+  script = """
+    copies 1
+    delay 0ms 0ms
+    start 10
+    join 60 120 200 via 10
+    wait 30100ms
+    put 100 ann from 60
+    partition 120
+    wait 30s
+    put 100 bob from 60
+    put 100 ann from 60
+    join 110 via 10
+    wait 30s
+    crash 110
+    heal
+    wait 1m
+    get 100 from 60
+    leave 120
+    wait 500ms
+    get 100 from 60
+    wait 30s
+    entries
+    """
+  printed = """
+    [0.000s] delay 0s 0s
+    [0.000s] start 10
+    [0.000s] join 60 120 200 via 10
+    [30.100s] put 100 ann from 60
+          +0ms  60 names its successor 120, as 100 is in (60, 120]
+          +0ms  owner 120 after 0 hops: right
+          +0ms  stored on 120
+    [30.100s] partition 120
+    [60.100s] put 100 bob from 60
+          +0ms  60 names its successor 200, as 100 is in (60, 200]
+          +0ms  owner 200 after 0 hops: WRONG, the first live node is 120
+          +0ms  stored on 200
+    [60.100s] put 100 ann from 60
+          +0ms  60 names its successor 200, as 100 is in (60, 200]
+          +0ms  owner 200 after 0 hops: WRONG, the first live node is 120
+          +0ms  stored on 200
+    [60.100s] join 110 via 10
+    [90.100s] crash 110
+    [90.100s] heal
+    [150.100s] get 100 from 60
+          +0ms  60 names its successor 120, as 100 is in (60, 120]
+          +0ms  owner 120 after 0 hops: right
+          +0ms  120 has ann: right
+    [150.100s] leave 120
+          +0ms  120 has left, handing on 1 entry
+    [150.600s] get 100 from 60
+          +0ms  60 names its successor 200, as 100 is in (60, 200]
+          +0ms  owner 200 after 0 hops: right
+          +0ms  200 has ann: right
+    [180.600s] entries
+      100 = ann, LOST, older on 200
+    [180.600s] end: the ring of 3 nodes is correct
+      ENTRIES: 0 to repair, 1 lost
+    """
+  expect_printed(script, printed)
+}
+
+test "a leave hands on the older value of a lost entry, until a put replaces it" with scenarios {
+  script = """
+    copies 1
+    delay 0ms 0ms
+    start 10
+    join 60 120 200 via 10
+    wait 30100ms
+    put 100 ann from 60
+    partition 120
+    wait 30s
+    put 100 bob from 60
+    join 110 via 10
+    wait 30s
+    crash 110
+    heal
+    wait 1m
+    entries
+    leave 120
+    wait 30s
+    entries
+    put 100 cy from 60
+    wait 30s
+    entries
+    """
+  printed = """
+    [0.000s] delay 0s 0s
+    [0.000s] start 10
+    [0.000s] join 60 120 200 via 10
+    [30.100s] put 100 ann from 60
+          +0ms  60 names its successor 120, as 100 is in (60, 120]
+          +0ms  owner 120 after 0 hops: right
+          +0ms  stored on 120
+    [30.100s] partition 120
+    [60.100s] put 100 bob from 60
+          +0ms  60 names its successor 200, as 100 is in (60, 200]
+          +0ms  owner 200 after 0 hops: WRONG, the first live node is 120
+          +0ms  stored on 200
+    [60.100s] join 110 via 10
+    [90.100s] crash 110
+    [90.100s] heal
+    [150.100s] entries
+      100 = bob, LOST, older on 120
+    [150.100s] leave 120
+          +0ms  120 has left, handing on 1 entry
+    [180.100s] entries
+      100 = bob, LOST, older on 200
+    [180.100s] put 100 cy from 60
+          +0ms  60 names its successor 200, as 100 is in (60, 200]
+          +0ms  owner 200 after 0 hops: right
+          +0ms  stored on 200
+    [210.100s] entries
+      100 = cy, on 200
+    [210.100s] end: the ring of 3 nodes is correct
+    """
+  expect_printed(script, printed)
+}

@@ -175,3 +175,15 @@ test "nodes can leave one straight after another, in any order" {
   expect result.output.count("has left") == 3 and not result.output.contains("ENTRIES")
   expect result.output.contains("[30.101s] end: the ring of 1 node is correct")
 }
+
+// 120 is cut off with ann. Later values go to other nodes, which give them up to 110.
+fn survivor_of_loss(puts: Str, ending: Str) -> Text {
+  cut = "put 100 ann from 10\npartition 120\nwait 10s"
+  crash = "join 110 via 10\nwait 10s\ncrash 110\nheal\nwait 1m"
+  last_line("copies 1", "delay 10ms 50ms\n{cut}\n{puts}\n{crash}\n{ending}")
+}
+
+test survivor_of_loss {
+  "put 100 bob from 10\nput 100 ann from 10", "leave 120\nentries" => "100 = ann, LOST, older on 200"
+  "join 115 via 10\nwait 10s\nput 100 bob from 10", "entries"      => "100 = bob, LOST, older on 115"
+}
