@@ -143,9 +143,11 @@ pub fn Directory.on_found(edit self, key: Id, owner: Id) {
 
 // Returns none if the node should stay silent.
 pub fn Directory.serve(edit self, errand: Errand, successors: [Id]) -> Receipt? {
-  // A node confirms only what it has taken, or has had a later value of.
+  // A node confirms only what it now has, or has a later value of.
   claim if result is not none and errand is :store(_, batch) | :bequeath(batch) {
-    every entry in batch.entries.value { @store.highest(entry.key) >= entry.version }
+    every entry in batch.entries.value {
+      @store.entries.get(entry.key) is some(held) and held.version >= entry.version
+    }
   }
 
   // While it's leaving, it takes nothing and confirms nothing.

@@ -93,28 +93,63 @@ fn Relay.others(self, id: Id, edit rng: random.Rng) -> List<Id> {
   others
 }
 
+// A node begins to leave or to repair, or an exchange moves on.
+fn Relay.take_turn(edit self, edit rng: random.Rng) {
+  id = Id(rng.below(@nodes.size))
+  others = @others(id, edit rng)
+  turn = rng.below(10)
+  if turn == 0 {
+    if not @nodes[Int(id)].is_handing_on() { @leave(id, others) }
+  } else if turn <= 2 or @exchanges.is_empty() {
+    @find_owner(id, others[0])
+  } else {
+    at = rng.below(@exchanges.size)
+    if @exchanges[at].receipt is none and turn < 9 {
+      successors = @others(@exchanges[at].to, edit rng)
+      @serve(at, successors)
+    } else {
+      @end(at)
+    }
+  }
+}
+
 test "no order of repairs and leaves brings an entry below its number of copies" (seed: u64) {
   var rng = random.new(seed)
   copies = rng.between(1, 3)
   var relay = Relay.new(copies + rng.between(1, 3), copies)
   for _ in 0..2000 {
-    id = Id(rng.below(relay.nodes.size))
-    others = relay.others(id, edit rng)
-    turn = rng.below(10)
-    if turn == 0 {
-      if not relay.nodes[Int(id)].is_handing_on() { relay.leave(id, others) }
-    } else if turn <= 2 or relay.exchanges.is_empty() {
-      relay.find_owner(id, others[0])
-    } else {
-      at = rng.below(relay.exchanges.size)
-      if relay.exchanges[at].receipt is none and turn < 9 {
-        successors = relay.others(relay.exchanges[at].to, edit rng)
-        relay.serve(at, successors)
-      } else {
-        relay.end(at)
+    relay.take_turn(edit rng)
+    expect relay.copy_count() >= copies
+  }
+}
+
+fn Relay.newest_version(self) -> Int {
+  @nodes.filter_map(node => node.store.entries.get(entry.key)?.version).max() else 0
+}
+
+// A node can't know that a peer has crashed since confirming, so no receipt is left on its way.
+fn Relay.crash(edit self, id: Id) {
+  while not @exchanges.is_empty() { @end(0) }
+  @nodes[Int(id)] = Directory.new(id, @copies)
+}
+
+test "only a crash takes away the newest value that any node has" (seed: u64) {
+  var rng = random.new(seed)
+  copies = rng.between(1, 2)
+  var relay = Relay.new(copies + rng.between(1, 3), copies)
+  for _ in 0..2000 {
+    at = rng.below(relay.nodes.size)
+    newest = relay.newest_version()
+    match rng.below(30) {
+      0 => relay.crash(Id(at))
+      1 | 2 => {
+        put = Entry { ..entry, version: rng.between(1, 9) }
+        _ = relay.nodes[at].serve(:store(0, Batch { entries: Frozen.of([put]) }), [])
+      }
+      else => {
+        relay.take_turn(edit rng)
+        expect relay.newest_version() >= newest
       }
     }
-
-    expect relay.copy_count() >= copies
   }
 }

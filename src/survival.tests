@@ -19,6 +19,8 @@ data Trial {
   latest: Map<Id, Int> = Map(),
   takers: Map<Id, Set<Id>> = Map(),  // Who has had each key's latest value.
   casualties: Map<Id, Int> = Map(),  // How many have crashed with it.
+  crashed_at: Duration = 0s,
+  survivors: Map<Id, Int> = Map(),  // The newest value of each key that has outlasted the crashes.
 }
 
 fn Trial.new(seed: u64) -> Trial {
@@ -38,6 +40,19 @@ fn Trial.value(self, id: Id, key: Id) -> Int? {
 fn Trial.with_latest(self, key: Id) -> List<Id> {
   latest = @latest.get(key) else return []
   @simulation.live_ids().filter(id => @value(id, key) == latest)
+}
+
+fn Trial.newest(self, key: Id) -> Int? {
+  @simulation.live_ids().filter_map(id => @value(id, key)).max()
+}
+
+// A copy can be given up on the word of a node that has just crashed, until its handover has ended.
+fn Trial.expect_survivors(edit self) {
+  if @simulation.now <= @crashed_at + 2400ms { return }
+  for key in keys {
+    newest = @newest(key) else 0
+    expect newest >= (@survivors.put(key, newest) else 0)
+  }
 }
 
 // Looks at a node that something may just have happened to.
@@ -83,6 +98,8 @@ fn Trial.crash(edit self, id: Id) {
     @highest.swap_remove((id, key))
   }
 
+  @crashed_at = @simulation.now
+  @survivors.clear()
   @simulation.crash(id)
 }
 
@@ -148,6 +165,7 @@ fn Trial.run_riot(edit self, has_crashes: Bool, has_leaves: Bool) {
 
     @wait([0s, 100ms, 1s, 8s][@rng.below(4)])
     @expect_enough_copies()
+    @expect_survivors()
   }
 }
 
@@ -173,22 +191,24 @@ test "only crashes lose entries, and peace puts the rest on just their holders" 
   var trial = Trial.new(seed)
   trial.run_riot(has_crashes, has_leaves)
   trial.make_peace()
-  trial.wait(1m)
+  for _ in 0..20 {
+    trial.wait(3s)
+    trial.expect_survivors()
+  }
 
   var lost = 0
   for key in keys {
     latest = trial.latest.get(key)
     expect trial.simulation.ledger.latest.get(key)?.value.to_int() == latest
-    if latest is not none and trial.with_latest(key).is_empty() {
-      lost += 1
-      continue
-    }
 
+    // If the latest value is lost, the newest that was left takes its place.
+    newest = trial.newest(key)
+    if newest != latest { lost += 1 }
     having = trial.simulation.live_ids().filter(id => trial.value(id, key) is not none)
-    expect having == trial.with_latest(key)
-    expect latest is none or Set.of(having) == trial.holders(key)
+    expect having.all(id => trial.value(id, key) == newest)
+    expect newest is none or Set.of(having) == trial.holders(key)
     origin = trial.someone()
-    expect trial.ask(origin, key, :get(key)) == :fetched(latest.map(number => "{number}"))
+    expect trial.ask(origin, key, :get(key)) == :fetched(newest.map(number => "{number}"))
   }
 
   found = health.survey(trial.simulation)
