@@ -25,8 +25,8 @@
 8. Asking for a `check` never changes what happens afterward.
 9. With no crash, no entry is ever lost. With `copies N`, a latest value that N nodes have taken is
    lost only if N nodes that had it crash, whatever the network does and whoever joins or leaves.
-10. No node swaps a value for an earlier one. Left in peace in one ring, each entry that isn't lost
-    ends up on just its holders, and every get of it is then right.
+10. A node that holds a value never swaps it for an earlier one. Left in peace in one ring, each entry
+    that isn't lost ends up on just its holders, and every get of it is then right.
 11. Every put, get and leave ends, whoever crashes during it.
 12. In a script with no `put`, nodes send nothing to keep entries. So one with no `copies`, `put`,
     `get` or `entries` prints just what it would if the ring kept none.
@@ -35,6 +35,8 @@
     right.
 14. In a script with no `leave`, nodes do nothing for the sake of leaving. So it prints just what it
     would if they couldn't.
+15. Only a crash takes away the newest value that any live node has for a key, even if that key's
+    latest value is lost.
 
 ## Other rules
 - A node can't tell a crash from a cut cable. When nobody that it knows answers, it keeps its
@@ -77,8 +79,10 @@
   `ann`, `bob` and `ann`, a node that still has the first `ann` is listed as older, since `bob` would
   replace it. A get goes by the word alone, so there it's right.
 - A get is judged by the latest value when its answer arrives.
-- A node that has given up a surplus copy still refuses earlier values of that key, until it stops.
-- Nodes can't tell that an entry is lost, so they go on repairing any older value of it.
+- Nodes can't tell that an entry is lost, so they go on repairing the newest value of it that's left.
+  A node that has given up its copy takes any value of that key again, even an earlier one.
+- A node can't tell that a peer has crashed since confirming a copy. So a crash can take a value away
+  a moment later, when the node gives its own copy up or leaves on that word.
 - Storing, fetching and repairing entries never changes a node's pointers. A put's or a get's lookup
   can, like any other.
 - The counts in an `ENTRIES` line have no commas. A leave's count has them, as in `1,000 entries`.

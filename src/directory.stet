@@ -40,8 +40,6 @@ pub type Directory {
   era: Int = 0,
   pub readonly heirs: Heirs? = none,  // From the node's last attempt to leave.
 }
-  // The node never swaps a value for an earlier one, even after giving it up.
-  claim every method { @store.has_not_gone_back(old @store) }
 
 pub fn Directory.new(node: Id, copies: Copies) -> Directory {
   Directory { store: Store.new(node, copies) }
@@ -150,6 +148,9 @@ pub fn Directory.serve(edit self, errand: Errand, successors: [Id]) -> Receipt? 
     }
   }
 
+  // Whatever it's handed, it keeps each value that it had, or takes a later one.
+  claim every key: Id { @store.version(key) >= (old @store).version(key) }
+
   // While it's leaving, it takes nothing and confirms nothing.
   claim if (old self).is_leaving() {
     identical(@store, old @store) and result is not some(:stored(_))
@@ -163,7 +164,7 @@ pub fn Directory.serve(edit self, errand: Errand, successors: [Id]) -> Receipt? 
         if @store.accept(entry) { @chores.push_back(:took(entry)) }
 
         // A node that's handed an earlier value has to go on and pass its own to the owner.
-        if entry.version == @store.highest(entry.key) { @rounds_left[entry.key] = stray_after }
+        if entry.version == @store.version(entry.key) { @rounds_left[entry.key] = stray_after }
       }
 
       :stored(copy successors.first_items(@store.copies - 1))

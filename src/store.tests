@@ -36,11 +36,12 @@ test "a value isn't given up because an earlier one was confirmed" {
   expect store.entries.values() == [bob]
 }
 
-test "a value that was given up can come back, but an earlier one can't" {
+test "a value that was given up can come back, and so can an earlier one" {
+  entry = each(bob, ann)
   var store = store_with(bob)
   store.release(bob, Set.of([Id(10), 20]))
-  expect not store.accept(ann) and store.entries.is_empty()
-  expect store.accept(bob)
+  expect store.entries.is_empty()
+  expect store.accept(entry) and store.entries.values() == [entry]
 }
 
 // There are few of these, so that they often rely on each other.

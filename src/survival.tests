@@ -15,7 +15,7 @@ data Trial {
   simulation: Simulation,
   rng: random.Rng,
   puts: Int = 0,
-  highest: Map<(Id, Id), Int> = Map(),  // By node and key, since the node last started.
+  held: Map<(Id, Id), Int> = Map(),  // By node and key, when the node was last looked at.
   latest: Map<Id, Int> = Map(),
   takers: Map<Id, Set<Id>> = Map(),  // Who has had each key's latest value.
   casualties: Map<Id, Int> = Map(),  // How many have crashed with it.
@@ -55,14 +55,29 @@ fn Trial.expect_survivors(edit self) {
   }
 }
 
-// Looks at a node that something may just have happened to.
-fn Trial.observe(edit self, id: Id) {
+// Looks at a node that something may just have happened to. Returns whether it has given up a copy.
+fn Trial.observe(edit self, id: Id) -> Bool {
+  var has_given_up = false
   for key in keys {
-    value = @value(id, key) else continue
-    expect value >= (@highest.put((id, key), value) else 0)
+    had = @held.swap_remove((id, key))
+    value = @value(id, key) else {
+      has_given_up = has_given_up or had is not none
+      continue
+    }
+
+    expect value >= (had else 0)
+    @held[(id, key)] = value
     if value > (@latest.get(key) else 0) { @begin_count(key, value) }
     if value == @latest[key] { @takers[key].add(id) }
   }
+
+  has_given_up
+}
+
+// A put or a leave runs many steps unwatched, in which a node may give a value up and take another.
+fn Trial.catch_up(edit self) {
+  @held.clear()
+  for id in @simulation.live_ids() { _ = @observe(id) }
 }
 
 fn Trial.begin_count(edit self, key: Id, latest: Int) {
@@ -82,11 +97,7 @@ fn Trial.expect_enough_copies(self) {
 fn Trial.wait(edit self, length: Duration) {
   until = @simulation.now + length
   while @simulation.step_until(until) is some(id) {
-    if not @simulation.is_running(id) { continue }
-    @observe(id)
-    if @latest.any((key, value) => @highest.get((id, key)) == value and @value(id, key) != value) {
-      @expect_enough_copies()
-    }
+    if @simulation.is_running(id) and @observe(id) { @expect_enough_copies() }
   }
 
   @simulation.wait(until - @simulation.now)
@@ -95,7 +106,7 @@ fn Trial.wait(edit self, length: Duration) {
 fn Trial.crash(edit self, id: Id) {
   for key in keys {
     if @with_latest(key).has(id) { @casualties[key] += 1 }
-    @highest.swap_remove((id, key))
+    @held.swap_remove((id, key))
   }
 
   @crashed_at = @simulation.now
@@ -104,11 +115,8 @@ fn Trial.crash(edit self, id: Id) {
 }
 
 fn Trial.leave(edit self, id: Id) {
-  if @simulation.leave(id) is :left(_) {
-    for key in keys { @highest.swap_remove((id, key)) }
-  }
-
-  for live in @simulation.live_ids() { @observe(live) }
+  _ = @simulation.leave(id)
+  @catch_up()
 }
 
 fn Trial.ask(edit self, origin: Id, key: Id, order: Order) -> Ending? {
@@ -132,7 +140,7 @@ fn Trial.put(edit self) {
     @simulation.order(origin, anyone, order)
   }
 
-  for id in @simulation.live_ids() { @observe(id) }
+  @catch_up()
   if ending is some(:stored(holders)) {
     expect @latest[key] == @puts and @with_latest(key).size >= holders.size
   }
