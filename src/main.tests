@@ -949,3 +949,45 @@ test "a leave hands on the older value of a lost entry, until a put replaces it"
     """
   expect_printed(script, printed)
 }
+
+test "entries are on just their holders again after a spell of heavy loss" with scenarios {
+  script = """
+    delay 0ms 0ms
+    start 10
+    join 60 120 200 via 10
+    wait 30100ms
+    put 100 ann from 60
+    put 50 bob from 10
+    put 250 cy from 200
+    loss 80
+    wait 2m
+    loss 0
+    wait 2m
+    entries
+    """
+  printed = """
+    [0.000s] delay 0s 0s
+    [0.000s] start 10
+    [0.000s] join 60 120 200 via 10
+    [30.100s] put 100 ann from 60
+          +0ms  60 names its successor 120, as 100 is in (60, 120]
+          +0ms  owner 120 after 0 hops: right
+          +0ms  stored on 120 200
+    [30.100s] put 50 bob from 10
+          +0ms  10 names its successor 60, as 50 is in (10, 60]
+          +0ms  owner 60 after 0 hops: right
+          +0ms  stored on 60 120
+    [30.100s] put 250 cy from 200
+          +0ms  200 names its successor 10, as 250 is in (200, 10]
+          +0ms  owner 10 after 0 hops: right
+          +0ms  stored on 10 60
+    [30.100s] loss 80%
+    [150.100s] loss 0%
+    [270.100s] entries
+      50 = bob, on 60 120
+      100 = ann, on 120 200
+      250 = cy, on 10 60
+    [270.100s] end: the ring of 4 nodes is correct
+    """
+  expect_printed(script, printed)
+}
