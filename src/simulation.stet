@@ -59,7 +59,7 @@ pub type Simulation {
   pub readonly departed: Set<Id> = Set(),  // Those that have left, and haven't started again.
   lives: Int = 0,
   agenda: Heap<Scheduled> = Heap(),
-  scheduled_count: Int = 0,
+  pub readonly scheduled_count: Int = 0,
   tickets: Ticket = 0,
   watch: Watch? = none,
 }

@@ -1,0 +1,77 @@
+// What entries cost. These tests count copies and events, which is what memory and time go by.
+import random
+import ./circle { Circle, Id }
+import ./health
+import ./network { Delay }
+import ./node { Settings }
+import ./simulation { Simulation }
+
+const node_count = 80
+const entry_count = 240
+
+fn set_delay(edit simulation: Simulation, shortest: Duration, longest: Duration) {
+  simulation.network.delay = Delay { shortest, longest }
+}
+
+// Its nodes are scattered round the circle.
+fn settled_ring(copies: Int, edit rng: random.Rng) -> Simulation {
+  settings = Settings { circle: Circle { bits: 12 }, successor_count: max(copies, 3), copies }
+  var simulation = Simulation.new(settings, u64(rng.below(1000)))
+  var ids = Set.of([Id(0)])
+  while ids.size < node_count { ids.add(Id(rng.below(4096))) }
+  for id in ids {
+    simulation.start(id, if id == 0 { none } else { Id(0) })
+  }
+
+  expect health.settle(edit simulation, 2m).is_settled()
+  simulation
+}
+
+// This takes no simulated time.
+fn fill(edit simulation: Simulation) {
+  set_delay(edit simulation, 0s, 0s)
+  for at in 0..entry_count {
+    key = Id(at * 17)
+    entry = simulation.ledger.stamp(key, "ann")
+    :found(owner, _) = simulation.look_up(0, key).outcome else panic("the ring is settled")
+    expect simulation.order(0, owner, :put(entry)) is some(:stored(_))
+  }
+
+  set_delay(edit simulation, 10ms, 50ms)
+}
+
+fn copy_count(simulation: Simulation) -> Int {
+  simulation.live_ids().sum(id => simulation.node(id).directory.store.entries.size)
+}
+
+fn events_since(before: Simulation, after: Simulation) -> Int {
+  after.scheduled_count - before.scheduled_count
+}
+
+test "no bad network multiplies the copies, or the work of keeping them" (seed: u64) {
+  set_time_limit(120s)
+  var rng = random.new(seed)
+  copies = rng.between(2, 3)
+  ring = settled_ring(copies, edit rng)
+  var bare = copy ring, full = copy ring
+  fill(edit full)
+  filled = copy full
+  loss = rng.between(0, 100)
+  longest = [50ms, 50ms, 1s, 3s][rng.below(4)]
+  for _ in 0..12 {
+    suffer(edit bare, loss, longest)
+    suffer(edit full, loss, longest)
+    expect copy_count(full) <= 3 * copies * entry_count
+  }
+
+  expect events_since(filled, full) <= 4 * events_since(ring, bare)
+  full.network.loss = 0
+  set_delay(edit full, 10ms, 50ms)
+  expect health.settle(edit full, 2m).is_settled() and copy_count(full) == copies * entry_count
+}
+
+fn suffer(edit simulation: Simulation, loss: Int, longest: Duration) {
+  simulation.network.loss = loss
+  set_delay(edit simulation, 0s, longest)
+  simulation.wait(5s)
+}
