@@ -83,6 +83,9 @@
   A node that has given up its copy takes any value of that key again, even an earlier one.
 - A node can't tell that a peer has crashed since confirming a copy. So a crash can take a value away
   a moment later, when the node gives its own copy up or leaves on that word.
+- A node does no repair while its successor is silent, or while its neighbors keep changing, as they do
+  on a bad network. Three changes in a row don't stop it, nor does one every 4 rounds. It begins again
+  after at most 6 quiet rounds.
 - Storing, fetching and repairing entries never changes a node's pointers. A put's or a get's lookup
   can, like any other.
 - The counts in an `ENTRIES` line have no commas. A leave's count has them, as in `1,000 entries`.

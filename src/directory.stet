@@ -15,6 +15,7 @@ import ./circle { Id, clockwise_rank, is_up_to }
 import ./heirs { Heirs }
 import ./protocol { Batch, Ending, Errand, Order, Receipt, Ticket }
 import ./store { Copies, Entry, Store }
+import ./unrest { Neighbors, Unrest }
 
 // How many rounds an entry may go without being handed to its node, before it's a stray.
 const stray_after = 3
@@ -37,6 +38,7 @@ pub type Directory {
   handovers: Map<Int, Handover> = Map(),
   handover_count: Int = 0,
   chores: Deque<Chore> = Deque(),
+  unrest: Unrest = Unrest.new(),
   era: Int = 0,
   pub readonly heirs: Heirs? = none,  // From the node's last attempt to leave.
 }
@@ -94,15 +96,17 @@ fn Directory.on_bequeathed(edit self, peer: Id, batch: Batch, receipt: Receipt?)
   @ask_heirs(batch)
 }
 
-// The node takes itself for the owner of the keys from just after `owned_after` up to its own
+// The node takes itself for the owner of the keys from just after its predecessor up to its own
 // identifier. Returns the keys that it should look up.
-pub fn Directory.on_round(edit self, owned_after: Id?) -> List<Id> {
+pub fn Directory.on_round(edit self, neighbors: Neighbors) -> List<Id> {
   for _, edit left in @rounds_left { left -= 1 }
   @rounds_left.retain((_, left) => left > 0)
+  @unrest.on_round(neighbors)
+  if not @unrest.allows_repair() { return [] }
 
   var owned = List<Entry>(), strays = List<Id>()
   for key, entry in @store.entries {
-    if owned_after is some(start) and is_up_to(start, key, @store.node) {
+    if neighbors.previous is some(start) and is_up_to(start, key, @store.node) {
       owned.push(entry)
     } else if not @rounds_left.has(key) {
       strays.push(key)

@@ -1,5 +1,7 @@
 // These tests play the part of the node for one directory, whose identifier is 50.
 
+const neighbors = Neighbors { previous: 40, next: 60 }
+
 fn directory_with(keys: [Id]) -> Directory {
   var directory = Directory.new(50, 2)
   directory.hear(keys.map(key => Entry { key, value: "ann", version: 2 }))
@@ -33,7 +35,7 @@ fn Directory.handed_keys(edit self) -> List<(Id, List<Id>)> {
 
 test "an owner hands its own entries to its successor in one message" {
   var directory = directory_with([40, 41, 50, 51])
-  expect directory.on_round(40).is_empty()
+  expect directory.on_round(neighbors).is_empty()
   expect directory.handed_keys() == [(60, [41, 50])]
 }
 
@@ -41,7 +43,7 @@ test "a copy becomes a stray unless its own value keeps being handed to it" {
   version = each(1, 2)
   var directory = directory_with([30]), strays = List<Id>()
   for _ in 0..stray_after {
-    strays.extend(directory.on_round(40))
+    strays.extend(directory.on_round(neighbors))
     directory.hear([Entry { key: 30, value: "ann", version }])
   }
 
@@ -56,12 +58,12 @@ test "one answer places all the strays up to the owner, even across zero" {
 
 test "lookups of strays begin few, and grow while they're answered" {
   var directory = directory_with(List.filled_by(100, at => Id(100 + at)))
-  for _ in 1..stray_after { _ = directory.on_round(40) }
-  expect directory.on_round(40) == [100, 150]
+  for _ in 1..stray_after { _ = directory.on_round(neighbors) }
+  expect directory.on_round(neighbors) == [100, 150]
 
   for key in [Id(100), 150] { directory.on_found(key, key) }
-  expect directory.on_round(40).size == 6
-  expect directory.on_round(40).size == 2
+  expect directory.on_round(neighbors).size == 6
+  expect directory.on_round(neighbors).size == 2
 }
 
 test "a surplus copy goes only once the owner and its successor have both confirmed" {

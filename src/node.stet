@@ -10,6 +10,7 @@ import ./shortcuts { Shortcuts }
 import ./store { Copies }
 import ./successors { Capacity, Successors }
 import ./truth { Truth }
+import ./unrest { Neighbors }
 
 // How often a node checks its pointers.
 pub const round = 1s

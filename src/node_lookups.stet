@@ -69,8 +69,8 @@ fn Node.repair_entries(edit self) {
     if (old self).is_reliable(truth) { @agrees_with(truth) }
   }
 
-  owned_after = if @successors.standing is :alone { @id() } else { @predecessor }
-  for key in @directory.on_round(owned_after) {
+  next = if @successors.standing is :linked { @successors.next() } else { none }
+  for key in @directory.on_round(Neighbors { previous: @predecessor, next }) {
     lookup = @new_lookup(key, :repair)
     @route(lookup, [])
   }
