@@ -3,7 +3,8 @@
 //
 // Repair is a put that's done again. Each round, an owner hands its entries to its successors. Any
 // other copy that nobody has handed to its node lately is a stray: either it's surplus, or the
-// owner lacks it. The node looks that key up, and hands the entry to the owner that's named.
+// owner lacks it. The node looks that key up, and hands the entry to the holders that are nearer to
+// the key than it is. So only an owner's copies move away from their key.
 //
 // A node that's leaving bequeaths all its entries to as many other nodes as there should be copies.
 // It takes no more meanwhile, since nobody may come to rely on it.
@@ -11,7 +12,7 @@
 // What it confirmed earlier may still be on its way, though, and so may the word of nodes that went
 // on to trust that. So a leave begins a new era, which spreads with each batch, and a node gives a
 // copy up only on confirmations that it asked for in the era that it's now in.
-import ./circle { Id, clockwise_rank, is_up_to }
+import ./circle { Id, clockwise_rank, is_between, is_up_to }
 import ./heirs { Heirs }
 import ./protocol { Batch, Ending, Errand, Order, Receipt, Ticket }
 import ./store { Copies, Entry, Store }
@@ -131,6 +132,9 @@ fn Directory.pick_strays(edit self, strays: [Id]) -> List<Id> {
 
 // The lookup of a stray's key has named `owner`, which then owns all the keys from there to itself.
 pub fn Directory.on_found(edit self, key: Id, owner: Id) {
+  // The answer is of no use if this node comes first itself.
+  if clockwise_rank(key, owner) >= clockwise_rank(key, @store.node) { return }
+
   @answers += 1
   var entries = List<Entry>()
   for other, entry in @store.entries {
@@ -209,8 +213,10 @@ fn Directory.on_stored(edit self, peer: Id, number: Int, batch: Batch, receipt: 
   if receipt is some(:stored(successors)) {
     handover.confirmed.add(peer)
     if peer == handover.holders[0] {
-      handover.holders.extend(successors)
-      for next in successors { @chores.push_back(:ask(next, :store(number, batch))) }
+      has_strays = handover.ticket is none and peer != @store.node
+      others = successors.filter(next => not has_strays or is_between(peer, next, @store.node))
+      handover.holders.extend(others)
+      for next in others { @chores.push_back(:ask(next, :store(number, batch))) }
     }
   } else {
     handover.silent.add(peer)

@@ -56,6 +56,17 @@ test "one answer places all the strays up to the owner, even across zero" {
   expect directory.handed_keys() == [(10, [250, 0, 10])]
 }
 
+test "a stray is only handed to nodes that are nearer to its key" {
+  var directory = directory_with([5])
+  directory.on_found(5, each(Id(50), 60, 4))
+  expect directory.errands().is_empty()
+
+  directory.on_found(5, 10)
+  to_owner = directory.errands()
+  directory.on_receipt(10, to_owner[0].1, :stored([20, 50, 60]))
+  expect directory.handed_keys() == [(20, [5])]
+}
+
 test "lookups of strays begin few, and grow while they're answered" {
   var directory = directory_with(List.filled_by(100, at => Id(100 + at)))
   for _ in 1..stray_after { _ = directory.on_round(neighbors) }
