@@ -9,9 +9,9 @@
 // A node that's leaving bequeaths all its entries to as many other nodes as there should be copies.
 // It takes no more meanwhile, since nobody may come to rely on it.
 //
-// What it confirmed earlier may still be on its way, though, and so may the word of nodes that went
-// on to trust that. So a leave begins a new era, which spreads with each batch, and a node gives a
-// copy up only on confirmations that it asked for in the era that it's now in.
+// For the same reason, a node keeps a surplus copy if it has confirmed it since it began to hand it
+// over. So of all who give a value up or leave with it, the last to have begun was confirmed by
+// nodes that still have it, however late any receipt is.
 import ./circle { Id, clockwise_rank, is_between, is_up_to }
 import ./heirs { Heirs }
 import ./protocol { Batch, Ending, Errand, Order, Receipt, Ticket }
@@ -24,23 +24,35 @@ const stray_after = 3
 // What the directory wants its node to do.
 pub type Chore = ask(peer: Id, Errand) | tell(Ticket, Ending) | took(Entry)
 
+// Why entries are being handed over.
+type Cause = put(Ticket) | owned | strays
+
 // Entries that are being handed to their owner, and then to the successors that it names.
 data Handover {
-  ticket: Ticket?,    // This is none for repair.
+  cause: Cause,
   holders: List<Id>,  // Those that have been asked, beginning with the owner.
   confirmed: Set<Id> = Set(),
   silent: Set<Id> = Set(),
 }
 
+// What a node knows about its copy of an entry. It begins afresh each time that it confirms the
+// copy.
+data Custody {
+  strays_in: Int,         // The round from which it's a stray.
+  handover: Int? = none,  // The one that it's in as a stray.
+}
+
+fn Custody.is_stray(self, round: Int) -> Bool { @handover is none and round >= @strays_in }
+
 pub type Directory {
   pub readonly store: Store,
-  rounds_left: Map<Id, Int> = Map(),  // Until each key's entry is a stray.
-  answers: Size = 0,  // How many lookups of strays have been answered in this round.
+  custody: Map<Id, Custody> = Map(),  // For each key in the store.
+  rounds: Int = 0,
+  answers: Size = 0,  // How many lookups of strays have been of use in this round.
   handovers: Map<Int, Handover> = Map(),
   handover_count: Int = 0,
   chores: Deque<Chore> = Deque(),
   unrest: Unrest = Unrest.new(),
-  era: Int = 0,
   pub readonly heirs: Heirs? = none,  // From the node's last attempt to leave.
 }
 
@@ -62,7 +74,7 @@ pub fn Directory.next_chore(edit self, successors: [Id]) -> Chore? {
 // A user has looked a key up, and wants this of the owner that was named.
 pub fn Directory.on_order(edit self, owner: Id, order: Order, ticket: Ticket) {
   match order {
-    :put(entry) => @hand_over(owner, [entry], ticket)
+    :put(entry) => @hand_over(owner, [entry], :put(ticket))
     :get(key) => @chores.push_back(:ask(owner, :fetch(key, ticket)))
   }
 }
@@ -71,8 +83,7 @@ pub fn Directory.on_order(edit self, owner: Id, order: Order, ticket: Ticket) {
 pub fn Directory.hand_on(edit self, successors: [Id]) {
   wanted = if @store.entries.is_empty() { 0 } else { @store.copies }
   @heirs = Heirs.new(@store.node, wanted, successors)
-  @era += 1
-  @ask_heirs(@batch_of(@store.entries.values()))
+  @ask_heirs(Batch { entries: Frozen.of(@store.entries.values()) })
 }
 
 pub fn Directory.is_handing_on(self) -> Bool { @heirs is some(heirs) and heirs.is_waiting() }
@@ -100,8 +111,7 @@ fn Directory.on_bequeathed(edit self, peer: Id, batch: Batch, receipt: Receipt?)
 // The node takes itself for the owner of the keys from just after its predecessor up to its own
 // identifier. Returns the keys that it should look up.
 pub fn Directory.on_round(edit self, neighbors: Neighbors) -> List<Id> {
-  for _, edit left in @rounds_left { left -= 1 }
-  @rounds_left.retain((_, left) => left > 0)
+  @rounds += 1
   @unrest.on_round(neighbors)
   if not @unrest.allows_repair() { return [] }
 
@@ -109,12 +119,12 @@ pub fn Directory.on_round(edit self, neighbors: Neighbors) -> List<Id> {
   for key, entry in @store.entries {
     if neighbors.previous is some(start) and is_up_to(start, key, @store.node) {
       owned.push(entry)
-    } else if not @rounds_left.has(key) {
+    } else if @custody[key].is_stray(@rounds) {
       strays.push(key)
     }
   }
 
-  if not owned.is_empty() { @hand_over(@store.node, owned, none) }
+  if not owned.is_empty() { @hand_over(@store.node, owned, :owned) }
   @pick_strays(strays)
 }
 
@@ -126,7 +136,7 @@ fn Directory.pick_strays(edit self, strays: [Id]) -> List<Id> {
   count = min(wanted, strays.size)
   sorted = strays.sorted()
   picked = List.filled_by(count, at => sorted[at * sorted.size / count])
-  for key in picked { @rounds_left[key] = stray_after }
+  for key in picked { @custody[key].strays_in = @rounds + stray_after }
   picked
 }
 
@@ -135,16 +145,17 @@ pub fn Directory.on_found(edit self, key: Id, owner: Id) {
   // The answer is of no use if this node comes first itself.
   if clockwise_rank(key, owner) >= clockwise_rank(key, @store.node) { return }
 
-  @answers += 1
   var entries = List<Entry>()
   for other, entry in @store.entries {
-    if clockwise_rank(key, other) <= clockwise_rank(key, owner) {
-      @rounds_left[other] = stray_after
+    if clockwise_rank(key, other) <= clockwise_rank(key, owner)
+        and @custody[other].handover is none {
       entries.push(entry)
     }
   }
 
-  if not entries.is_empty() { @hand_over(owner, entries, none) }
+  if entries.is_empty() { return }
+  @answers += 1
+  @hand_over(owner, entries, :strays)
 }
 
 // Returns none if the node should stay silent.
@@ -167,12 +178,13 @@ pub fn Directory.serve(edit self, errand: Errand, successors: [Id]) -> Receipt? 
   match errand {
     :store(_, batch) | :bequeath(batch) => {
       if @is_leaving() { return none }
-      @era = max(@era, batch.era)
       for entry in batch.entries.value {
         if @store.accept(entry) { @chores.push_back(:took(entry)) }
 
         // A node that's handed an earlier value has to go on and pass its own to the owner.
-        if entry.version == @store.version(entry.key) { @rounds_left[entry.key] = stray_after }
+        if entry.version == @store.version(entry.key) {
+          @custody[entry.key] = Custody { strays_in: @rounds + stray_after }
+        }
       }
 
       :stored(copy successors.first_items(@store.copies - 1))
@@ -198,14 +210,14 @@ pub fn Directory.on_receipt(edit self, peer: Id, errand: Errand, receipt: Receip
   }
 }
 
-fn Directory.hand_over(edit self, owner: Id, take entries: List<Entry>, ticket: Ticket?) {
+fn Directory.hand_over(edit self, owner: Id, take entries: List<Entry>, cause: Cause) {
   @handover_count += 1
-  @handovers[@handover_count] = Handover { ticket, holders: [owner] }
-  @chores.push_back(:ask(owner, :store(@handover_count, @batch_of(entries))))
-}
+  if cause is :strays {
+    for entry in entries { @custody[entry.key].handover = @handover_count }
+  }
 
-fn Directory.batch_of(self, take entries: List<Entry>) -> Batch {
-  Batch { entries: Frozen.of(entries), era: @era }
+  @handovers[@handover_count] = Handover { cause, holders: [owner] }
+  @chores.push_back(:ask(owner, :store(@handover_count, Batch { entries: Frozen.of(entries) })))
 }
 
 fn Directory.on_stored(edit self, peer: Id, number: Int, batch: Batch, receipt: Receipt?) {
@@ -213,8 +225,9 @@ fn Directory.on_stored(edit self, peer: Id, number: Int, batch: Batch, receipt: 
   if receipt is some(:stored(successors)) {
     handover.confirmed.add(peer)
     if peer == handover.holders[0] {
-      has_strays = handover.ticket is none and peer != @store.node
-      others = successors.filter(next => not has_strays or is_between(peer, next, @store.node))
+      others = successors.filter(
+        next => handover.cause is not :strays or is_between(peer, next, @store.node)
+      )
       handover.holders.extend(others)
       for next in others { @chores.push_back(:ask(next, :store(number, batch))) }
     }
@@ -222,14 +235,32 @@ fn Directory.on_stored(edit self, peer: Id, number: Int, batch: Batch, receipt: 
     handover.silent.add(peer)
   }
 
-  if handover.confirmed.size + handover.silent.size < handover.holders.size { return }
-  if handover.ticket is some(ticket) {
-    stored_on = handover.holders.filter(holder => handover.confirmed.has(holder))
-    ending: Ending = if stored_on.is_empty() { :owner_silent } else { :stored(stored_on) }
-    @chores.push_back(:tell(ticket, ending))
-  } else if batch.era == @era {
-    for entry in batch.entries.value { @store.release(entry, handover.confirmed) }
+  if handover.confirmed.size + handover.silent.size >= handover.holders.size {
+    @end_handover(number, batch)
   }
+}
 
-  @handovers.swap_remove(number)
+fn Directory.end_handover(edit self, number: Int, batch: Batch) {
+  ended = @handovers.swap_remove(number) else panic("a handover only ends once")
+  match ended.cause {
+    :put(ticket) => {
+      stored_on = ended.holders.filter(holder => ended.confirmed.has(holder))
+      ending: Ending = if stored_on.is_empty() { :owner_silent } else { :stored(stored_on) }
+      @chores.push_back(:tell(ticket, ending))
+    }
+    :owned => {}
+    :strays => for entry in batch.entries.value {
+      if @custody.get(entry.key)?.handover == number { @end_straying(entry, ended.confirmed) }
+    }
+  }
+}
+
+fn Directory.end_straying(edit self, entry: Entry, keepers: Set<Id>) {
+  @store.release(entry, keepers)
+  if @store.entries.has(entry.key) {
+    @custody[entry.key].handover = none
+    @custody[entry.key].strays_in = @rounds + stray_after
+  } else {
+    @custody.swap_remove(entry.key)
+  }
 }

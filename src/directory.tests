@@ -91,6 +91,23 @@ test "a surplus copy goes only once the owner and its successor have both confir
   expect directory.handovers.is_empty()
 }
 
+test "a stray is in one handover at a time" {
+  var directory = directory_with([5, 6])
+  for key in [Id(6), 5, 5] { directory.on_found(key, 10) }
+  expect directory.handed_keys() == [(10, [6]), (10, [5])]
+}
+
+test "a surplus copy stays if the node has confirmed it during the handover" {
+  var directory = directory_with([5, 6])
+  directory.on_found(5, 10)
+  to_owner = directory.errands()
+  directory.hear([Entry { key: 5, value: "ann", version: 2 }])
+  directory.on_receipt(10, to_owner[0].1, :stored([20]))
+  to_successor = directory.errands()
+  directory.on_receipt(20, to_successor[0].1, :stored([]))
+  expect directory.store.entries.keys() == [5] and directory.custody.keys() == [5]
+}
+
 test "a node confirms nothing while it's leaving, and does again if it has to stay" {
   receipt = each<Receipt?>(:stored([]), none)
   entry = Entry { key: 6, value: "bob", version: 1 }

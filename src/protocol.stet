@@ -32,11 +32,8 @@ pub data Lookup {
 pub type Order = put(Entry) | get(key: Id)
 pub type Ending = stored(on: List<Id>) | fetched(value: Text?) | owner_silent
 
-pub data Batch {
-  // A message is copied each time that it's sent, so these are shared.
-  entries: Frozen<List<Entry>>,
-  era: Int = 0,  // The sender's, when it made the batch.
-}
+// A message is copied each time that it's sent, so the entries are shared.
+pub data Batch { entries: Frozen<List<Entry>> }
 
 // What one node's directory asks of another's, and the reply.
 pub type Errand = store(handover: Int, Batch) | bequeath(Batch) | fetch(key: Id, Ticket)
