@@ -991,3 +991,43 @@ test "entries are on just their holders again after a spell of heavy loss" with 
     """
   expect_printed(script, printed)
 }
+
+test "a leave reaches a predecessor whose farewell from an earlier life has just come"
+    with scenarios {
+  script = """
+    delay 0ms 0ms
+    start 10
+    join 60 120 200 via 10
+    wait 30100ms
+    delay 20s 20s
+    leave 60
+    delay 20ms 20ms
+    join 60 via 10
+    wait 20s
+    delay 0ms 0ms
+    check
+    leave 120
+    wait 500ms
+    lookup 100 from 60
+    wait 30s
+    """
+  printed = """
+    [0.000s] delay 0s 0s
+    [0.000s] start 10
+    [0.000s] join 60 120 200 via 10
+    [30.100s] delay 20s 20s
+    [30.100s] leave 60
+       +1200ms  60 has left
+    [31.300s] delay 20ms 20ms
+    [31.300s] join 60 via 10
+    [51.300s] delay 0s 0s
+    [51.300s] check: the ring of 4 nodes is correct
+    [51.300s] leave 120
+          +0ms  120 has left
+    [51.800s] lookup 100 from 60
+          +0ms  60 names its successor 200, as 100 is in (60, 200]
+          +0ms  owner 200 after 0 hops: right
+    [81.800s] end: the ring of 3 nodes is correct
+    """
+  expect_printed(script, printed)
+}
