@@ -40,10 +40,14 @@ fn Trial.pause(edit self, most: Duration) {
 }
 
 fn Trial.join(edit self) {
-  id = @any_point()
   contact = @someone()
-  if not @simulation.is_running(id) { @simulation.start(id, contact) }
+  @join_via(contact)
   @pause(300ms)
+}
+
+fn Trial.join_via(edit self, contact: Id) {
+  id = @any_point()
+  if not @simulation.is_running(id) { @simulation.start(id, contact) }
 }
 
 // Stops far sooner than the command would, which only looks once a second.
@@ -81,6 +85,16 @@ fn Trial.right_keys(self) -> Set<Id> {
   right
 }
 
+fn Trial.leave_tidily(edit self, id: Id) {
+  right = @right_keys()
+  entries = @simulation.node(id).directory.store.entries.size
+  expect @simulation.leave(id) == :left(entries) and not @simulation.is_running(id)
+
+  var later = copy self
+  later.simulation.wait(500ms)
+  expect health.survey(later.simulation).is_correct() and later.right_keys().has_all(right)
+}
+
 test "half a second after a leave from a settled ring, all is as right as it was" (seed: u64) {
   var trial = Trial.new(seed)
   for _ in 0..8 {
@@ -90,15 +104,59 @@ test "half a second after a leave from a settled ring, all is as right as it was
     match trial.rng.below(5) {
       0 | 1 => trial.join()
       2 => if size > 2 { trial.simulation.crash(id) }
-      else => if size > trial.simulation.settings.copies {
-        right = trial.right_keys()
-        entries = trial.simulation.node(id).directory.store.entries.size
-        expect trial.simulation.leave(id) == :left(entries) and not trial.simulation.is_running(id)
+      else => if size > trial.simulation.settings.copies { trial.leave_tidily(id) }
+    }
+  }
+}
 
-        var later = copy trial
-        later.simulation.wait(500ms)
-        expect health.survey(later.simulation).is_correct() and later.right_keys().has_all(right)
+// `contact` never goes, so peace always brings one ring.
+fn Trial.suffer(edit self, contact: Id) {
+  id = @someone()
+  edit network = @simulation.network
+  match @rng.below(10) {
+    0..=2 => {
+      longest = [0s, 1s, 1150ms, 4s, 8s][@rng.below(5)]
+      network.delay = Delay { shortest: [0s, longest / 2, longest][@rng.below(3)], longest }
+    }
+    3 => network.loss = [30, 60, 100][@rng.below(3)]
+    4 => network.partition([id])
+    5 => @make_peace()
+    6 => @join_via(contact)
+    else => if id != contact {
+      if @rng.below(4) == 0 { @simulation.crash(id) } else { _ = @simulation.leave(id) }
+      if @rng.below(2) == 0 { @make_peace() }
+      if not @simulation.is_running(id) and @rng.below(4) != 0 { @simulation.start(id, contact) }
+    }
+  }
+
+  @pause([1ms, 300ms, 2s][@rng.below(3)])
+}
+
+fn Trial.make_peace(edit self) {
+  @simulation.network.heal()
+  @simulation.network.loss = 0
+  @simulation.network.delay = Delay { shortest: 10ms, longest: 50ms }
+}
+
+// The leaves are made on copies, at each moment when slow messages may still be arriving.
+test "a leave from a settled ring is as tidy whatever happened to it earlier" (seed: u64) {
+  set_time_limit(120s)
+  var trial = Trial.new(seed)
+  contact = trial.someone()
+  for _ in 0..3 {
+    for _ in 0..trial.rng.between(1, 6) { trial.suffer(contact) }
+    trial.make_peace()
+    for _ in 0..40 {
+      live = trial.simulation.live_ids()
+      if live.size > trial.simulation.settings.copies
+          and health.survey(trial.simulation).is_settled() {
+        for id in live {
+          var other = copy trial
+          other.leave_tidily(id)
+        }
       }
+
+      trial.pause(400ms)
     }
   }
 }
