@@ -33,12 +33,12 @@ pub data Settings {
 
 pub type Node {
   pub readonly successors: Successors,
-  successor_life: Int = 0,  // That of the first on the list, when it last answered.
   pub readonly shortcuts: Shortcuts,
   pub readonly predecessor: Id? = none,
   predecessor_heard_in: Int = 0,
   probers: Map<Id, Int> = Map(),  // Who has probed the node lately, and in which round.
   last_prober: Id? = none,
+  lives: Map<Id, Int> = Map(),  // The latest life of each peer that has sent or answered a probe.
   contact: Id?,
   // Successors that fell silent, in the order that they last did. They may just be cut off.
   pub readonly lost: List<Id> = [],
@@ -353,7 +353,7 @@ fn Node.on_reply(edit self, from: Id, request: Request, reply: Reply) {
   match reply {
     :neighbors(life, predecessor, theirs) => {
       @probing.swap_remove(from)
-      if @successors.would_adopt(from) { @successor_life = life }
+      @remember_life(from, life)
       @successors.on_answer(from, theirs)
       if predecessor is some(peer) { @consider(peer) }
     }
@@ -431,6 +431,7 @@ fn Node.remember_prober(edit self, peer: Id) {
 
 fn Node.answer_probe(edit self, from: Id, serial: Serial) {
   @remember_prober(from)
+  @remember_life(from, serial.life)
 
   // A list whose head has fallen silent isn't worth passing on.
   list: List<Id> = if @successors.standing is :linked { @successors.list } else { [] }

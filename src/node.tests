@@ -298,6 +298,14 @@ test "a farewell from an earlier life of the successor is ignored" {
   expect node.successors.awaited() == if life < 9 { 60 } else { 70 }
 }
 
+test "a farewell from an earlier life of the predecessor is ignored" {
+  life = each(8, 9, 10)
+  var node = linked_node()
+  node.hear(40, :probe)
+  node.handle(:message(40, :request(Serial { life, count: 1 }, :farewell(Farewell { next: 50 }))))
+  expect (node.predecessor == 40) == (life < 9) and node.probers.has(40) == (life < 9)
+}
+
 test "a farewell doesn't pass on a predecessor that has left, whose last probe came late" {
   var node = linked_node()
   node.hear(40, :farewell(Farewell { previous: 30, next: 50 }))

@@ -26,9 +26,14 @@ pub fn Node.is_saying_farewell(self) -> Bool {
   @outbox.pending.any((_, each) => each.request is :farewell(_) and @probers.has(each.to))
 }
 
-// A farewell can be so late that its sender has joined again, and is the successor once more.
+fn Node.remember_life(edit self, peer: Id, life: Int) {
+  edit latest = @lives.get_or_insert(peer, life)
+  latest = max(latest, life)
+}
+
+// A farewell can be so late that its sender has joined again, and is a neighbor once more.
 pub fn Node.heeds_farewell(self, from: Id, serial: Serial) -> Bool {
-  from != @successors.list.first() or serial.life >= @successor_life
+  serial.life >= (@lives.get(from) else 0)
 }
 
 fn Node.on_farewell(edit self, from: Id, farewell: Farewell) {
