@@ -317,3 +317,13 @@ test "a farewell doesn't pass on a predecessor that has left, whose last probe c
   expect node.predecessor == 40
   expect node.requests()[0].2 == :farewell(Farewell { previous: 30, next: 60 })
 }
+
+test "a node that moves on doesn't rely on a probe from before the farewell" {
+  var node = linked_node()
+  node.probe(70)
+  stale = node.probe_of(70)
+  node.hear(60, :farewell(Farewell { next: 70 }))
+  _ = node.probe_of(70)
+  node.wait_in_vain(stale)
+  expect node.successors.awaited() == 70
+}

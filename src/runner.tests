@@ -187,3 +187,25 @@ test survivor_of_loss {
   "put 100 bob from 10\nput 100 ann from 10", "leave 120\nentries" => "100 = ann, LOST, older on 200"
   "join 115 via 10\nwait 10s\nput 100 bob from 10", "entries"      => "100 = bob, LOST, older on 115"
 }
+
+// `past` has to end with a ring that's settled. Then 120 leaves.
+fn verdict_after_leave(past: Str) -> Text {
+  output = run_script("{past}\ndelay 10ms 50ms\nsettle 0s\nleave 120\nwait 500ms").output
+  expect output.contains("] settled after 0s") and output.contains("120 has left")
+  if output.contains("BROKEN") { "BROKEN" } else { "correct" }
+}
+
+test "a leave reaches a predecessor that has yet to probe the node" {
+  // 120 starts again, and a lookup leads it to its successor. 60's next probe is on its way.
+  past = "delay 0ms 0ms\nstart 60\njoin 120 250 via 60\nwait 30001ms\ncrash 120\nstart 120\n"
+    + "lookup 130 from 250\nwait 998ms\ndelay 50ms 50ms\nwait 1ms\ndelay 0ms 0ms\nwait 1ms"
+  expect verdict_after_leave(past) == "correct"
+}
+
+test "a leave isn't upset by a farewell from an earlier life of the node that comes next" {
+  // That farewell names 230, which has crashed since. It's sent 6 times, and reaches 60 from 90.1s.
+  past = "delay 0ms 0ms\nstart 10\njoin 60 200 230 via 10\nwait 30100ms\ndelay 1m 1m\nleave 200\n"
+    + "delay 0ms 0ms\ncrash 230\nwait 10s\njoin 120 via 10\nwait 10s\njoin 200 via 10\n"
+    + "wait {38700 + 20 * each(0..10)}ms"
+  expect verdict_after_leave(past) == "correct"
+}
