@@ -97,7 +97,7 @@
 - A node whose leaving successor names it as next is a ring of one at once, until a peer answers it.
 - A node that has left isn't remembered as a successor that fell silent, if its farewell arrived.
 - A farewell that arrives after its sender has joined again is ignored by a node that has had a probe
-  or an answer from the new one. A predecessor that may get the farewell first is flagged.
+  or an answer from the new one, or a farewell that names it. A predecessor that may get the farewell first is flagged.
 - A gap says `which has left` or `which has crashed` by how that identifier last stopped. A crash
   that was scheduled for a node does nothing once it has left.
 - Only a script's own lookups are printed, and not those that nodes make for upkeep.

@@ -38,7 +38,7 @@ pub type Node {
   predecessor_heard_in: Int = 0,
   probers: Map<Id, Int> = Map(),  // Who has probed the node lately, and in which round.
   last_prober: Id? = none,
-  lives: Map<Id, Int> = Map(),  // The latest life of each peer that has sent or answered a probe.
+  lives: Map<Id, Int> = Map(),  // The latest life of each peer, as probes and farewells tell it.
   contact: Id?,
   // Successors that fell silent, in the order that they last did. They may just be cut off.
   pub readonly lost: List<Id> = [],

@@ -284,8 +284,9 @@ test "a node says farewell to its successor and its recent probers, and then ans
   _ = node.take_actions()
   node.handle(:hand_on)
   node.handle(:say_farewell)
-  expect node.requests().map(sent => (sent.0, sent.2))
-    == [Id(60), 40, 30].map(peer => (peer, Request.farewell(Farewell { previous: 30, next: 60 })))
+  expect node.requests().map(sent => (sent.0, sent.2)) == [Id(60), 40, 30].map(
+    peer => (peer, Request.farewell(Farewell { previous: 30, next: 60, next_life: 9 }))
+  )
 
   node.hear(40, :probe)
   expect node.take_actions().is_empty()
@@ -315,7 +316,7 @@ test "a farewell doesn't pass on a predecessor that has left, whose last probe c
   _ = node.take_actions()
   node.handle(:say_farewell)
   expect node.predecessor == 40
-  expect node.requests()[0].2 == :farewell(Farewell { previous: 30, next: 60 })
+  expect node.requests()[0].2 == :farewell(Farewell { previous: 30, next: 60, next_life: 9 })
 }
 
 test "a node that moves on doesn't rely on a probe from before the farewell" {

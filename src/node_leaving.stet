@@ -18,7 +18,8 @@ fn Node.say_farewell(edit self) {
 
   // If it named the predecessor on record, one that has gone would be passed from leaver to leaver.
   previous = if @last_prober is some(peer) and @probers.has(peer) { peer } else { @predecessor }
-  @outbox.say_farewell(peers.keys(), Farewell { previous, next })
+  next_life = if next is some(successor) { @life_of(successor) } else { 0 }
+  @outbox.say_farewell(peers.keys(), Farewell { previous, next, next_life })
 }
 
 // Whether a peer that may be the predecessor has yet to confirm the farewell, or to fall silent.
@@ -26,15 +27,12 @@ pub fn Node.is_saying_farewell(self) -> Bool {
   @outbox.pending.any((_, each) => each.request is :farewell(_) and @probers.has(each.to))
 }
 
-fn Node.remember_life(edit self, peer: Id, life: Int) {
-  edit latest = @lives.get_or_insert(peer, life)
-  latest = max(latest, life)
-}
+fn Node.life_of(self, peer: Id) -> Int { @lives.get(peer) else 0 }
+
+fn Node.remember_life(edit self, peer: Id, life: Int) { @lives[peer] = max(@life_of(peer), life) }
 
 // A farewell can be so late that its sender has joined again, and is a neighbor once more.
-pub fn Node.heeds_farewell(self, from: Id, serial: Serial) -> Bool {
-  serial.life >= (@lives.get(from) else 0)
-}
+pub fn Node.heeds_farewell(self, from: Id, serial: Serial) -> Bool { serial.life >= @life_of(from) }
 
 fn Node.on_farewell(edit self, from: Id, farewell: Farewell) {
   claim @outbox.follows(old @outbox, none)
@@ -51,16 +49,24 @@ fn Node.on_farewell(edit self, from: Id, farewell: Farewell) {
   }
 
   // The peer answers no more probes, but an answer that's on its way would bring it back.
-  @probing.swap_remove(from)
-  @outbox.withdraw_probe(from)
+  @withdraw_probe(from)
+  if @successors.awaited() != from { return }
+
+  // Any other that's out may be about to run out of time, or to bring in a peer that has crashed.
+  for peer in @probing.keys() { @withdraw_probe(peer) }
 
   // Like any other successor, the one that's named has to answer a probe first.
-  if @successors.awaited() != from { return }
   if farewell.next is some(peer) {
+    @remember_life(peer, farewell.next_life)
     @successors.move_on(peer)
   } else {
     @successors.on_silence(from, @other_peers())
   }
 
   @probe_ahead()
+}
+
+fn Node.withdraw_probe(edit self, peer: Id) {
+  @probing.swap_remove(peer)
+  @outbox.withdraw_probe(peer)
 }

@@ -40,7 +40,7 @@ pub type Errand = store(handover: Int, Batch) | bequeath(Batch) | fetch(key: Id,
 pub type Receipt = stored(successors: List<Id>) | fetched(value: Text?)
 
 // A leaving node's neighbors, as far as it knows them.
-pub data Farewell { previous: Id? = none, next: Id? }
+pub data Farewell { previous: Id? = none, next: Id?, next_life: Int = 0 }
 
 pub type Request =
   | probe                      // Asks for a peer's neighbors, and offers to be its predecessor.
