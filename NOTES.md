@@ -32,7 +32,7 @@
     `get` or `entries` prints just what it would if the ring kept none.
 13. On a settled ring with more nodes than `copies`, the usual delays and no other trouble, a leave
     succeeds. Half a second after it, the ring is correct, and every get that was right before is
-    right.
+    right. That holds whatever happened to the ring earlier.
 14. In a script with no `leave`, nodes do nothing for the sake of leaving. So it prints just what it
     would if they couldn't.
 15. Only a crash takes away the newest value that any live node has for a key, even if that key's
@@ -93,7 +93,8 @@
   surplus, and repair removes them.
 - A leaving node tells each peer that has probed it in the last 3 rounds, since any may be its
   predecessor, and waits up to 1.2s for them. It tells its successor too, but doesn't wait for that.
-  So a leave straight after other trouble may miss the predecessor, which then waits for the silence.
+  Until a peer says that it has moved on, a node that has a successor waits out those 1.2s, and tells
+  any other peer that probes it. A predecessor that it still misses waits for the silence.
 - A node whose leaving successor names it as next is a ring of one at once, until a peer answers it.
 - A node that has left isn't remembered as a successor that fell silent, if its farewell arrived.
 - A farewell that arrives after its sender has joined again is ignored by a node that has had a probe

@@ -39,6 +39,7 @@ pub type Node {
   probers: Map<Id, Int> = Map(),  // Who has probed the node lately, and in which round.
   last_prober: Id? = none,
   lives: Map<Id, Int> = Map(),  // The latest life of each peer, as probes and farewells tell it.
+  unheeded: Farewell? = none,   // The node's own farewell, while it waits for a peer to move on.
   contact: Id?,
   // Successors that fell silent, in the order that they last did. They may just be cut off.
   pub readonly lost: List<Id> = [],
@@ -213,6 +214,7 @@ pub fn Node.handle(edit self, event: Event) {
       @on_silence(ignored)
     }
     :timer(:answer_due(ticket)) => @on_answer_due(ticket)
+    :timer(:predecessor_due) => @unheeded = none
     :look_up(key, ticket) => @attempt(ticket, Asked { key })
     :order(owner, order, ticket) => @directory.on_order(owner, order, ticket)
     :hand_on => @directory.hand_on(@successors.prospects())
@@ -307,6 +309,7 @@ fn Node.on_request(edit self, from: Id, serial: Serial, request: Request) {
     if (old self).is_reliable(truth) and truth.allows_request(request) { @agrees_with(truth) }
   }
 
+  if @outbox.is_parting and request is :probe { @repeat_farewell(from) }
   if @is_outside() and request is not :answer(_, _) { return }
 
   match request {
@@ -328,8 +331,10 @@ fn Node.on_request(edit self, from: Id, serial: Serial, request: Request) {
       @on_progress(ticket)
     }
     :farewell(farewell) => {
-      @outbox.reply(from, serial, :received)
-      if @heeds_farewell(from, serial) { @on_farewell(from, farewell) }
+      is_heeded = @heeds_farewell(from, serial)
+      moves_on = is_heeded and @successors.awaited() == from
+      @outbox.reply(from, serial, if moves_on { :moved_on } else { :received })
+      if is_heeded { @on_farewell(from, farewell) }
       return
     }
     :errand(errand) => if @directory.serve(errand, @successors.list) is some(receipt) {
@@ -358,6 +363,7 @@ fn Node.on_reply(edit self, from: Id, request: Request, reply: Reply) {
       if predecessor is some(peer) { @consider(peer) }
     }
     :received => if not request.is_for_entries() { @notice(from) }
+    :moved_on => { @unheeded = none }
     :receipt(receipt) => if request is :errand(errand) {
       @directory.on_receipt(from, errand, receipt)
     }

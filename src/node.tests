@@ -124,6 +124,23 @@ test "a node that's still joining doesn't answer probes" {
   expect node.take_actions().is_empty()
 }
 
+test "a leaving node tells any new prober too, until one has moved on or its time is up" {
+  moves_on = each(true, false)
+  var node = linked_node()
+  for _ in 0..=predecessor_patience { node.handle(:timer(:round)) }
+  node.handle(:hand_on)
+  node.handle(:say_farewell)
+  _ = node.take_actions()
+  node.hear(40, :probe)
+  [(to, serial, request)] = node.requests() else panic("it sends one request")
+  expect to == 40 and request is :farewell(_) and node.is_saying_farewell()
+
+  node.handle(:message(40, :reply(serial, if moves_on { :moved_on } else { :received })))
+  expect node.is_saying_farewell() != moves_on
+  node.handle(:timer(:predecessor_due))
+  expect not node.is_saying_farewell()
+}
+
 test "a node joins by looking itself up, and then probing the owner" {
   var node = Node.new(Settings {}, 50, 1, 10)
   node.handle(:timer(:round))

@@ -19,12 +19,30 @@ fn Node.say_farewell(edit self) {
   // If it named the predecessor on record, one that has gone would be passed from leaver to leaver.
   previous = if @last_prober is some(peer) and @probers.has(peer) { peer } else { @predecessor }
   next_life = if next is some(successor) { @life_of(successor) } else { 0 }
-  @outbox.say_farewell(peers.keys(), Farewell { previous, next, next_life })
+  farewell = Farewell { previous, next, next_life }
+  @outbox.say_farewell(peers.keys(), farewell)
+
+  // A node that has a successor is probably someone's too.
+  if next is not none {
+    @unheeded = farewell
+    @outbox.set_timer(outbox.patience, :predecessor_due)
+  }
 }
 
-// Whether a peer that may be the predecessor has yet to confirm the farewell, or to fall silent.
+// The predecessor may not have got through lately, but its next probe is less than a round away.
+fn Node.repeat_farewell(edit self, prober: Id) {
+  proved require @outbox.is_parting
+
+  if @unheeded is some(farewell) and not @probers.has(prober) {
+    @outbox.request(prober, :farewell(farewell))
+  }
+}
+
+// Whether the node is still waiting for a peer to move on, or for one that may be the predecessor
+// to confirm the farewell or fall silent.
 pub fn Node.is_saying_farewell(self) -> Bool {
-  @outbox.pending.any((_, each) => each.request is :farewell(_) and @probers.has(each.to))
+  @unheeded is not none
+    or @outbox.pending.any((_, each) => each.request is :farewell(_) and @probers.has(each.to))
 }
 
 fn Node.life_of(self, peer: Id) -> Int { @lives.get(peer) else 0 }

@@ -64,19 +64,21 @@ pub fn Request.is_for_entries(self) -> Bool {
 pub type Reply =
   | neighbors(life: Int, predecessor: Id?, successors: List<Id>)
   | received
+  | moved_on  // The farewell was from this node's successor.
   | receipt(Receipt)
 
 pub fn Reply.fits(self, request: Request) -> Bool {
   match self {
     :neighbors(_, _, _) => request is :probe
     :received => request is not (:probe | :errand(_))
+    :moved_on => request is :farewell(_)
     :receipt(_) => request is :errand(_)
   }
 }
 
 pub type Message = request(Serial, Request) | reply(Serial, Reply)
 
-pub type Timer = round | reply_due(Serial) | answer_due(Ticket)
+pub type Timer = round | reply_due(Serial) | answer_due(Ticket) | predecessor_due
 
 pub type Event =
   | message(from: Id, Message)
