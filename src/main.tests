@@ -335,9 +335,9 @@ test "more copies than a successor list can hold are refused" with scenarios {
   })
 }
 
-fn expect_printed(script: Str, lines: Str) {
+fn expect_printed(script: Str, lines: Str, exit_code: u8 = 0) {
   with_tool(() => {
-    expect run_command("", input: script) == CommandResult { stdout: "{lines}\n" }
+    expect run_command("", input: script) == CommandResult { exit_code, stdout: "{lines}\n" }
   })
 }
 
@@ -1030,4 +1030,39 @@ test "a leave reaches a predecessor whose farewell from an earlier life has just
     [81.800s] end: the ring of 3 nodes is correct
     """
   expect_printed(script, printed)
+}
+
+test "nodes that are due to crash together do, though the first ends a lookup" with scenarios {
+  script = """
+    delay 0ms 0ms
+    start 10
+    join 60 120 200 via 10
+    wait 30100ms
+    put 100 ann from 60
+    delay 20ms 20ms
+    crash 10 120 in 10ms
+    lookup 130 from 10
+    entries
+    """
+  printed = """
+    [0.000s] delay 0s 0s
+    [0.000s] start 10
+    [0.000s] join 60 120 200 via 10
+    [30.100s] put 100 ann from 60
+          +0ms  60 names its successor 120, as 100 is in (60, 120]
+          +0ms  owner 120 after 0 hops: right
+          +0ms  stored on 120 200
+    [30.100s] delay 20ms 20ms
+    [30.100s] crash 10 120 in 10ms
+    [30.100s] lookup 130 from 10
+          +0ms  10 -> 120 by successor #2, distance to the key 120 -> 10
+         +10ms  FAILED: the node that asked has crashed
+    [30.110s] entries
+      100 = ann, on 200
+    [30.110s] end: the ring of 2 nodes is BROKEN, with 2 successor lists and 14 shortcuts to repair
+      GAP: 60 points to 120, which has crashed
+      GAP: 200 points to 10, which has crashed
+      ENTRIES: 1 to repair, 0 lost
+    """
+  expect_printed(script, printed, exit_code: 1)
 }

@@ -209,3 +209,9 @@ test "a leave isn't upset by a farewell from an earlier life of the node that co
     + "wait {38700 + 20 * each(0..10)}ms"
   expect verdict_after_leave(past) == "correct"
 }
+
+test "a command that ends with its node's crash doesn't spare another that's due with it" {
+  command = each("lookup 130 from 10", "put 130 ann from 10", "get 50 from 10", "leave 10")
+  output = run_script("{four_nodes}delay 20ms 20ms\ncrash 10 120 in 10ms\n{command}").output
+  expect output.contains("[30.110s] end: the ring of 2 nodes is BROKEN")
+}
