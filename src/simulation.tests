@@ -238,3 +238,28 @@ test "a node waits while it's still trying its own shortcuts" {
   trace = simulation.look_up(0, last)
   expect trace.outcome == :found(last, 1) and waits_added(trace) == [75s]
 }
+
+// The times are coarse, so that crashes are often due together, and with messages in between.
+test "once a command has taken time, just the crashes that were due have happened" (seed: u64) {
+  var simulation = paper_ring(), rng = random.new(seed), due = Map<Id, Duration>()
+  simulation.network.delay = Delay { shortest: 20ms, longest: 20ms }
+  ids = simulation.live_ids()
+  began = simulation.now + 10ms * ids.size
+  for id in ids {
+    due[id] = began + [10ms, 20ms, 40ms, 1m][rng.below(4)]
+    simulation.crash_later(id, due[id] - simulation.now)
+    simulation.wait(10ms)
+  }
+
+  origin = ids[rng.below(ids.size)]
+  owner = ids[rng.below(ids.size)]
+  match rng.below(4) {
+    0 => _ = simulation.look_up(origin, owner)
+    1 => _ = simulation.order(origin, owner, :get(owner))
+    2 => _ = simulation.order(origin, owner, :put(simulation.ledger.stamp(owner, "ann")))
+    else => _ = simulation.leave(origin)
+  }
+
+  expect simulation.live_ids()
+    == ids.filter(id => due[id] > simulation.now and not simulation.departed.has(id))
+}
