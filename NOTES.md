@@ -71,6 +71,7 @@
   already on its way keeps its delay, so it can get a node flagged.
 - A message that's on its way when its sender crashes or leaves, or when a partition begins, still
   arrives.
+- Nodes that are due to crash at the same time all do, even if the first crash ends a command.
 - A partition holds identifiers, so it applies to a node that joins later with one of them.
 - The node that asks for a put sends the copies itself, once the owner has answered with its list.
   That's the list that `show` prints, even if the owner is in touch with nobody on it. A node that

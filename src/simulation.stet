@@ -265,7 +265,7 @@ pub fn Simulation.look_up(edit self, origin: Id, key: Id) -> Trace {
 
     spec ring_held = ring_held and @live() == live and @is_one_ring()
     proof one_ring_is_reliable(self, truth)
-    @step()
+    @advance()
   }
 
   watch = @watch.take() else panic("only the function that begins a watch ends it")
@@ -289,7 +289,7 @@ pub fn Simulation.order(edit self, origin: Id, owner: Id, order: Order) -> Endin
   while @is_running(origin) and @watch?.ending is none {
     invariant @keeps_promise_of(old self)
 
-    @step()
+    @advance()
   }
 
   @watch.take()?.ending
@@ -308,7 +308,7 @@ pub fn Simulation.leave(edit self, id: Id) -> Departure {
   while @is_running(id) and @node(id).directory.is_handing_on() {
     invariant @keeps_promise_of(old self)
 
-    @step()
+    @advance()
   }
 
   if not @is_running(id) { return :crashed }
@@ -316,7 +316,7 @@ pub fn Simulation.leave(edit self, id: Id) -> Departure {
   if not heirs.are_enough() { return :stayed(heirs.confirmed.size) }
 
   @deliver(id, :say_farewell)
-  while @is_running(id) and @node(id).is_saying_farewell() { @step() }
+  while @is_running(id) and @node(id).is_saying_farewell() { @advance() }
   if not @is_running(id) { return :crashed }
   @running.swap_remove(id)
   @departed.add(id)
@@ -365,6 +365,19 @@ fn Simulation.schedule(edit self, after: Duration, node: Id, take occurrence: Oc
     Scheduled { at: @now + after, order: @scheduled_count, node, occurrence },
     is_earlier,
   )
+}
+
+// A command may end after any of these. So a crash brings with it all the others that are due.
+fn Simulation.advance(edit self) {
+  running = @running.size
+  @step()
+  while @running.size < running and @has_crash_due() { @step() }
+}
+
+fn Simulation.has_crash_due(self) -> Bool {
+  @agenda.unordered().any(each => {
+    each.at == @now and each.occurrence is :crash(life) and @running.get(each.node)?.life == life
+  })
 }
 
 fn Simulation.step(edit self) {
