@@ -1066,3 +1066,37 @@ test "nodes that are due to crash together do, though the first ends a lookup" w
     """
   expect_printed(script, printed, exit_code: 1)
 }
+
+test "leaves keep every copy when there are more than a list is long" with scenarios {
+  script = """
+    successors 3
+    copies 4
+    delay 0ms 0ms
+    start 10
+    join 40 60 90 120 160 200 via 10
+    wait 30100ms
+    put 100 ann from 90
+    leave 120
+    wait 500ms
+    leave 160
+    wait 30s
+    entries
+    """
+  printed = """
+    [0.000s] delay 0s 0s
+    [0.000s] start 10
+    [0.000s] join 40 60 90 120 160 200 via 10
+    [30.100s] put 100 ann from 90
+          +0ms  90 names its successor 120, as 100 is in (90, 120]
+          +0ms  owner 120 after 0 hops: right
+          +0ms  stored on 120 160 200 10
+    [30.100s] leave 120
+          +0ms  120 has left, handing on 1 entry
+    [30.600s] leave 160
+          +0ms  160 has left, handing on 1 entry
+    [60.600s] entries
+      100 = ann, on 200 10 40 60
+    [60.600s] end: the ring of 5 nodes is correct
+    """
+  expect_printed(script, printed)
+}
