@@ -75,3 +75,32 @@ fn suffer(edit simulation: Simulation, loss: Int, longest: Duration) {
   set_delay(edit simulation, 0s, longest)
   simulation.wait(5s)
 }
+
+test "leaves make few surplus copies, and cost about as much as crashes" (seed: u64) {
+  set_time_limit(120s)
+  var rng = random.new(seed)
+  copies = rng.between(1, 12)
+  var ring = settled_ring(copies, edit rng)
+  fill(edit ring)
+  var ids = ring.live_ids()
+  match rng.below(3) {
+    0 => rng.shuffle(edit ids)
+    1 => ids.reverse()
+    else => {}
+  }
+
+  var leaving = copy ring, crashing = copy ring
+  for id in ids[..20] {
+    expect leaving.leave(id) is :left(_)
+    expect copy_count(leaving) <= copies * entry_count * 11 / 10
+    crashing.crash(id)
+    crashing.wait(200ms)
+  }
+
+  // Each gets as long for repair, so a slow leave counts for the time that it takes.
+  leaving.wait(15s)
+  crashing.wait(15s)
+  expect events_since(ring, leaving) <= 2 * events_since(ring, crashing)
+  expect health.settle(edit leaving, 1m).is_settled()
+    and copy_count(leaving) == copies * entry_count
+}
