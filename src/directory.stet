@@ -38,8 +38,9 @@ data Handover {
 // What a node knows about its copy of an entry. It begins afresh each time that it confirms the
 // copy.
 data Custody {
-  strays_in: Int,         // The round from which it's a stray.
-  handover: Int? = none,  // The one that it's in as a stray.
+  holders: Frozen<List<Id>>,  // As the last batch named them.
+  strays_in: Int,             // The round from which it's a stray.
+  handover: Int? = none,      // The one that it's in as a stray.
 }
 
 fn Custody.is_stray(self, round: Int) -> Bool { @handover is none and round >= @strays_in }
@@ -53,7 +54,7 @@ pub type Directory {
   handover_count: Int = 0,
   chores: Deque<Chore> = Deque(),
   unrest: Unrest = Unrest.new(),
-  pub readonly heirs: Heirs? = none,  // From the node's last attempt to leave.
+  bequests: List<Heirs>? = none,  // From the node's last attempt to leave.
 }
 
 pub fn Directory.new(node: Id, copies: Copies) -> Directory {
@@ -79,33 +80,56 @@ pub fn Directory.on_order(edit self, owner: Id, order: Order, ticket: Ticket) {
   }
 }
 
-// Begins to leave. `successors` are the first to be asked.
+// Begins to leave. Each entry goes to its other holders, and to the node that will take this one's
+// place among them. So there's a bequest for each set of holders that come before this node.
 pub fn Directory.hand_on(edit self, successors: [Id]) {
-  wanted = if @store.entries.is_empty() { 0 } else { @store.copies }
-  @heirs = Heirs.new(@store.node, wanted, successors)
-  @ask_heirs(Batch { entries: Frozen.of(@store.entries.values()) })
+  var bequests = List<Heirs>()
+  groups = @store.entries.values().group_by(entry => @nearer_holders(entry.key))
+  for nearer, entries in groups {
+    var heirs = Heirs.new(@store.node, @store.copies, nearer, successors)
+    holders = copy (nearer + successors).first_items(@store.copies)
+    batch = Batch { entries: Frozen.of(entries), holders: Frozen.of(holders) }
+    ask_heirs(edit heirs, :bequeath(bequests.size, batch), edit @chores)
+    bequests.push(heirs)
+  }
+
+  @bequests = bequests
 }
 
-pub fn Directory.is_handing_on(self) -> Bool { @heirs is some(heirs) and heirs.is_waiting() }
+fn Directory.nearer_holders(self, key: Id) -> List<Id> {
+  own_rank = clockwise_rank(key, @store.node)
+  @custody[key].holders.value.filter(peer => clockwise_rank(key, peer) < own_rank)
+}
 
-pub fn Directory.has_handed_on(self) -> Bool { @heirs is some(heirs) and heirs.are_enough() }
+pub fn Directory.is_handing_on(self) -> Bool {
+  @bequests is some(all) and all.any(heirs => heirs.is_waiting()) and not @has_handed_on()
+}
+
+pub fn Directory.has_handed_on(self) -> Bool {
+  @bequests is some(all) and all.all(heirs => heirs.are_enough())
+}
+
+// The fewest that have confirmed any bequest, or none if there were no bequests.
+pub fn Directory.heirs_found(self) -> Size? {
+  (try @bequests).map(heirs => heirs.confirmed.size).min()
+}
 
 fn Directory.is_leaving(self) -> Bool { @is_handing_on() or @has_handed_on() }
 
-fn Directory.ask_heirs(edit self, batch: Batch) {
-  edit heirs = @heirs else panic("only a leaving node has heirs to ask")
-  while heirs.next_to_ask() is some(peer) { @chores.push_back(:ask(peer, :bequeath(batch))) }
+fn ask_heirs(edit heirs: Heirs, bequest: Errand, edit chores: Deque<Chore>) {
+  while heirs.next_to_ask() is some(peer) { chores.push_back(:ask(peer, bequest)) }
 }
 
-fn Directory.on_bequeathed(edit self, peer: Id, batch: Batch, receipt: Receipt?) {
-  edit heirs = @heirs else panic("only a leaving node has heirs to ask")
+fn Directory.on_bequeathed(edit self, peer: Id, number: Size, batch: Batch, receipt: Receipt?) {
+  edit bequests = @bequests else panic("only a leaving node has heirs to ask")
+  edit heirs = bequests[number]
   if receipt is some(:stored(successors)) {
     heirs.on_confirmed(peer, successors)
   } else {
     heirs.on_silence(peer)
   }
 
-  @ask_heirs(batch)
+  ask_heirs(edit heirs, :bequeath(number, batch), edit @chores)
 }
 
 // The node takes itself for the owner of the keys from just after its predecessor up to its own
@@ -161,7 +185,7 @@ pub fn Directory.on_found(edit self, key: Id, owner: Id) {
 // Returns none if the node should stay silent.
 pub fn Directory.serve(edit self, errand: Errand, successors: [Id]) -> Receipt? {
   // A node confirms only what it now has, or has a later value of.
-  claim if result is not none and errand is :store(_, batch) | :bequeath(batch) {
+  claim if result is not none and errand is :store(_, batch) | :bequeath(_, batch) {
     every entry in batch.entries.value {
       @store.entries.get(entry.key) is some(held) and held.version >= entry.version
     }
@@ -176,14 +200,14 @@ pub fn Directory.serve(edit self, errand: Errand, successors: [Id]) -> Receipt? 
   }
 
   match errand {
-    :store(_, batch) | :bequeath(batch) => {
+    :store(_, batch) | :bequeath(_, batch) => {
       if @is_leaving() { return none }
       for entry in batch.entries.value {
         if @store.accept(entry) { @chores.push_back(:took(entry)) }
 
         // A node that's handed an earlier value has to go on and pass its own to the owner.
         if entry.version == @store.version(entry.key) {
-          @custody[entry.key] = Custody { strays_in: @rounds + stray_after }
+          @custody[entry.key] = Custody { holders: batch.holders, strays_in: @rounds + stray_after }
         }
       }
 
@@ -197,7 +221,7 @@ pub fn Directory.serve(edit self, errand: Errand, successors: [Id]) -> Receipt? 
 pub fn Directory.on_receipt(edit self, peer: Id, errand: Errand, receipt: Receipt?) {
   match errand {
     :store(number, batch) => @on_stored(peer, number, batch, receipt)
-    :bequeath(batch) => @on_bequeathed(peer, batch, receipt)
+    :bequeath(number, batch) => @on_bequeathed(peer, number, batch, receipt)
     :fetch(_, ticket) => {
       ending: Ending = if receipt is some(:fetched(value)) {
         :fetched(value)
@@ -229,7 +253,8 @@ fn Directory.on_stored(edit self, peer: Id, number: Int, batch: Batch, receipt: 
         next => handover.cause is not :strays or is_between(peer, next, @store.node)
       )
       handover.holders.extend(others)
-      for next in others { @chores.push_back(:ask(next, :store(number, batch))) }
+      onward = Batch { ..batch, holders: Frozen.of(handover.holders) }
+      for next in others { @chores.push_back(:ask(next, :store(number, onward))) }
     }
   } else {
     handover.silent.add(peer)

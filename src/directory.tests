@@ -25,7 +25,7 @@ fn Directory.errands(edit self) -> List<(Id, Errand)> {
 
 fn Directory.handed_keys(edit self) -> List<(Id, List<Id>)> {
   @errands().filter_map(((peer, errand)) => {
-    if errand is :store(_, batch) {
+    if errand is :store(_, batch) | :bequeath(_, batch) {
       (peer, batch.entries.value.map(entry => entry.key))
     } else {
       none
@@ -106,6 +106,15 @@ test "a surplus copy stays if the node has confirmed it during the handover" {
   to_successor = directory.errands()
   directory.on_receipt(20, to_successor[0].1, :stored([]))
   expect directory.store.entries.keys() == [5] and directory.custody.keys() == [5]
+}
+
+test "a leaving node hands each entry to those that should hold it afterward" {
+  var directory = directory_with([45])
+  copy_of_40 = Entry { key: 35, value: "bob", version: 1 }
+  batch = Batch { entries: Frozen.of([copy_of_40]), holders: Frozen.of([40, 50]) }
+  _ = directory.serve(:store(0, batch), [])
+  directory.hand_on([60, 70, 80])
+  expect directory.handed_keys() == [(60, [45]), (70, [45]), (40, [35]), (60, [35])]
 }
 
 test "a node confirms nothing while it's leaving, and does again if it has to stay" {

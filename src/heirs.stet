@@ -1,5 +1,6 @@
-// A leaving node's search for others to take its entries. It asks its successors, and in place of
-// one that's silent, the next node that it has heard of.
+// A leaving node's search for others to take some of its entries. It asks the holders that come
+// before it and then its successors, and in place of one that's silent, the next node that it has
+// heard of.
 import ./circle { Id }
 
 pub type Heirs {
@@ -14,9 +15,9 @@ pub type Heirs {
   claim not @confirmed.has(@node) and not @awaited.has(@node)
   claim every peer in @unasked.items() { peer != @node }
 
-pub fn Heirs.new(node: Id, wanted: Size, successors: [Id]) -> Heirs {
+pub fn Heirs.new(node: Id, wanted: Size, nearer: [Id], successors: [Id]) -> Heirs {
   var heirs = Heirs { node, wanted }
-  heirs.hear_of(successors)
+  heirs.hear_of(nearer + successors)
   heirs
 }
 

@@ -1,7 +1,7 @@
 // Node 50 looks for heirs on the ring 50 60 70 80 90, in which each node names just the next.
 // Returns those that it asked, and whether it found enough.
 fn search(wanted: Size, successors: List<Id>, silent: List<Id>) -> (List<Id>, Bool) {
-  var heirs = Heirs.new(50, wanted, successors), asked = List<Id>(), answered = 0
+  var heirs = Heirs.new(50, wanted, [], successors), asked = List<Id>(), answered = 0
   loop {
     while heirs.next_to_ask() is some(peer) { asked.push(peer) }
     if not heirs.is_waiting() { return (asked, heirs.are_enough()) }

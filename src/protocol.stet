@@ -32,11 +32,18 @@ pub data Lookup {
 pub type Order = put(Entry) | get(key: Id)
 pub type Ending = stored(on: List<Id>) | fetched(value: Text?) | owner_silent
 
-// A message is copied each time that it's sent, so the entries are shared.
-pub data Batch { entries: Frozen<List<Entry>> }
+// A message is copied each time that it's sent, so these lists are shared.
+pub data Batch {
+  entries: Frozen<List<Entry>>,
+  holders: Frozen<List<Id>> = Frozen.of([]),  // From the owner on, as far as the sender knows them.
+}
 
 // What one node's directory asks of another's, and the reply.
-pub type Errand = store(handover: Int, Batch) | bequeath(Batch) | fetch(key: Id, Ticket)
+pub type Errand =
+  | store(handover: Int, Batch)
+  | bequeath(bequest: Size, Batch)
+  | fetch(key: Id, Ticket)
+
 pub type Receipt = stored(successors: List<Id>) | fetched(value: Text?)
 
 // A leaving node's neighbors, as far as it knows them.

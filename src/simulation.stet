@@ -312,8 +312,9 @@ pub fn Simulation.leave(edit self, id: Id) -> Departure {
   }
 
   if not @is_running(id) { return :crashed }
-  heirs = @node(id).directory.heirs else panic("the node has looked for heirs")
-  if not heirs.are_enough() { return :stayed(heirs.confirmed.size) }
+  if not @node(id).directory.has_handed_on() {
+    return :stayed(@node(id).directory.heirs_found() else panic("a node with no entries can leave"))
+  }
 
   @deliver(id, :say_farewell)
   while @is_running(id) and @node(id).is_saying_farewell() { @advance() }
