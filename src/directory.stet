@@ -21,6 +21,9 @@ import ./unrest { Neighbors, Unrest }
 // How many rounds an entry may go without being handed to its node, before it's a stray.
 const stray_after = 3
 
+// How many strays a node looks up in a round, until it gets answers.
+const first_lookups = 2
+
 // What the directory wants its node to do.
 pub type Chore = ask(peer: Id, Errand) | tell(Ticket, Ending) | took(Entry)
 
@@ -156,7 +159,7 @@ pub fn Directory.on_round(edit self, neighbors: Neighbors) -> List<Id> {
 // the node begins with a few lookups, spread over the keys, and doubles them while they're
 // answered.
 fn Directory.pick_strays(edit self, strays: [Id]) -> List<Id> {
-  wanted = 2 * replace(edit @answers, 0) + min(@store.copies, strays.size)
+  wanted = 2 * replace(edit @answers, 0) + first_lookups
   count = min(wanted, strays.size)
   sorted = strays.sorted()
   picked = List.filled_by(count, at => sorted[at * sorted.size / count])

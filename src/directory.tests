@@ -2,8 +2,8 @@
 
 const neighbors = Neighbors { previous: 40, next: 60 }
 
-fn directory_with(keys: [Id]) -> Directory {
-  var directory = Directory.new(50, 2)
+fn directory_with(keys: [Id], copies: Copies = 2) -> Directory {
+  var directory = Directory.new(50, copies)
   directory.hear(keys.map(key => Entry { key, value: "ann", version: 2 }))
   directory
 }
@@ -68,7 +68,7 @@ test "a stray is only handed to nodes that are nearer to its key" {
 }
 
 test "lookups of strays begin few, and grow while they're answered" {
-  var directory = directory_with(List.filled_by(100, at => Id(100 + at)))
+  var directory = directory_with(List.filled_by(100, at => Id(100 + at)), each(2, 20))
   for _ in 1..stray_after { _ = directory.on_round(neighbors) }
   expect directory.on_round(neighbors) == [100, 150]
 
