@@ -91,7 +91,8 @@
   can, like any other.
 - The counts in an `ENTRIES` line have no commas. A leave's count has them, as in `1,000 entries`.
 - A leaving node hands each entry to the holders that come before it, as it was last told them, and
-  then to its successors. If it has to stay, `it found` is the fewest that confirmed any entry.
+  then to its successors. It asks one more for each that's silent, or that an heir has passed over.
+  If it has to stay, `it found` is the fewest that confirmed any entry.
 - A node takes no entries while it's leaving. If it has to stay, the copies that it has handed on are
   surplus, and repair removes them.
 - A leaving node tells each peer that has probed it in the last 3 rounds, since any may be its

@@ -26,3 +26,23 @@ test search {
   0, [60], []               => ([], true)
   1, [], []                 => ([], false)
 }
+
+test "another is asked in place of a peer that an heir has passed over, and either will do" {
+  confirming = each(Id(70), 80)
+  var heirs = Heirs.new(50, 2, [], [60, 70, 80])
+  expect List.filled_by(3, _ => heirs.next_to_ask()) == [60, 70, none]
+
+  heirs.on_confirmed(60, [80])
+  expect heirs.next_to_ask() == 80 and not heirs.are_enough()
+
+  heirs.on_confirmed(confirming, [90])
+  expect heirs.are_enough() and heirs.next_to_ask() is none
+}
+
+test "a peer that the node has passed over is asked last" {
+  var heirs = Heirs.new(50, 9, [40], [70])
+  expect heirs.next_to_ask() == 40
+
+  heirs.on_confirmed(40, [50, 60, 70, 80])
+  expect List.filled_by(4, _ => heirs.next_to_ask()) == [70, 80, 60, none]
+}

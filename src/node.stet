@@ -4,7 +4,9 @@ part node_leaving, node_lookups
 import ./circle { Circle, Id, is_between, is_up_to }
 import ./directory { Directory }
 import ./outbox { Outbox, Pending, max_sends }
-import ./protocol { Action, Event, Farewell, Lookup, Note, Purpose, Reply, Request, Serial, Ticket }
+import ./protocol {
+  Action, Errand, Event, Farewell, Lookup, Note, Purpose, Receipt, Reply, Request, Serial, Ticket,
+}
 import ./routing { decide, gets_closer }
 import ./shortcuts { Shortcuts }
 import ./store { Copies }
@@ -337,7 +339,7 @@ fn Node.on_request(edit self, from: Id, serial: Serial, request: Request) {
       if is_heeded { @on_farewell(from, farewell) }
       return
     }
-    :errand(errand) => if @directory.serve(errand, @successors.list) is some(receipt) {
+    :errand(errand) => if @serve(errand) is some(receipt) {
       @outbox.reply(from, serial, :receipt(receipt))
     }
   }
@@ -347,6 +349,15 @@ fn Node.on_request(edit self, from: Id, serial: Serial, request: Request) {
   }
 
   if not request.is_for_entries() { @notice(from) }
+}
+
+fn Node.serve(edit self, errand: Errand) -> Receipt? {
+  // A leaver needs to know whom this node has passed over, which its list doesn't show yet.
+  if errand is :bequeath(_, _) and @successors.is_searching() {
+    @directory.serve(errand, @successors.prospects())
+  } else {
+    @directory.serve(errand, @successors.list)
+  }
 }
 
 fn Node.on_reply(edit self, from: Id, request: Request, reply: Reply) {

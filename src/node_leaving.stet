@@ -4,6 +4,7 @@ part of node
 // The predecessor that the node has on record may have gone, or may just have been forgotten. The
 // real one probes every round, so the node tells all who have lately. It also tells its successor,
 // which would otherwise go on taking it for its predecessor.
+// allow(slow-guard): it's only called once.
 fn Node.say_farewell(edit self) {
   require @directory.has_handed_on()
   claim @outbox.follows(old @outbox, Event.say_farewell)
