@@ -1100,3 +1100,24 @@ test "leaves keep every copy when there are more than a list is long" with scena
     """
   expect_printed(script, printed)
 }
+
+test "a leave fails as usual with more copies than any list could hold" with scenarios {
+  script = """
+    successors 99999999999999999
+    copies 99999999999999999
+    start 10
+    put 1 a from 10
+    leave 10
+    """
+  printed = """
+    [0.000s] start 10
+    [0.000s] put 1 a from 10
+          +0ms  10 names itself, as it's in touch with no other node
+          +0ms  owner 10 after 0 hops: right
+          +0ms  stored on 10
+    [0.000s] leave 10
+          +0ms  FAILED: 10 stays, as its entries need 99,999,999,999,999,999 other nodes, and it found 0
+    [0.000s] end: the ring of 1 node is correct, with 8 shortcuts to repair
+    """
+  expect_printed(script, printed)
+}
