@@ -1,4 +1,5 @@
-// These tests run scripts that keep entries.
+// These tests run whole scripts.
+import random
 
 data Run { is_correct: Bool, output: Text }
 
@@ -214,4 +215,56 @@ test "a command that ends with its node's crash doesn't spare another that's due
   command = each("lookup 130 from 10", "put 130 ann from 10", "get 50 from 10", "leave 10")
   output = run_script("{four_nodes}delay 20ms 20ms\ncrash 10 120 in 10ms\n{command}").output
   expect output.contains("[30.110s] end: the ring of 2 nodes is BROKEN")
+}
+
+fn pick<T: Copy>(edit rng: random.Rng, choices: [T]) -> T { choices[rng.below(choices.size)] }
+
+// Its numbers are at the ends of their ranges, and of the ranges of the types that they go into.
+fn extreme_script(edit rng: random.Rng) -> Text {
+  counts = [1, 2, 1 << 32, 1 << 56, (1 << 56) + 1, Int.max_value() - 1, Int.max_value()]
+  successors = pick(edit rng, counts)
+  copies = pick(edit rng, counts.filter(count => count - 1 <= successors))
+  bits = pick(edit rng, [1, 2, 63, 64])
+  top = u64.max_value() >> (64 - bits)
+  ids = [0, 1, top / 2, top - 1, top]
+  times: List<Str> = ["0ms", "1ms", "3s", "10000y", "1152921504606846ms"]
+
+  // A long wait is only quick while no node is running.
+  var text = "bits {bits}\nsuccessors {successors}\ncopies {copies}\n"
+  text.add("wait {pick(edit rng, ["0ms", "9999y", "10000y"])}\nstart 0\nsettle {times[4]}\n")
+  for turn in 0..40 {
+    (id, other) = (pick(edit rng, ids), pick(edit rng, ids))
+    longest = rng.below(times.size)
+    text.add(match rng.below(16) {
+      0 => "start {id}"
+      1..=3 => "join {id} via {other}"
+      4 => "crash {id} in {times[longest]}"
+      5 | 6 => "leave {id}"
+      7 => "lookup {other} from {id}"
+      8 | 9 => "put {other} {turn} from {id}"
+      10 => "get {other} from {id}"
+      11 => "delay {times[rng.below(longest + 1)]} {times[longest]}"
+      12 => "{pick(edit rng, ["loss", "duplicate"])} {pick(edit rng, [0, 100])}"
+      13 => "check\nshow\nentries"
+      else => "{pick(edit rng, ["wait", "settle"])} 5s"
+    })
+
+    text.add("\n")
+  }
+
+  text
+}
+
+test "no number that a script accepts causes a panic" (seed: u64) {
+  var rng = random.new(seed)
+  parsed = script.parse(extreme_script(edit rng))
+  var world = Simulation.new(parsed.settings, seed)
+  for line in parsed.lines {
+    // A command that's refused would stop the script, but the rest are still worth trying.
+    _ = perform(edit world, line.command) catch mistake {
+      expect mistake.message.ends_with(" running") or mistake.message.contains("10,000 years")
+    }
+  }
+
+  expect check(world, "end").contains("end: ")
 }
