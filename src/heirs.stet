@@ -2,10 +2,11 @@
 // before it and then its successors. In place of one that's silent, or that has probably gone, it
 // asks the next node that it has heard of.
 import ./circle { Id, is_between }
+import ./store { Copies }
 
 pub type Heirs {
   pub readonly node: Id,
-  pub readonly wanted: Size,
+  pub readonly wanted: Copies,
   heard_of: Set<Id> = Set(),
   unasked: List<Id> = [],
   awaited: Set<Id> = Set(),
@@ -17,7 +18,7 @@ pub type Heirs {
   claim not @confirmed.has(@node) and not @awaited.has(@node)
   claim every peer in @unasked { peer != @node }
 
-pub fn Heirs.new(node: Id, wanted: Size, nearer: [Id], successors: [Id]) -> Heirs {
+pub fn Heirs.new(node: Id, wanted: Copies, nearer: [Id], successors: [Id]) -> Heirs {
   var heirs = Heirs { node, wanted }
   heirs.hear_of(nearer)
   heirs.hear_from(node, successors)

@@ -1,6 +1,6 @@
 // Node 50 looks for heirs on the ring 50 60 70 80 90, in which each node names just the next.
 // Returns those that it asked, and whether it found enough.
-fn search(wanted: Size, successors: List<Id>, silent: List<Id>) -> (List<Id>, Bool) {
+fn search(wanted: Copies, successors: List<Id>, silent: List<Id>) -> (List<Id>, Bool) {
   var heirs = Heirs.new(50, wanted, [], successors), asked = List<Id>(), answered = 0
   loop {
     while heirs.next_to_ask() is some(peer) { asked.push(peer) }
@@ -23,7 +23,6 @@ test search {
   2, [60], [70]             => ([60, 70], false)
   4, [60], []               => ([60, 70, 80, 90], true)
   5, [60], []               => ([60, 70, 80, 90], false)
-  0, [60], []               => ([], true)
   1, [], []                 => ([], false)
 }
 
