@@ -300,6 +300,9 @@ fn Node.check_place(edit self) {
 
 fn Node.on_request(edit self, from: Id, serial: Serial, request: Request) {
   claim @outbox.follows(old @outbox, Event.message(from, :request(serial, request)))
+  claim @successors == old @successors
+    or (request is :farewell(_) and (old @successors).awaited() == from)
+
   claim if request is :probe and not (old self).is_outside() { @has_answered_probe(from, serial) }
   claim if request is :answer(lookup, owner)
       and lookup.purpose is :user(ticket)

@@ -33,6 +33,10 @@ fn Node.say_farewell(edit self) {
 // The predecessor may not have got through lately, but its next probe is less than a round away.
 fn Node.repeat_farewell(edit self, prober: Id) {
   proved require @outbox.is_parting
+  claim @outbox.follows(old @outbox, none)
+  claim every truth: Truth {
+    if (old self).agrees_with(truth) { @agrees_with(truth) }
+  }
 
   if @unheeded is some(farewell) and not @probers.has(prober) {
     @outbox.request(prober, :farewell(farewell))
@@ -54,6 +58,7 @@ fn Node.remember_life(edit self, peer: Id, life: Int) { @lives[peer] = max(@life
 pub fn Node.heeds_farewell(self, from: Id, serial: Serial) -> Bool { serial.life >= @life_of(from) }
 
 fn Node.on_farewell(edit self, from: Id, farewell: Farewell) {
+  claim if (old @successors).awaited() != from { @successors == old @successors }
   claim @outbox.follows(old @outbox, none)
   claim every truth: Truth {
     if (old self).agrees_with(truth) { @agrees_with(truth) }
@@ -86,6 +91,11 @@ fn Node.on_farewell(edit self, from: Id, farewell: Farewell) {
 }
 
 fn Node.withdraw_probe(edit self, peer: Id) {
+  claim @outbox.follows(old @outbox, none)
+  claim every truth: Truth {
+    if (old self).agrees_with(truth) { @agrees_with(truth) }
+  }
+
   @probing.swap_remove(peer)
   @outbox.withdraw_probe(peer)
 }

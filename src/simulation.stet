@@ -266,6 +266,7 @@ pub fn Simulation.look_up(edit self, origin: Id, key: Id) -> Trace {
     spec ring_held = ring_held and @live() == live and @is_one_ring()
     proof one_ring_is_reliable(self, truth)
     @advance()
+    spec ring_held = ring_held and @live() == live
   }
 
   watch = @watch.take() else panic("only the function that begins a watch ends it")
@@ -370,9 +371,20 @@ fn Simulation.schedule(edit self, after: Duration, node: Id, take occurrence: Oc
 
 // A command may end after any of these. So a crash brings with it all the others that are due.
 fn Simulation.advance(edit self) {
+  claim @keeps_promise_of(old self)
+  claim @tickets == old @tickets and @watch?.ticket == (old @watch)?.ticket
+  claim every truth: Truth {
+    if (old self).is_reliable(truth) and @live() == (old self).live() { @agrees_with(truth) }
+  }
+
   running = @running.size
   @step()
-  while @running.size < running and @has_crash_due() { @step() }
+  if @running.size == running { return }
+  while @has_crash_due() {
+    invariant @keeps_promise_of(old self) and @running.size < running
+
+    @step()
+  }
 }
 
 fn Simulation.has_crash_due(self) -> Bool {
