@@ -1,9 +1,13 @@
 # Notes
 
 ## Open questions
-- **May a node with entries leave a ring that has no more nodes than `copies`?** Here it stays, even
-  if all the others have its entries. Otherwise fewer than N crashes could lose them, which rule 9
-  forbids. So a ring with entries can't shrink below N nodes by leaves.
+- **Does rule 15 count a crash that a node can't know of yet?** Here it does. If a peer confirms a
+  copy and then crashes, the node may still give its own up, or leave, on that word. So the value goes
+  a moment after the crash. No node could tell that from a peer that's still running.
+- **Should `settle` wait for what's left of a lost entry?** Here it doesn't, since such an entry isn't
+  *to repair*. So on a settled ring, the owner can have an earlier put of the latest word, while another
+  node has a newer word. A leave, like repair, then brings the newer one to the owner, and a get that
+  was right goes wrong. There rules 10 and 15 outrank rule 13.
 
 ## Rules that must always hold
 1. Every hop of my lookup gets strictly closer to the key going clockwise, even across zero, so it
@@ -25,8 +29,8 @@
 8. Asking for a `check` never changes what happens afterward.
 9. With no crash, no entry is ever lost. With `copies N`, a latest value that N nodes have taken is
    lost only if N nodes that had it crash, whatever the network does and whoever joins or leaves.
-10. A node that holds a value never swaps it for an earlier one. Left in peace in one ring, each entry
-    that isn't lost ends up on just its holders, and every get of it is then right.
+10. A node that holds a value never swaps it for an earlier one. Left in peace in one ring, each
+    entry that isn't lost ends up on just its holders, and every get of it is then right.
 11. Every put, get and leave ends, whoever crashes during it.
 12. In a script with no `put`, nodes send nothing to keep entries. So one with no `copies`, `put`,
     `get` or `entries` prints just what it would if the ring kept none.
@@ -37,6 +41,11 @@
     would if they couldn't.
 15. Only a crash takes away the newest value that any live node has for a key, even if that key's
     latest value is lost.
+16. A node with entries stays in a ring of no more than `copies` nodes, even if all the others have
+    its entries. So a ring with entries can't shrink below N nodes by leaves.
+17. No number that a script accepts causes a panic.
+18. With 10,000 entries on 1,000 nodes, a spell of bad network takes seconds and a few hundred MB at
+    most. However many copies there are, leaves cost about as much as crashes.
 
 ## Other rules
 - A node can't tell a crash from a cut cable. When nobody that it knows answers, it keeps its
@@ -82,11 +91,9 @@
 - A get is judged by the latest value when its answer arrives.
 - Nodes can't tell that an entry is lost, so they go on repairing the newest value of it that's left.
   A node that has given up its copy takes any value of that key again, even an earlier one.
-- A node can't tell that a peer has crashed since confirming a copy. So a crash can take a value away
-  a moment later, when the node gives its own copy up or leaves on that word.
-- A node does no repair while its successor is silent, or while its neighbors keep changing, as they do
-  on a bad network. Three changes in a row don't stop it, nor does one every 4 rounds. It begins again
-  after at most 6 quiet rounds.
+- A node does no repair while its successor is silent, or while its neighbors keep changing, as they
+  do on a bad network. After a quiet spell, three changes in a row don't stop it, nor does one every 4
+  rounds. It begins again after at most 6 quiet rounds.
 - Storing, fetching and repairing entries never changes a node's pointers. A put's or a get's lookup
   can, like any other.
 - The counts in an `ENTRIES` line have no commas. A leave's count has them, as in `1,000 entries`.
@@ -102,7 +109,8 @@
 - A node whose leaving successor names it as next is a ring of one at once, until a peer answers it.
 - A node that has left isn't remembered as a successor that fell silent, if its farewell arrived.
 - A farewell that arrives after its sender has joined again is ignored by a node that has had a probe
-  or an answer from the new one, or a farewell that names it. A predecessor that may get the farewell first is flagged.
+  or an answer from the new one, or a farewell that names it. A predecessor that may get the
+  farewell first is flagged.
 - A gap says `which has left` or `which has crashed` by how that identifier last stopped. A crash
   that was scheduled for a node does nothing once it has left.
 - Only a script's own lookups are printed, and not those that nodes make for upkeep.

@@ -76,17 +76,22 @@ While any is lost or to repair, each check ends with a line such as `ENTRIES: 1 
 Neither those nor wrong gets change the ring's verdict or the exit code. A correct ring can still
 give a wrong get for a few seconds, as when a newcomer has yet to receive its entries.
 
+If a key's latest value is lost, the nodes keep the newest that's left, and move it to the holders.
+Only a crash takes that away.
+
 ## Leaving
-`leave` takes a node out tidily. It hands all its entries, owned or not, to N other nodes. Then it
-tells its predecessor who comes next, and stops. The predecessor probes that node at once.
+`leave` takes a node out tidily. It hands each of its entries, owned or not, to the N other nodes that
+should then hold it, as far as it knows. Then it tells its predecessor who comes next, and stops. The
+predecessor probes that node at once.
 
     [30.100s] leave 120
          +80ms  120 has left, handing on 2 entries
 
 On a settled ring with more than N nodes, the usual delays and no other trouble, a leave succeeds.
-Half a second later the ring is correct, and every get that was right before is right. A check
-straight after it may still show `GAP: 60 points to 120, which has left`. A predecessor that's
-silent, or that the node hasn't heard from lately, finds out as it would after a crash.
+Half a second later the ring is correct, and every get that was right before is right, whatever
+happened to the ring earlier. NOTES.md has one exception, for a key whose latest value is lost. A check
+straight after a leave may still show `GAP: 60 points to 120, which has left`. A predecessor that's
+silent finds out as it would after a crash.
 
 A node with entries stays, and goes on running, unless N others confirm them. So it can't leave a
 ring of N nodes or fewer, or while it's cut off. That doesn't change the exit code:
@@ -126,10 +131,10 @@ identifier, and repeats that every four seconds, which is what merges a split ri
 
 Each round, a node also hands the entries that it owns to its first N − 1 successors. If it has
 another entry that nobody has handed to it for three rounds, it looks that key up, and hands the
-entry to the owner and its successors. It gives up its own copy only if N nodes that are nearer to
-the key confirm. So the N nearest nodes that ever take a value keep it until they crash or leave, or
-a later one comes. A node that's leaving confirms nothing, and its heirs no longer count what anyone
-confirmed before.
+entry to the holders that are nearer to the key. It gives up its own copy only if N of those confirm.
+So the N nearest nodes that ever take a value keep it until they crash or leave, or a later one comes.
+A node that's leaving confirms nothing, and one that confirms a copy while it's giving that up keeps
+it. A node whose neighbors keep changing pauses its repair, so a bad network doesn't spread copies.
 
 The nodes' rules begin in src/node.stet, and use no clock or socket. src/simulation.stet runs them,
 and src/health.stet judges them. To see who is about to drop a successor, src/forecast.stet runs a
@@ -139,7 +144,10 @@ delays are long and most shortcuts are stale, one lookup on 1,000 nodes can take
 
 On 1,000 nodes, 10,000 puts take about a minute with the usual delays, since the whole ring runs for
 the 50 simulated minutes that they add up to. After `delay 0ms 0ms`, they take under a second. All
-those nodes can leave, one after another, in about 5 seconds.
+those nodes can leave, one after another, in about 5 seconds. With `copies 20`, 300 leaves take about
+11 seconds, much as 300 crashes do. With two copies, two minutes of `loss 80` take 3 seconds, and one
+of `delay 0ms 3s` takes 7, each in under 100MB. Twenty copies make a bad network far slower: a minute
+of `loss 50` then takes over a minute.
 
 ## What's proved, and what's tested
 Proved of a node, for every state that it can be in and every message that it can get:
@@ -155,8 +163,8 @@ Proved of a node, for every state that it can be in and every message that it ca
 
 Proved of the part of a node that keeps entries. That the rest of the node keeps that part intact, and
 passes its messages in and out unchanged, is only tested.
-- **Entries.** It never takes an earlier value of a key than one that it has had since it last
-  started. It confirms a value only if it has taken it, or has had a later one. It gives a copy up
+- **Entries.** Its store never swaps a value for an earlier one, and nothing that it's handed takes a
+  value away. It confirms a value only if it then holds that or a later one. Its store gives a copy up
   only on the word of N nodes that are nearer to the key. That those nodes really confirmed that copy
   is only tested.
 - **Leaving.** While it's marked as leaving, it takes and confirms no entries. It never counts itself
@@ -193,10 +201,12 @@ partitions, and on 1,000 nodes:
   repair stops" says.
 - That an entry is lost only if N nodes that had it crash, or all that did if there were fewer, and
   that in peace the others end up on just their holders, with every get right.
+- That only a crash takes away the newest value that's left of a key.
 - That every put and get ends, that keeping entries changes no pointer, and which entries are called
   latest, lost or to repair.
-- That every leave ends, and all that "Leaving" promises of one from a settled ring. REVIEWS.md has
-  a case that the tests miss, in which the ring is still broken half a second later.
+- That every leave ends, and all that "Leaving" promises of one from a settled ring.
+- That neither a bad network nor a run of leaves multiplies the copies, or the work of keeping them.
+- That nodes that are due to crash together do, and that no number in a script causes a panic.
 - That the right nodes are flagged as about to drop their successors.
 - How often the network loses and duplicates, reading scripts, carrying out their commands and all
   that's printed.

@@ -1,4 +1,6 @@
 # Reviews
+Bugs 1 to 6 below have been fixed, and so has repair erasing the last older value of a lost entry.
+The other points for the owner still stand.
 
 ## 2027-01-06, after `leave` was added
 
