@@ -109,6 +109,16 @@ test "half a second after a leave from a settled ring, all is as right as it was
   }
 }
 
+// Each leave is made on a copy.
+fn Trial.try_each_leave(self) {
+  live = @simulation.live_ids()
+  if live.size <= @simulation.settings.copies { return }
+  for id in live {
+    var other = copy self
+    other.leave_tidily(id)
+  }
+}
+
 // `contact` never goes, so peace always brings one ring.
 fn Trial.suffer(edit self, contact: Id) {
   id = @someone()
@@ -138,7 +148,7 @@ fn Trial.make_peace(edit self) {
   @simulation.network.delay = Delay { shortest: 10ms, longest: 50ms }
 }
 
-// The leaves are made on copies, at each moment when slow messages may still be arriving.
+// The leaves are tried at many moments, while slow messages may still be arriving.
 test "a leave from a settled ring is as tidy whatever happened to it earlier" (seed: u64) {
   set_time_limit(120s)
   var trial = Trial.new(seed)
@@ -147,18 +157,29 @@ test "a leave from a settled ring is as tidy whatever happened to it earlier" (s
     for _ in 0..trial.rng.between(1, 6) { trial.suffer(contact) }
     trial.make_peace()
     for _ in 0..40 {
-      live = trial.simulation.live_ids()
-      if live.size > trial.simulation.settings.copies
-          and health.survey(trial.simulation).is_settled() {
-        for id in live {
-          var other = copy trial
-          other.leave_tidily(id)
-        }
-      }
-
+      if health.survey(trial.simulation).is_settled() { trial.try_each_leave() }
       trial.pause(400ms)
     }
   }
+}
+
+// Each put goes to any node at all, as it might after a wrong lookup. The words repeat, so a get
+// can be right though the latest put is lost.
+test "a leave from a settled ring keeps a get right, whatever is left of its entry" (seed: u64) {
+  var trial = Trial.new(seed)
+  key = trial.any_point()
+  trial.keys = Set.of([key])
+  for turn in 0..trial.rng.between(1, 4) {
+    id = trial.someone()
+    entry = trial.simulation.ledger.stamp(key, "{turn % 2}")
+    expect trial.simulation.order(id, id, :put(entry)) is some(:stored(_))
+  }
+
+  // The ledger is told of one more, as if all who took it had crashed.
+  lost = trial.simulation.ledger.stamp(key, "{trial.rng.below(2)}")
+  trial.simulation.ledger.on_taken(lost)
+  trial.settle()
+  trial.try_each_leave()
 }
 
 test "a leave from a ring that's too small fails just if there are entries, and upsets nothing" (
