@@ -4,10 +4,8 @@
 - **Does rule 15 count a crash that a node can't know of yet?** Here it does. If a peer confirms a
   copy and then crashes, the node may still give its own up, or leave, on that word. So the value goes
   a moment after the crash. No node could tell that from a peer that's still running.
-- **Should `settle` wait for what's left of a lost entry?** Here it doesn't, since such an entry isn't
-  *to repair*. So on a settled ring, the owner can have an earlier put of the latest word, while another
-  node has a newer word. A leave, like repair, then brings the newer one to the owner, and a get that
-  was right goes wrong. There rules 10 and 15 outrank rule 13.
+- **Is a put or a copy that's still on its way "other trouble" in rule 13?** Here it is, if it has a
+  later value than any live node. When it arrives it can change what a get finds, leave or no leave.
 
 ## Rules that must always hold
 1. Every hop of my lookup gets strictly closer to the key going clockwise, even across zero, so it
@@ -90,6 +88,7 @@
   replace it. A get goes by the word alone, so there it's right.
 - A get is judged by the latest value when its answer arrives.
 - Nodes can't tell that an entry is lost, so they go on repairing the newest value of it that's left.
+  A ring isn't settled while they hold different older values, though no check counts those.
   A node that has given up its copy takes any value of that key again, even an earlier one.
 - A node does no repair while its successor is silent, or while its neighbors keep changing, as they
   do on a bad network. After a quiet spell, three changes in a row don't stop it, nor does one every 4

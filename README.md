@@ -77,7 +77,7 @@ Neither those nor wrong gets change the ring's verdict or the exit code. A corre
 give a wrong get for a few seconds, as when a newcomer has yet to receive its entries.
 
 If a key's latest value is lost, the nodes keep the newest that's left, and move it to the holders.
-Only a crash takes that away.
+Only a crash takes that away. `settle` waits until no node has an earlier one.
 
 ## Leaving
 `leave` takes a node out tidily. It hands each of its entries, owned or not, to the N other nodes that
@@ -89,9 +89,9 @@ predecessor probes that node at once.
 
 On a settled ring with more than N nodes, the usual delays and no other trouble, a leave succeeds.
 Half a second later the ring is correct, and every get that was right before is right, whatever
-happened to the ring earlier. NOTES.md has one exception, for a key whose latest value is lost. A check
-straight after a leave may still show `GAP: 60 points to 120, which has left`. A predecessor that's
-silent finds out as it would after a crash.
+happened to the ring earlier. A check straight after it may still show
+`GAP: 60 points to 120, which has left`. A predecessor that's silent finds out as it would after a
+crash.
 
 A node with entries stays, and goes on running, unless N others confirm them. So it can't leave a
 ring of N nodes or fewer, or while it's cut off. That doesn't change the exit code:

@@ -5,13 +5,22 @@ import ./simulation { Simulation }
 import ./store { Entry }
 
 // Each list has live nodes, clockwise from the key.
-pub data Placement { latest: Entry, holders: List<Id>, on: List<Id> = [], older_on: List<Id> = [] }
+pub data Placement {
+  latest: Entry,
+  holders: List<Id>,
+  on: List<Id> = [],
+  older_on: List<Id> = [],
+  older_versions: Set<Int> = Set(),
+}
 
 pub fn Placement.is_lost(self) -> Bool { @on.is_empty() }
 
 pub fn Placement.is_to_repair(self) -> Bool {
   not @is_lost() and (@on != @holders or not @older_on.is_empty())
 }
+
+// Whether the newest value that's left of a lost entry has yet to replace the others.
+pub fn Placement.has_mixed_remains(self) -> Bool { @is_lost() and @older_versions.size > 1 }
 
 // One for each key that has a latest value, in ascending order.
 pub fn placements(simulation: Simulation, members: Members) -> List<Placement> {
@@ -23,8 +32,12 @@ pub fn placements(simulation: Simulation, members: Members) -> List<Placement> {
   for id in members.ids {
     for key, entry in simulation.node(id).directory.store.entries {
       edit placement = by_key.get(key) else panic("a value that a node has was taken")
-      edit nodes = if entry == placement.latest { placement.on } else { placement.older_on }
-      nodes.push(id)
+      if entry == placement.latest {
+        placement.on.push(id)
+      } else {
+        placement.older_on.push(id)
+        placement.older_versions.add(entry.version)
+      }
     }
   }
 

@@ -17,14 +17,20 @@ pub data Health {
   stale_shortcuts: Int,
   entries_to_repair: Size = 0,
   entries_lost: Size = 0,
+  has_mixed_remains: Bool = false,
 }
 
 // Lookups are right, and will be until there's new trouble. A split ring always has gaps as well.
 pub fn Health.is_correct(self) -> Bool { @gaps.is_empty() }
 
-// There's nothing left to repair. A lost entry is past repairing.
+// There's nothing left to repair. A lost entry is past repairing, once the nodes agree on what's
+// left of it.
 pub fn Health.is_settled(self) -> Bool {
-  @is_correct() and @stale_lists == 0 and @stale_shortcuts == 0 and @entries_to_repair == 0
+  @is_correct()
+    and @stale_lists == 0
+    and @stale_shortcuts == 0
+    and @entries_to_repair == 0
+    and not @has_mixed_remains
 }
 
 pub fn survey(simulation: Simulation) -> Health {
@@ -57,6 +63,7 @@ pub fn survey(simulation: Simulation) -> Health {
     stale_shortcuts: members.ids.sum(id => count_stale_shortcuts(members, simulation.node(id))),
     entries_to_repair: placements.count(placement => placement.is_to_repair()),
     entries_lost: placements.count(placement => placement.is_lost()),
+    has_mixed_remains: placements.any(placement => placement.has_mixed_remains()),
   }
 }
 
