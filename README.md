@@ -25,7 +25,7 @@ Here's a part of what the first prints. The same script and seed always print th
     [13.387s] settled after 5s: the ring of 8 nodes is correct
 
 The exit code is 0 if the ring ends up correct, 1 if it doesn't, 2 for a script that's wrong or
-can't be read, and 3 if output was lost.
+can't be read, and 3 if output was lost. A lookup that's wrong or fails doesn't change it.
 
 ## What "correct" promises
 The ring is *correct* when each live node's first successor is the next live node, and nothing that
