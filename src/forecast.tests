@@ -1,15 +1,11 @@
 import ./health
 import ./network { Delay }
 import ./node { Settings }
+import ./rings { fixed_delay, ring_of, usual_delay }
 
 // Its nodes probe on each whole second, and the first of those is now.
-fn ring_of(ids: [Id]) -> Simulation {
-  var simulation = Simulation.new(Settings {}, 1)
-  simulation.network.delay = Delay { shortest: 20ms, longest: 20ms }
-  simulation.start(ids[0], none)
-  for id in ids[1..] { simulation.start(id, ids[0]) }
-  simulation.wait(10s)
-  simulation
+fn ring_in_step(ids: [Id]) -> Simulation {
+  ring_of(ids, Settings {}, age: 10s, delay: fixed_delay(20ms))
 }
 
 fn cut_off(edit simulation: Simulation, id: Id, length: Duration) {
@@ -24,7 +20,7 @@ fn flagged(simulation: Simulation) -> List<Id> {
 
 // After a cut of 900ms, a probe has one try left, with 200ms for its round trip.
 fn flagged_after_short_cut(shortest: Duration, longest: Duration) -> List<Id> {
-  var simulation = ring_of([10, 60, 120, 200])
+  var simulation = ring_in_step([10, 60, 120, 200])
   cut_off(edit simulation, 120, 900ms)
   simulation.network.delay = Delay { shortest, longest }
   flagged(simulation)
@@ -38,10 +34,10 @@ test flagged_after_short_cut {
 }
 
 fn flagged_after_lag(length: Duration) -> List<Id> {
-  var simulation = ring_of([10, 60])
-  simulation.network.delay = Delay { shortest: 2s, longest: 2s }
+  var simulation = ring_in_step([10, 60])
+  simulation.network.delay = fixed_delay(2s)
   simulation.wait(length)
-  simulation.network.delay = Delay { shortest: 10ms, longest: 50ms }
+  simulation.network.delay = usual_delay
   flagged(simulation)
 }
 
@@ -51,7 +47,7 @@ test flagged_after_lag {
 }
 
 test "the last survivor is flagged while a crashed peer's answer is on its way" {
-  var simulation = ring_of([10])
+  var simulation = ring_in_step([10])
   simulation.start(60, 10)
   while simulation.node(60).predecessor is none { simulation.wait(1ms) }
   simulation.crash(60)
@@ -59,7 +55,7 @@ test "the last survivor is flagged while a crashed peer's answer is on its way" 
 }
 
 test "a node that probes a crashed newcomer in vain isn't flagged" {
-  var simulation = ring_of([10, 60, 120, 200])
+  var simulation = ring_in_step([10, 60, 120, 200])
   simulation.start(90, 60)
   simulation.wait(30ms)
   simulation.crash(90)
@@ -71,7 +67,7 @@ test "a node that probes a crashed newcomer in vain isn't flagged" {
 
 // 120 gives up on 200, and asks its crashed contact next. That leaves 200 time to get in touch.
 fn ring_with_a_rescue_ahead() -> Simulation {
-  var simulation = ring_of([10, 60, 120, 200])
+  var simulation = ring_in_step([10, 60, 120, 200])
   simulation.crash(10)
   simulation.wait(20s)
   cut_off(edit simulation, 200, 1s)
@@ -101,8 +97,8 @@ test "a node that would have to win a race for its successor is flagged" {
 test "a node that joins again at once is never called correct too soon" {
   delay = each(20ms, 150ms, 599ms)
   contact = each(Id(10), 60, 200)
-  var ring = ring_of([10, 60, 120, 200])
-  ring.network.delay = Delay { shortest: delay, longest: delay }
+  var ring = ring_in_step([10, 60, 120, 200])
+  ring.network.delay = fixed_delay(delay)
   ring.wait(2s)
 
   // The crash comes at each point of a round, so each kind of message gets left over.
@@ -125,7 +121,7 @@ test "a node that joins again at once is never called correct too soon" {
 }
 
 test "a reply from a node's old life can't hide that its new one is still joining" {
-  var simulation = ring_of([10])
+  var simulation = ring_in_step([10])
   simulation.start(60, 10)
   while simulation.node(60).predecessor is none { simulation.wait(1ms) }
   simulation.crash(60)
@@ -140,18 +136,18 @@ test "a reply from a node's old life can't hide that its new one is still joinin
 // reaches it leads it to its successor. 60 next probes it in 900ms, and learns that it's a new
 // node.
 fn flagged_by_late_farewell(delay: Duration, later_delay: Duration) -> List<Id> {
-  var simulation = ring_of([10, 60, 120, 200])
+  var simulation = ring_in_step([10, 60, 120, 200])
   simulation.wait(100ms)
-  simulation.network.delay = Delay { shortest: delay, longest: delay }
+  simulation.network.delay = fixed_delay(delay)
   simulation.crash_later(120, 0s)
   expect simulation.leave(120) == :crashed
-  simulation.network.delay = Delay { shortest: 0s, longest: 0s }
+  simulation.network.delay = fixed_delay(0s)
   simulation.start(120, none)
   _ = simulation.look_up(10, 150)
   simulation.wait(0s)
   expect simulation.live_ids().map(id => simulation.node(id).successors.next())
     == [60, 120, 200, 10]
-  simulation.network.delay = Delay { shortest: later_delay, longest: later_delay }
+  simulation.network.delay = fixed_delay(later_delay)
   flagged(simulation)
 }
 

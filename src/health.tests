@@ -1,20 +1,9 @@
 import random
-import ./circle { Circle }
 import ./network { Delay, Percent }
-import ./node { Settings }
-
-type ListSize = Int where 1 <= it <= 12
-
-fn settled_ring(ids: [Id], seed: u64 = 1, successor_count: ListSize = 3) -> Simulation {
-  var simulation = Simulation.new(Settings { circle: Circle { bits: 5 }, successor_count }, seed)
-  simulation.start(ids[0], none)
-  for id in ids[1..] { simulation.start(id, ids[0]) }
-  expect settle(edit simulation, 1m).is_settled()
-  simulation
-}
+import ./rings { circle_of_32, make_peace, settled_ring }
 
 test "a crash leaves a gap and stale pointers, until they're repaired" {
-  var simulation = settled_ring([0, 8, 16, 24, 28])
+  var simulation = settled_ring([0, 8, 16, 24, 28], circle_of_32())
   simulation.crash(16)
   expect survey(simulation) == Health {
     size: 4,
@@ -28,7 +17,7 @@ test "a crash leaves a gap and stale pointers, until they're repaired" {
 }
 
 test "rings that have never met stay split, and settling gives up on time" {
-  var simulation = settled_ring([0, 16])
+  var simulation = settled_ring([0, 16], circle_of_32())
   simulation.start(8, none)
   began = simulation.now
   health = settle(edit simulation, 2500ms)
@@ -37,7 +26,7 @@ test "rings that have never met stay split, and settling gives up on time" {
 }
 
 test "the last survivor owns every key, and a ring can grow from it again" {
-  var simulation = settled_ring([0, 8, 16])
+  var simulation = settled_ring([0, 8, 16], circle_of_32())
   simulation.crash(8)
   simulation.crash(16)
   expect settle(edit simulation, 1m).is_settled()
@@ -49,11 +38,12 @@ test "the last survivor owns every key, and a ring can grow from it again" {
 }
 
 test "shortcuts bridge a gap that's longer than the successor list" {
-  var simulation = settled_ring([0, 2, 4, 6, 8, 10, 12, 20, 28])
+  var simulation = settled_ring([0, 2, 4, 6, 8, 10, 12, 20, 28], circle_of_32())
   for id in [Id(2), 4, 6, 8, 10] { simulation.crash(id) }
   expect settle(edit simulation, 1m).rings == [[0, 12, 20, 28]]
 }
 
+type ListSize = Int where 1 <= it <= 12
 type Point = u64 where it < 32
 type Seconds = Int where 0 <= it <= 12
 
@@ -92,7 +82,7 @@ test "after any upsets, peace brings one correct ring" (
   list_size: ListSize,
   upsets: List<Upset>,
 ) {
-  var simulation = settled_ring([0, 3, 7, 12, 13, 18, 22, 27, 31], seed, list_size)
+  var simulation = settled_ring([0, 3, 7, 12, 13, 18, 22, 27, 31], circle_of_32(list_size), seed)
   simulation.network.duplication = 10
   for upset in upsets {
     match upset {
@@ -109,16 +99,13 @@ test "after any upsets, peace brings one correct ring" (
     }
   }
 
-  simulation.network.heal()
-  simulation.network.loss = 0
-  simulation.network.delay = Delay { shortest: 10ms, longest: 50ms }
-
+  make_peace(edit simulation)
   expect settle(edit simulation, 2m).is_settled()
   expect_right_lookups(edit simulation)
 }
 
 test "the ring outlasts steady churn on a lossy network" (seed: u64, turns: List<(Point, Point)>) {
-  var simulation = settled_ring([1, 5, 9, 14, 20, 21, 26, 30], seed)
+  var simulation = settled_ring([1, 5, 9, 14, 20, 21, 26, 30], circle_of_32(), seed)
   simulation.network.loss = 10
   for (leaving, arriving) in turns {
     if simulation.live_ids().size > 2 { simulation.crash(first_live(simulation, leaving)) }
@@ -135,7 +122,7 @@ test "the ring outlasts steady churn on a lossy network" (seed: u64, turns: List
 }
 
 test "a correct ring gives right answers while other pointers are still stale" (seed: u64) {
-  var simulation = settled_ring([0, 3, 7, 12, 13, 18, 22, 27, 31], seed)
+  var simulation = settled_ring([0, 3, 7, 12, 13, 18, 22, 27, 31], circle_of_32(), seed)
   for id in [Id(7), 18, 31] { simulation.crash(id) }
   simulation.start(16, 3)
   while not survey(simulation).is_correct() { simulation.wait(50ms) }
@@ -162,7 +149,8 @@ fn calm_delay(edit rng: random.Rng) -> Delay {
 // A small ring whose rounds are out of step, just after some mishaps have ended. They last about as
 // long as a node's patience, since that's when the successors may be right and yet doomed.
 fn shaken_ring(edit rng: random.Rng, delay: Delay) -> Simulation {
-  var simulation = settled_ring([0], u64(rng.below(1000)), rng.between(1, 4))
+  seed = u64(rng.below(1000))
+  var simulation = settled_ring([0], circle_of_32(rng.between(1, 4)), seed)
   for _ in 0..rng.below(8) {
     simulation.wait(random_time(edit rng, 1s))
     id = Id(rng.below(32))
@@ -324,7 +312,7 @@ test "every node that goes on to drop its successor is flagged, and none that ri
 }
 
 test "an entry to repair keeps a ring from being settled, but not from being correct" {
-  var simulation = settled_ring([0, 8, 16, 24])
+  var simulation = settled_ring([0, 8, 16, 24], circle_of_32())
   entry = simulation.ledger.stamp(5, "ann")
   expect simulation.order(0, 16, :put(entry)) == :stored([16, 24])
   found = survey(simulation)

@@ -5,6 +5,7 @@ import ./health
 import ./network { Delay }
 import ./node { Settings }
 import ./protocol { Ending, Order }
+import ./rings { make_peace }
 import ./simulation { Simulation }
 
 data Trial { simulation: Simulation, rng: random.Rng, keys: Set<Id> = Set() }
@@ -130,22 +131,16 @@ fn Trial.suffer(edit self, contact: Id) {
     }
     3 => network.loss = [30, 60, 100][@rng.below(3)]
     4 => network.partition([id])
-    5 => @make_peace()
+    5 => make_peace(edit @simulation)
     6 => @join_via(contact)
     else => if id != contact {
       if @rng.below(4) == 0 { @simulation.crash(id) } else { _ = @simulation.leave(id) }
-      if @rng.below(2) == 0 { @make_peace() }
+      if @rng.below(2) == 0 { make_peace(edit @simulation) }
       if not @simulation.is_running(id) and @rng.below(4) != 0 { @simulation.start(id, contact) }
     }
   }
 
   @pause([1ms, 300ms, 2s][@rng.below(3)])
-}
-
-fn Trial.make_peace(edit self) {
-  @simulation.network.heal()
-  @simulation.network.loss = 0
-  @simulation.network.delay = Delay { shortest: 10ms, longest: 50ms }
 }
 
 // The leaves are tried at many moments, while slow messages may still be arriving.
@@ -155,7 +150,7 @@ test "a leave from a settled ring is as tidy whatever happened to it earlier" (s
   contact = trial.someone()
   for _ in 0..3 {
     for _ in 0..trial.rng.between(1, 6) { trial.suffer(contact) }
-    trial.make_peace()
+    make_peace(edit trial.simulation)
     for _ in 0..40 {
       if health.survey(trial.simulation).is_settled() { trial.try_each_leave() }
       trial.pause(400ms)

@@ -4,32 +4,23 @@ import ./circle { Circle, Id }
 import ./health
 import ./network { Delay }
 import ./node { Settings }
+import ./rings { fixed_delay, make_peace, settled_ring, usual_delay }
 import ./simulation { Simulation }
 
 const node_count = 80
 const entry_count = 240
 
-fn set_delay(edit simulation: Simulation, shortest: Duration, longest: Duration) {
-  simulation.network.delay = Delay { shortest, longest }
-}
-
-// Its nodes are scattered round the circle.
-fn settled_ring(copies: Int, edit rng: random.Rng) -> Simulation {
+fn scattered_ring(copies: Int, edit rng: random.Rng) -> Simulation {
   settings = Settings { circle: Circle { bits: 12 }, successor_count: max(copies, 3), copies }
-  var simulation = Simulation.new(settings, u64(rng.below(1000)))
+  seed = u64(rng.below(1000))
   var ids = Set.of([Id(0)])
   while ids.size < node_count { ids.add(Id(rng.below(4096))) }
-  for id in ids {
-    simulation.start(id, if id == 0 { none } else { Id(0) })
-  }
-
-  expect health.settle(edit simulation, 2m).is_settled()
-  simulation
+  settled_ring(ids.keys(), settings, seed)
 }
 
 // This takes no simulated time.
 fn fill(edit simulation: Simulation) {
-  set_delay(edit simulation, 0s, 0s)
+  simulation.network.delay = fixed_delay(0s)
   for at in 0..entry_count {
     key = Id(at * 17)
     entry = simulation.ledger.stamp(key, "ann")
@@ -37,7 +28,7 @@ fn fill(edit simulation: Simulation) {
     expect simulation.order(0, owner, :put(entry)) is some(:stored(_))
   }
 
-  set_delay(edit simulation, 10ms, 50ms)
+  simulation.network.delay = usual_delay
 }
 
 fn copy_count(simulation: Simulation) -> Int {
@@ -52,7 +43,7 @@ test "no bad network multiplies the copies, or the work of keeping them" (seed: 
   set_time_limit(120s)
   var rng = random.new(seed)
   copies = rng.between(2, 3)
-  ring = settled_ring(copies, edit rng)
+  ring = scattered_ring(copies, edit rng)
   var bare = copy ring, full = copy ring
   fill(edit full)
   filled = copy full
@@ -65,14 +56,13 @@ test "no bad network multiplies the copies, or the work of keeping them" (seed: 
   }
 
   expect events_since(filled, full) <= 4 * events_since(ring, bare)
-  full.network.loss = 0
-  set_delay(edit full, 10ms, 50ms)
+  make_peace(edit full)
   expect health.settle(edit full, 2m).is_settled() and copy_count(full) == copies * entry_count
 }
 
 fn suffer(edit simulation: Simulation, loss: Int, longest: Duration) {
   simulation.network.loss = loss
-  set_delay(edit simulation, 0s, longest)
+  simulation.network.delay = Delay { shortest: 0s, longest }
   simulation.wait(5s)
 }
 
@@ -80,7 +70,7 @@ test "leaves make few surplus copies, and cost about as much as crashes" (seed: 
   set_time_limit(120s)
   var rng = random.new(seed)
   copies = rng.between(1, 12)
-  var ring = settled_ring(copies, edit rng)
+  var ring = scattered_ring(copies, edit rng)
   fill(edit ring)
   var ids = ring.live_ids()
   match rng.below(3) {

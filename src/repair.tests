@@ -1,27 +1,11 @@
 // How far repair goes, when any node may be a contact and any may crash or leave. These tests judge
 // the nodes by walking round the circle, and then check that the survey agrees.
 import random
-import ./circle { Circle, Id }
+import ./circle { Id }
 import ./health
 import ./network { Delay }
-import ./node { Settings }
+import ./rings { circle_of_32, make_peace, ring_of }
 import ./simulation { Simulation }
-
-const usual_delay = Delay { shortest: 10ms, longest: 50ms }
-
-fn founded_by(id: Id, seed: u64 = 1, successor_count: Int = 3) -> Simulation {
-  var simulation = Simulation.new(Settings { circle: Circle { bits: 5 }, successor_count }, seed)
-  simulation.start(id, none)
-  simulation
-}
-
-// The first is everyone's contact.
-fn ring_of(ids: [Id]) -> Simulation {
-  var simulation = founded_by(ids[0])
-  for id in ids[1..] { simulation.start(id, ids[0]) }
-  simulation.wait(20s)
-  simulation
-}
 
 // The members that you pass in one turn, beginning at `point`.
 fn clockwise_from(members: [Id], point: Int) -> List<Id> {
@@ -71,15 +55,9 @@ fn run_riot(edit simulation: Simulation, edit rng: random.Rng) -> Map<Id, Id?> {
   contacts
 }
 
-fn make_peace(edit simulation: Simulation) {
-  simulation.network.heal()
-  simulation.network.loss = 0
-  simulation.network.delay = usual_delay
-}
-
 test "peace repairs every ring, and leaves apart only those who don't know each other" (seed: u64) {
   var rng = random.new(seed)
-  var simulation = founded_by(Id(rng.below(32)), seed, rng.between(1, 4))
+  var simulation = ring_of([Id(rng.below(32))], circle_of_32(rng.between(1, 4)), seed)
   contacts = run_riot(edit simulation, edit rng)
   make_peace(edit simulation)
   simulation.wait(2m)
@@ -104,8 +82,7 @@ test "peace repairs every ring, and leaves apart only those who don't know each 
 }
 
 test "a ring is called settled just when all its pointers are right" (seed: u64) {
-  var simulation = founded_by(30, seed)
-  for id in [Id(1), 2, 9, 17, 18] { simulation.start(id, 30) }
+  var simulation = ring_of([30, 1, 2, 9, 17, 18], circle_of_32(), seed)
   for tick in 0..100 {
     if tick == 50 { simulation.crash(9) }
     found = health.survey(simulation)
@@ -117,7 +94,7 @@ test "a ring is called settled just when all its pointers are right" (seed: u64)
 }
 
 test "a joiner whose contact crashes stays out and is flagged, until that contact is back" {
-  var simulation = ring_of([0, 8, 16])
+  var simulation = ring_of([0, 8, 16], circle_of_32(), age: 20s)
   simulation.start(4, 8)
   simulation.start(20, 4)
   simulation.crash(8)
@@ -130,14 +107,14 @@ test "a joiner whose contact crashes stays out and is flagged, until that contac
 }
 
 test "a joiner gets in if its contact passes its lookup on before crashing" {
-  var simulation = ring_of([0, 8, 16])
+  var simulation = ring_of([0, 8, 16], circle_of_32(), age: 20s)
   simulation.start(20, 8)
   simulation.crash_later(8, 51ms)
   expect health.settle(edit simulation, 1m).is_settled() and simulation.live_ids() == [0, 16, 20]
 }
 
 test "two joiners that are each other's contacts stay out" {
-  var simulation = ring_of([0])
+  var simulation = ring_of([0], circle_of_32(), age: 20s)
   simulation.start(8, 0)
   simulation.crash(0)
   simulation.start(0, 8)
@@ -145,7 +122,7 @@ test "two joiners that are each other's contacts stay out" {
 }
 
 test "a split heals with no contact left, by the successors that fell silent" {
-  var simulation = ring_of([0, 4, 8, 16, 20])
+  var simulation = ring_of([0, 4, 8, 16, 20], circle_of_32(), age: 20s)
   simulation.crash(0)
   simulation.network.partition([4, 8])
   expect health.settle(edit simulation, 5m).rings == [[4, 8], [16, 20]]
@@ -155,7 +132,7 @@ test "a split heals with no contact left, by the successors that fell silent" {
 }
 
 test "a split stays, and is flagged, once all who were known across it have crashed" {
-  var simulation = ring_of([0, 16])
+  var simulation = ring_of([0, 16], circle_of_32(), age: 20s)
   simulation.network.partition([16, 20, 24])
   simulation.wait(20s)
   for id in [Id(4), 8] { simulation.start(id, 0) }
@@ -182,7 +159,7 @@ fn come_and_go(edit simulation: Simulation, id: Id) {
 }
 
 test "a split heals by a successor that has just fallen silent for the second time" {
-  var simulation = founded_by(0, successor_count: 1)
+  var simulation = ring_of([0], circle_of_32(successor_count: 1))
   for id in [Id(16), 1, 2, 3] { come_and_go(edit simulation, id) }
 
   // 16 comes back, and never has 0 as its contact or its successor. So only 0 can mend a split.

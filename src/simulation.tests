@@ -1,14 +1,11 @@
 import random
 import ./circle { Circle, clockwise_rank }
 import ./protocol { Lookup, Reply }
+import ./rings { fixed_delay, ring_of }
 
-// The ring in the Chord paper, whose nodes all join at once.
+// The ring in the Chord paper.
 fn paper_ring() -> Simulation {
-  var simulation = Simulation.new(Settings { circle: Circle { bits: 6 } }, 1)
-  simulation.start(8, none)
-  for id in [Id(1), 14, 21, 32, 38, 42, 48, 51, 56] { simulation.start(id, 8) }
-  simulation.wait(20s)
-  simulation
+  ring_of([8, 1, 14, 21, 32, 38, 42, 48, 51, 56], Settings { circle: Circle { bits: 6 } }, age: 20s)
 }
 
 test "nodes that join at once find their neighbors" {
@@ -132,7 +129,7 @@ test "the two rings that a partition leaves become one again" {
 
 test "an answer to a node's old life isn't taken for the answer to its new lookup" {
   var simulation = paper_ring()
-  simulation.network.delay = Delay { shortest: 500ms, longest: 500ms }
+  simulation.network.delay = fixed_delay(500ms)
   simulation.crash_later(8, 600ms)
   first = simulation.look_up(8, 20)
   expect first.outcome == :origin_crashed
@@ -198,7 +195,7 @@ test "right first successors are enough for an answer, however long the way" (se
 fn slow_chain() -> Simulation {
   var rng = random.new(1)
   var simulation = unkempt_ring(256, 0, edit rng)
-  simulation.network.delay = Delay { shortest: 500ms, longest: 500ms }
+  simulation.network.delay = fixed_delay(500ms)
   simulation
 }
 
@@ -242,7 +239,7 @@ test "a node waits while it's still trying its own shortcuts" {
 // The times are coarse, so that crashes are often due together, and with messages in between.
 test "once a command has taken time, just the crashes that were due have happened" (seed: u64) {
   var simulation = paper_ring(), rng = random.new(seed), due = Map<Id, Duration>()
-  simulation.network.delay = Delay { shortest: 20ms, longest: 20ms }
+  simulation.network.delay = fixed_delay(20ms)
   ids = simulation.live_ids()
   began = simulation.now + 10ms * ids.size
   for id in ids {

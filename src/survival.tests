@@ -1,11 +1,12 @@
 // What becomes of entries through joins, leaves, crashes and a bad network. These tests watch the
 // nodes' stores themselves, and then check that the ledger and the survey agree.
 import random
-import ./circle { Circle, Id }
+import ./circle { Id }
 import ./health
 import ./network { Delay }
 import ./node { Settings }
 import ./protocol { Ending, Order }
+import ./rings { circle_of_32, fixed_delay, make_peace, ring_of }
 import ./simulation { Simulation }
 
 const keys: [Id] = [0, 5, 6, 17, 31]
@@ -27,10 +28,7 @@ fn Trial.new(seed: u64) -> Trial {
   var rng = random.new(seed)
   successor_count = rng.between(1, 4)
   copies = rng.between(1, successor_count + 1)
-  var simulation =
-    Simulation.new(Settings { circle: Circle { bits: 5 }, successor_count, copies }, seed)
-  simulation.start(9, none)
-  Trial { simulation, rng }
+  Trial { simulation: ring_of([9], circle_of_32(successor_count, copies), seed), rng }
 }
 
 fn Trial.value(self, id: Id, key: Id) -> Int? {
@@ -167,7 +165,7 @@ fn Trial.run_riot(edit self, has_crashes: Bool, has_leaves: Bool) {
       11 => @simulation.network.partition([someone, other])
       12 => @simulation.network.loss = @rng.between(0, 100)
       13 => @simulation.network.delay = Delay { shortest: 0s, longest: [500ms, 5s][@rng.below(2)] }
-      14 | 15 => @make_peace()
+      14 | 15 => @relent()
       else => if someone != 9 { @leave(someone) }
     }
 
@@ -177,11 +175,10 @@ fn Trial.run_riot(edit self, has_crashes: Bool, has_leaves: Bool) {
   }
 }
 
-fn Trial.make_peace(edit self) {
-  @simulation.network.heal()
-  @simulation.network.loss = 0
+// The peace may have duplicates.
+fn Trial.relent(edit self) {
+  make_peace(edit @simulation)
   @simulation.network.duplication = [0, 30][@rng.below(2)]
-  @simulation.network.delay = Delay { shortest: 10ms, longest: 50ms }
 }
 
 // Walks clockwise from the key.
@@ -198,7 +195,7 @@ test "only crashes lose entries, and peace puts the rest on just their holders" 
   has_crashes = seed % 3 != 0
   var trial = Trial.new(seed)
   trial.run_riot(has_crashes, has_leaves)
-  trial.make_peace()
+  trial.relent()
   for _ in 0..20 {
     trial.wait(3s)
     trial.expect_survivors()
@@ -223,16 +220,11 @@ test "only crashes lose entries, and peace puts the rest on just their holders" 
   expect found.is_settled() and found.entries_lost == lost and (has_crashes or lost == 0)
 }
 
-fn ring_of_five(seed: u64) -> Simulation {
-  var simulation = Simulation.new(Settings { copies: 3 }, seed)
-  simulation.start(10, none)
-  for id in [Id(60), 120, 160, 200] { simulation.start(id, 10) }
-  simulation.wait(20s)
-  simulation
-}
+const five_nodes: [Id] = [10, 60, 120, 160, 200]
 
 test "an order ends in time, whoever crashes during it" (seed: u64, is_put: Bool) {
-  var simulation = ring_of_five(seed), rng = random.new(seed)
+  var simulation = ring_of(five_nodes, Settings { copies: 3 }, seed, age: 20s)
+  var rng = random.new(seed)
   simulation.network.loss = [0, 50][rng.below(2)]
   live = simulation.live_ids()
   for id in live {
@@ -248,8 +240,9 @@ test "an order ends in time, whoever crashes during it" (seed: u64, is_put: Bool
 
 // With a fixed delay and no loss, the network's random draws decide nothing.
 test "keeping entries changes no node's pointers" (seed: u64) {
-  var plain = ring_of_five(seed), rng = random.new(seed)
-  plain.network.delay = Delay { shortest: 20ms, longest: 20ms }
+  var plain = ring_of(five_nodes, Settings { copies: 3 }, seed, age: 20s)
+  var rng = random.new(seed)
+  plain.network.delay = fixed_delay(20ms)
   var keeping = copy plain
   for key in [Id(5), 100, 130, 190] {
     entry = keeping.ledger.stamp(key, "ann")
