@@ -136,7 +136,8 @@ fn random_time(edit rng: random.Rng, most: Duration) -> Duration {
   Duration.from_ms(rng.between(0, most.ms()))
 }
 
-fn random_node(edit rng: random.Rng, simulation: Simulation) -> Id {
+// The owner of a random key.
+fn random_owner(edit rng: random.Rng, simulation: Simulation) -> Id {
   first_live(simulation, Id(rng.below(32)))
 }
 
@@ -161,15 +162,15 @@ fn shaken_ring(edit rng: random.Rng, delay: Delay) -> Simulation {
   for _ in 0..rng.between(1, 3) {
     simulation.network.delay = delay
     simulation.wait(random_time(edit rng, 1s))
-    suffer(edit simulation, edit rng, Mishap.all[rng.below(Mishap.all.size)])
+    go_through_mishap(edit simulation, edit rng, Mishap.all[rng.below(Mishap.all.size)])
   }
 
   simulation.network.delay = delay
   simulation
 }
 
-fn suffer(edit simulation: Simulation, edit rng: random.Rng, mishap: Mishap) {
-  victim = random_node(edit rng, simulation)
+fn go_through_mishap(edit simulation: Simulation, edit rng: random.Rng, mishap: Mishap) {
+  victim = random_owner(edit rng, simulation)
   length = random_time(edit rng, 2s)
   match mishap {
     :cut => {
@@ -271,7 +272,7 @@ test "a ring that's called correct stays so, and its lookups are right" (seed: u
     while simulation.now < until {
       if rng.below(8) == 0 {
         key = Id(rng.below(32))
-        trace = simulation.look_up(random_node(edit rng, simulation), key)
+        trace = simulation.look_up(random_owner(edit rng, simulation), key)
         expect trace.outcome is :found(owner, _) and owner == first_live(simulation, key)
       } else {
         simulation.wait(random_time(edit rng, 100ms))

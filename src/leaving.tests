@@ -4,14 +4,14 @@ import ./circle { Circle, Id }
 import ./health
 import ./network { Delay }
 import ./node { Settings }
-import ./protocol { Ending, Order }
-import ./rings { make_peace }
+import ./rings { ask, make_peace, someone }
 import ./simulation { Simulation }
 
-data Trial { simulation: Simulation, rng: random.Rng, keys: Set<Id> = Set() }
+// A ring, and the keys whose gets a leave mustn't spoil.
+data LeaveTrial { simulation: Simulation, rng: random.Rng, keys: Set<Id> = Set() }
 
 // A small circle settles sooner, and so more often while its nodes still remember one that's gone.
-fn Trial.new(seed: u64) -> Trial {
+fn LeaveTrial.new(seed: u64) -> LeaveTrial {
   var rng = random.new(seed)
   successor_count = rng.between(1, 4)
   settings = Settings {
@@ -20,7 +20,7 @@ fn Trial.new(seed: u64) -> Trial {
     copies: rng.between(1, successor_count + 1),
   }
 
-  var trial = Trial { simulation: Simulation.new(settings, seed), rng }
+  var trial = LeaveTrial { simulation: Simulation.new(settings, seed), rng }
   first = trial.any_point()
   trial.simulation.start(first, none)
   for _ in 0..trial.rng.between(1, 12) { trial.join() }
@@ -29,30 +29,25 @@ fn Trial.new(seed: u64) -> Trial {
   trial
 }
 
-fn Trial.any_point(edit self) -> Id { Id(@rng.below(1 << @simulation.settings.circle.bits)) }
+fn LeaveTrial.any_point(edit self) -> Id { Id(@rng.below(1 << @simulation.settings.circle.bits)) }
 
-fn Trial.someone(edit self) -> Id {
-  live = @simulation.live_ids()
-  live[@rng.below(live.size)]
-}
-
-fn Trial.pause(edit self, most: Duration) {
+fn LeaveTrial.pause(edit self, most: Duration) {
   @simulation.wait(Duration.from_ms(@rng.below(most.ms())))
 }
 
-fn Trial.join(edit self) {
-  contact = @someone()
+fn LeaveTrial.join(edit self) {
+  contact = someone(edit @rng, @simulation)
   @join_via(contact)
   @pause(300ms)
 }
 
-fn Trial.join_via(edit self, contact: Id) {
+fn LeaveTrial.join_via(edit self, contact: Id) {
   id = @any_point()
   if not @simulation.is_running(id) { @simulation.start(id, contact) }
 }
 
 // Stops far sooner than the command would, which only looks once a second.
-fn Trial.settle(edit self) {
+fn LeaveTrial.settle(edit self) {
   deadline = @simulation.now + 2m
   while not health.survey(@simulation).is_settled() {
     expect @simulation.now < deadline
@@ -60,33 +55,28 @@ fn Trial.settle(edit self) {
   }
 }
 
-fn Trial.ask(edit self, key: Id, order: Order) -> Ending? {
-  origin = @someone()
-  :found(owner, _) = @simulation.look_up(origin, key).outcome else return none
-  @simulation.order(origin, owner, order)
-}
-
-fn Trial.put(edit self) {
+fn LeaveTrial.put(edit self) {
   key = @any_point()
   entry = @simulation.ledger.stamp(key, "{@simulation.now}")
-  expect @ask(key, :put(entry)) is some(:stored(_))
+  origin = someone(edit @rng, @simulation)
+  expect ask(edit @simulation, origin, key, :put(entry)) is some(:stored(_))
   @keys.add(key)
 }
 
 // Each get is made on a copy, so that they all begin now.
-fn Trial.right_keys(self) -> Set<Id> {
+fn LeaveTrial.right_keys(self) -> Set<Id> {
   var right = Set<Id>()
   for key in @keys {
     var trial = copy self
-    if trial.ask(key, :get(key)) == :fetched(@simulation.ledger.latest[key].value) {
-      right.add(key)
-    }
+    origin = someone(edit trial.rng, trial.simulation)
+    ending = ask(edit trial.simulation, origin, key, :get(key))
+    if ending == :fetched(@simulation.ledger.latest[key].value) { right.add(key) }
   }
 
   right
 }
 
-fn Trial.leave_tidily(edit self, id: Id) {
+fn LeaveTrial.leave_tidily(edit self, id: Id) {
   right = @right_keys()
   entries = @simulation.node(id).directory.store.entries.size
   expect @simulation.leave(id) == :left(entries) and not @simulation.is_running(id)
@@ -97,10 +87,10 @@ fn Trial.leave_tidily(edit self, id: Id) {
 }
 
 test "half a second after a leave from a settled ring, all is as right as it was" (seed: u64) {
-  var trial = Trial.new(seed)
+  var trial = LeaveTrial.new(seed)
   for _ in 0..8 {
     trial.settle()
-    id = trial.someone()
+    id = someone(edit trial.rng, trial.simulation)
     size = trial.simulation.live_ids().size
     match trial.rng.below(5) {
       0 | 1 => trial.join()
@@ -111,7 +101,7 @@ test "half a second after a leave from a settled ring, all is as right as it was
 }
 
 // Each leave is made on a copy.
-fn Trial.try_each_leave(self) {
+fn LeaveTrial.try_each_leave(self) {
   live = @simulation.live_ids()
   if live.size <= @simulation.settings.copies { return }
   for id in live {
@@ -120,9 +110,10 @@ fn Trial.try_each_leave(self) {
   }
 }
 
-// `contact` never goes, so peace always brings one ring.
-fn Trial.suffer(edit self, contact: Id) {
-  id = @someone()
+// Makes one change to the network or the members, most often a slow network or a leave and a
+// rejoin. `contact` never goes, so peace always brings one ring.
+fn LeaveTrial.disturb(edit self, contact: Id) {
+  id = someone(edit @rng, @simulation)
   edit network = @simulation.network
   match @rng.below(10) {
     0..=2 => {
@@ -146,10 +137,10 @@ fn Trial.suffer(edit self, contact: Id) {
 // The leaves are tried at many moments, while slow messages may still be arriving.
 test "a leave from a settled ring is as tidy whatever happened to it earlier" (seed: u64) {
   set_time_limit(120s)
-  var trial = Trial.new(seed)
-  contact = trial.someone()
+  var trial = LeaveTrial.new(seed)
+  contact = someone(edit trial.rng, trial.simulation)
   for _ in 0..3 {
-    for _ in 0..trial.rng.between(1, 6) { trial.suffer(contact) }
+    for _ in 0..trial.rng.between(1, 6) { trial.disturb(contact) }
     make_peace(edit trial.simulation)
     for _ in 0..40 {
       if health.survey(trial.simulation).is_settled() { trial.try_each_leave() }
@@ -161,11 +152,11 @@ test "a leave from a settled ring is as tidy whatever happened to it earlier" (s
 // Each put goes to any node at all, as it might after a wrong lookup. The words repeat, so a get
 // can be right though the latest put is lost.
 test "a leave from a settled ring keeps a get right, whatever is left of its entry" (seed: u64) {
-  var trial = Trial.new(seed)
+  var trial = LeaveTrial.new(seed)
   key = trial.any_point()
   trial.keys = Set.of([key])
   for turn in 0..trial.rng.between(1, 4) {
-    id = trial.someone()
+    id = someone(edit trial.rng, trial.simulation)
     entry = trial.simulation.ledger.stamp(key, "{turn % 2}")
     expect trial.simulation.order(id, id, :put(entry)) is some(:stored(_))
   }
@@ -180,15 +171,15 @@ test "a leave from a settled ring keeps a get right, whatever is left of its ent
 test "a leave from a ring that's too small fails just if there are entries, and upsets nothing" (
   seed: u64,
 ) {
-  var trial = Trial.new(seed)
+  var trial = LeaveTrial.new(seed)
   while trial.simulation.live_ids().size > trial.simulation.settings.copies {
     trial.settle()
-    id = trial.someone()
+    id = someone(edit trial.rng, trial.simulation)
     expect trial.simulation.leave(id) is :left(_)
   }
 
   trial.settle()
-  id = trial.someone()
+  id = someone(edit trial.rng, trial.simulation)
   others = trial.simulation.live_ids().size - 1
   departure = trial.simulation.leave(id)
   expect departure == if trial.keys.is_empty() { :left(0) } else { :stayed(others) }
@@ -202,7 +193,7 @@ test "a leave from a ring that's too small fails just if there are entries, and 
 }
 
 test "a leave ends in time, whoever crashes during it" (seed: u64) {
-  var trial = Trial.new(seed)
+  var trial = LeaveTrial.new(seed)
   edit simulation = trial.simulation
   edit rng = trial.rng
   simulation.network.loss = [0, 50, 100][rng.below(3)]

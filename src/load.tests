@@ -50,8 +50,8 @@ test "no bad network multiplies the copies, or the work of keeping them" (seed: 
   loss = rng.between(0, 100)
   longest = [50ms, 50ms, 1s, 3s][rng.below(4)]
   for _ in 0..12 {
-    suffer(edit bare, loss, longest)
-    suffer(edit full, loss, longest)
+    run_in_storm(edit bare, loss, longest)
+    run_in_storm(edit full, loss, longest)
     expect copy_count(full) <= 3 * copies * entry_count
   }
 
@@ -60,7 +60,7 @@ test "no bad network multiplies the copies, or the work of keeping them" (seed: 
   expect health.settle(edit full, 2m).is_settled() and copy_count(full) == copies * entry_count
 }
 
-fn suffer(edit simulation: Simulation, loss: Int, longest: Duration) {
+fn run_in_storm(edit simulation: Simulation, loss: Int, longest: Duration) {
   simulation.network.loss = loss
   simulation.network.delay = Delay { shortest: 0s, longest }
   simulation.wait(5s)

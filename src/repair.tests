@@ -4,7 +4,7 @@ import random
 import ./circle { Id }
 import ./health
 import ./network { Delay }
-import ./rings { circle_of_32, make_peace, ring_of }
+import ./rings { circle_of_32, make_peace, pick, ring_of }
 import ./simulation { Simulation }
 
 // The members that you pass in one turn, beginning at `point`.
@@ -27,26 +27,26 @@ fn is_repaired(simulation: Simulation, ring: [Id]) -> Bool {
 fn ring_with(rings: [List<Id>], id: Id) -> Int? { rings.find_where(ring => ring.has(id)) }
 
 // Returns the contact that each node was last given.
-fn run_riot(edit simulation: Simulation, edit rng: random.Rng) -> Map<Id, Id?> {
+fn riot_with_any_contact(edit simulation: Simulation, edit rng: random.Rng) -> Map<Id, Id?> {
   var contacts = Map<Id, Id?>()
   for _ in 0..rng.between(5, 40) {
     live = simulation.live_ids()
-    someone = live[rng.below(live.size)]
-    other = live[rng.below(live.size)]
+    chosen = pick(edit rng, live)
+    other = pick(edit rng, live)
     match rng.below(14) {
       0..=5 => {
         // If that node is running, it crashes and comes back at once.
         id = if rng.below(4) == 0 { other } else { Id(rng.below(32)) }
         if simulation.is_running(id) { simulation.crash(id) }
-        contacts[id] = if id == someone { none } else { someone }
+        contacts[id] = if id == chosen { none } else { chosen }
         simulation.start(id, contacts[id])
       }
-      6 | 7 => if live.size > 1 { simulation.crash(someone) }
-      8 => simulation.network.partition([someone, other])
+      6 | 7 => if live.size > 1 { simulation.crash(chosen) }
+      8 => simulation.network.partition([chosen, other])
       9 => simulation.network.loss = rng.between(0, 100)
       10 => simulation.network.delay = Delay { shortest: 0s, longest: 3s }
       11 => make_peace(edit simulation)
-      else => if live.size > 1 { expect simulation.leave(someone) == :left(0) }
+      else => if live.size > 1 { expect simulation.leave(chosen) == :left(0) }
     }
 
     simulation.wait([0s, 100ms, 1s, 8s][rng.below(4)])
@@ -58,7 +58,7 @@ fn run_riot(edit simulation: Simulation, edit rng: random.Rng) -> Map<Id, Id?> {
 test "peace repairs every ring, and leaves apart only those who don't know each other" (seed: u64) {
   var rng = random.new(seed)
   var simulation = ring_of([Id(rng.below(32))], circle_of_32(rng.between(1, 4)), seed)
-  contacts = run_riot(edit simulation, edit rng)
+  contacts = riot_with_any_contact(edit simulation, edit rng)
   make_peace(edit simulation)
   simulation.wait(2m)
 

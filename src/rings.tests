@@ -1,9 +1,11 @@
 // What the tests that run a whole simulation have in common. The trouble that a test makes, and the
 // slow model that it judges by, stay in its own file.
+import random
 import ./circle { Circle, Id }
 import ./health
 import ./network { Delay }
 import ./node { Settings }
+import ./protocol { Ending, Order }
 import ./simulation { Simulation }
 
 pub const usual_delay = Delay { shortest: 10ms, longest: 50ms }
@@ -44,4 +46,20 @@ pub fn make_peace(edit simulation: Simulation) {
   simulation.network.heal()
   simulation.network.loss = 0
   simulation.network.delay = usual_delay
+}
+
+pub fn pick<T: Copy>(edit rng: random.Rng, choices: [T]) -> T { choices[rng.below(choices.size)] }
+
+// Any running node, each as likely as another.
+pub fn someone(edit rng: random.Rng, simulation: Simulation) -> Id {
+  pick(edit rng, simulation.live_ids())
+}
+
+// Looks the key up, and takes the order to the owner that's named. Returns none if nobody is.
+pub fn ask(edit simulation: Simulation, origin: Id, key: Id, order: Order) -> Ending? {
+  :found(owner, _) = simulation.look_up(origin, key).outcome else return none
+  began = simulation.now
+  ending = simulation.order(origin, owner, order)
+  expect simulation.now - began <= 2400ms
+  ending
 }

@@ -1,5 +1,6 @@
 // These tests run whole scripts.
 import random
+import ./rings { pick }
 
 data Run { is_correct: Bool, output: Text }
 
@@ -216,8 +217,6 @@ test "a command that ends with its node's crash doesn't spare another that's due
   output = run_script("{four_nodes}delay 20ms 20ms\ncrash 10 120 in 10ms\n{command}").output
   expect output.contains("[30.110s] end: the ring of 2 nodes is BROKEN")
 }
-
-fn pick<T: Copy>(edit rng: random.Rng, choices: [T]) -> T { choices[rng.below(choices.size)] }
 
 // Its numbers are at the ends of their ranges, and of the ranges of the types that they go into.
 fn extreme_script(edit rng: random.Rng) -> Text {

@@ -5,14 +5,15 @@ import ./circle { Id }
 import ./health
 import ./network { Delay }
 import ./node { Settings }
-import ./protocol { Ending, Order }
-import ./rings { circle_of_32, fixed_delay, make_peace, ring_of }
+import ./protocol { Order }
+import ./rings { ask, circle_of_32, fixed_delay, make_peace, ring_of, someone }
 import ./simulation { Simulation }
 
 const keys: [Id] = [0, 5, 6, 17, 31]
 
+// A ring, and the history of its entries as seen in the nodes' stores.
 // Each put's word is its number in the script, so a later value is a greater number.
-data Trial {
+data EntryTrial {
   simulation: Simulation,
   rng: random.Rng,
   puts: Int = 0,
@@ -24,28 +25,28 @@ data Trial {
   survivors: Map<Id, Int> = Map(),  // The newest value of each key that has outlasted the crashes.
 }
 
-fn Trial.new(seed: u64) -> Trial {
+fn EntryTrial.new(seed: u64) -> EntryTrial {
   var rng = random.new(seed)
   successor_count = rng.between(1, 4)
   copies = rng.between(1, successor_count + 1)
-  Trial { simulation: ring_of([9], circle_of_32(successor_count, copies), seed), rng }
+  EntryTrial { simulation: ring_of([9], circle_of_32(successor_count, copies), seed), rng }
 }
 
-fn Trial.value(self, id: Id, key: Id) -> Int? {
+fn EntryTrial.value(self, id: Id, key: Id) -> Int? {
   @simulation.node(id).directory.store.entries.get(key)?.value.to_int()
 }
 
-fn Trial.with_latest(self, key: Id) -> List<Id> {
+fn EntryTrial.with_latest(self, key: Id) -> List<Id> {
   latest = @latest.get(key) else return []
   @simulation.live_ids().filter(id => @value(id, key) == latest)
 }
 
-fn Trial.newest(self, key: Id) -> Int? {
+fn EntryTrial.newest(self, key: Id) -> Int? {
   @simulation.live_ids().filter_map(id => @value(id, key)).max()
 }
 
 // A copy can be given up on the word of a node that has just crashed, until its handover has ended.
-fn Trial.expect_survivors(edit self) {
+fn EntryTrial.expect_survivors(edit self) {
   if @simulation.now <= @crashed_at + 2400ms { return }
   for key in keys {
     newest = @newest(key) else 0
@@ -54,7 +55,7 @@ fn Trial.expect_survivors(edit self) {
 }
 
 // Looks at a node that something may just have happened to. Returns whether it has given up a copy.
-fn Trial.observe(edit self, id: Id) -> Bool {
+fn EntryTrial.observe(edit self, id: Id) -> Bool {
   var has_given_up = false
   for key in keys {
     had = @held.swap_remove((id, key))
@@ -73,26 +74,26 @@ fn Trial.observe(edit self, id: Id) -> Bool {
 }
 
 // A put or a leave runs many steps unwatched, in which a node may give a value up and take another.
-fn Trial.catch_up(edit self) {
+fn EntryTrial.catch_up(edit self) {
   @held.clear()
   for id in @simulation.live_ids() { _ = @observe(id) }
 }
 
-fn Trial.begin_count(edit self, key: Id, latest: Int) {
+fn EntryTrial.begin_count(edit self, key: Id, latest: Int) {
   @latest[key] = latest
   @takers[key] = Set()
   @casualties[key] = 0
 }
 
 // Only a crash may leave a value with fewer copies than it should have, or than it has had.
-fn Trial.expect_enough_copies(self) {
+fn EntryTrial.expect_enough_copies(self) {
   for key, takers in @takers {
     expect @with_latest(key).size + @casualties[key]
       >= min(@simulation.settings.copies, takers.size)
   }
 }
 
-fn Trial.wait(edit self, length: Duration) {
+fn EntryTrial.wait(edit self, length: Duration) {
   until = @simulation.now + length
   while @simulation.step_until(until) is some(id) {
     if @simulation.is_running(id) and @observe(id) { @expect_enough_copies() }
@@ -101,7 +102,7 @@ fn Trial.wait(edit self, length: Duration) {
   @simulation.wait(until - @simulation.now)
 }
 
-fn Trial.crash(edit self, id: Id) {
+fn EntryTrial.crash(edit self, id: Id) {
   for key in keys {
     if @with_latest(key).has(id) { @casualties[key] += 1 }
     @held.swap_remove((id, key))
@@ -112,28 +113,20 @@ fn Trial.crash(edit self, id: Id) {
   @simulation.crash(id)
 }
 
-fn Trial.leave(edit self, id: Id) {
+fn EntryTrial.leave(edit self, id: Id) {
   _ = @simulation.leave(id)
   @catch_up()
 }
 
-fn Trial.ask(edit self, origin: Id, key: Id, order: Order) -> Ending? {
-  :found(owner, _) = @simulation.look_up(origin, key).outcome else return none
-  began = @simulation.now
-  ending = @simulation.order(origin, owner, order)
-  expect @simulation.now - began <= 2400ms
-  ending
-}
-
 // Half of the puts go to any node at all, as they might after a wrong lookup.
-fn Trial.put(edit self) {
+fn EntryTrial.put(edit self) {
   @puts += 1
   key = keys[@rng.below(keys.size)]
   order = Order.put(@simulation.ledger.stamp(key, "{@puts}"))
-  origin = @someone()
-  anyone = @someone()
+  origin = someone(edit @rng, @simulation)
+  anyone = someone(edit @rng, @simulation)
   ending = if @rng.below(2) == 0 {
-    @ask(origin, key, order)
+    ask(edit @simulation, origin, key, order)
   } else {
     @simulation.order(origin, anyone, order)
   }
@@ -144,29 +137,24 @@ fn Trial.put(edit self) {
   }
 }
 
-fn Trial.someone(edit self) -> Id {
-  live = @simulation.live_ids()
-  live[@rng.below(live.size)]
-}
-
 // Node 9 is everyone's contact and never goes, so peace always brings one ring.
-fn Trial.run_riot(edit self, has_crashes: Bool, has_leaves: Bool) {
+fn EntryTrial.riot_with_puts(edit self, has_crashes: Bool, has_leaves: Bool) {
   for _ in 0..@rng.between(10, 60) {
-    someone = @someone()
-    other = @someone()
+    chosen = someone(edit @rng, @simulation)
+    other = someone(edit @rng, @simulation)
     id = Id(@rng.below(32))
     match @rng.below(if has_leaves { 20 } else { 16 }) {
       0..=4 => if not @simulation.is_running(id) { @simulation.start(id, 9) }
-      5 | 6 => if has_crashes and someone != 9 {
-        @crash(someone)
-        if @rng.below(2) == 0 { @simulation.start(someone, 9) }
+      5 | 6 => if has_crashes and chosen != 9 {
+        @crash(chosen)
+        if @rng.below(2) == 0 { @simulation.start(chosen, 9) }
       }
       7..=10 => @put()
-      11 => @simulation.network.partition([someone, other])
+      11 => @simulation.network.partition([chosen, other])
       12 => @simulation.network.loss = @rng.between(0, 100)
       13 => @simulation.network.delay = Delay { shortest: 0s, longest: [500ms, 5s][@rng.below(2)] }
       14 | 15 => @relent()
-      else => if someone != 9 { @leave(someone) }
+      else => if chosen != 9 { @leave(chosen) }
     }
 
     @wait([0s, 100ms, 1s, 8s][@rng.below(4)])
@@ -176,13 +164,13 @@ fn Trial.run_riot(edit self, has_crashes: Bool, has_leaves: Bool) {
 }
 
 // The peace may have duplicates.
-fn Trial.relent(edit self) {
+fn EntryTrial.relent(edit self) {
   make_peace(edit @simulation)
   @simulation.network.duplication = [0, 30][@rng.below(2)]
 }
 
 // Walks clockwise from the key.
-fn Trial.holders(self, key: Id) -> Set<Id> {
+fn EntryTrial.holders(self, key: Id) -> Set<Id> {
   live =
     List.filled_by(32, steps => (key + Id(steps)) % 32).filter(id => @simulation.is_running(id))
   Set.of(live.first_items(@simulation.settings.copies))
@@ -193,8 +181,8 @@ test "only crashes lose entries, and peace puts the rest on just their holders" 
   has_leaves: Bool,
 ) {
   has_crashes = seed % 3 != 0
-  var trial = Trial.new(seed)
-  trial.run_riot(has_crashes, has_leaves)
+  var trial = EntryTrial.new(seed)
+  trial.riot_with_puts(has_crashes, has_leaves)
   trial.relent()
   for _ in 0..20 {
     trial.wait(3s)
@@ -212,8 +200,9 @@ test "only crashes lose entries, and peace puts the rest on just their holders" 
     having = trial.simulation.live_ids().filter(id => trial.value(id, key) is not none)
     expect having.all(id => trial.value(id, key) == newest)
     expect newest is none or Set.of(having) == trial.holders(key)
-    origin = trial.someone()
-    expect trial.ask(origin, key, :get(key)) == :fetched(newest.map(number => "{number}"))
+    origin = someone(edit trial.rng, trial.simulation)
+    ending = ask(edit trial.simulation, origin, key, :get(key))
+    expect ending == :fetched(newest.map(number => "{number}"))
   }
 
   found = health.survey(trial.simulation)
@@ -254,8 +243,8 @@ test "keeping entries changes no node's pointers" (seed: u64) {
     id = Id(rng.between(1, 12) * 20)
     upset = rng.below(8)
     length = Duration.from_ms(rng.below(1500))
-    suffer(edit plain, upset, id, length)
-    suffer(edit keeping, upset, id, length)
+    apply_upset(edit plain, upset, id, length)
+    apply_upset(edit keeping, upset, id, length)
     for live in plain.live_ids() {
       expect keeping.node(live).successors == plain.node(live).successors
       expect keeping.node(live).shortcuts.by_power == plain.node(live).shortcuts.by_power
@@ -263,7 +252,8 @@ test "keeping entries changes no node's pointers" (seed: u64) {
   }
 }
 
-fn suffer(edit simulation: Simulation, upset: Int, id: Id, length: Duration) {
+// It draws nothing itself, so two rings can be given the very same upset.
+fn apply_upset(edit simulation: Simulation, upset: Int, id: Id, length: Duration) {
   match upset {
     0 => if simulation.is_running(id) { simulation.crash(id) }
     1 | 2 => if not simulation.is_running(id) { simulation.start(id, 10) }
