@@ -1,7 +1,8 @@
 // These tests run the real main on a simulated machine.
 import server/scenarios { CommandResult, run_command }
+import ./transcripts { expect_printed, instant_ring, just_settled }
 
-fn with_tool(scene: fn()) {
+pub fn with_tool(scene: fn()) {
   scenarios.run(main, autostart: false, files: [("one", "start 5\n")], scene)
 }
 
@@ -109,22 +110,6 @@ test "a lone node answers for itself, and one that's cut off never settles" with
   })
 }
 
-// Settles a ring of four, goes on with `script`, and expects these lines after the settling.
-fn expect_after_settling(script: Str, exit_code: u8, lines: Str) {
-  input = "delay 20ms 20ms\nstart 10\njoin 60 120 200 via 10\nsettle\n{script}\n"
-  stdout = """
-    [0.000s] delay 20ms 20ms
-    [0.000s] start 10
-    [0.000s] join 60 120 200 via 10
-    [5.000s] settled after 5s: the ring of 4 nodes is correct
-    {lines}
-
-    """
-  with_tool(() => {
-    expect run_command("", input: input) == CommandResult { exit_code, stdout }
-  })
-}
-
 test "settle outwaits a cut that has doomed a probe" with scenarios {
   script = "partition 120\nwait 1s\nheal\nsettle\nwait 250ms\nlookup 100 from 60"
   printed = """
@@ -136,7 +121,7 @@ test "settle outwaits a cut that has doomed a probe" with scenarios {
           +0ms  owner 120 after 0 hops: right
     [9.250s] end: the ring of 4 nodes is correct
     """
-  expect_after_settling(script, 0, printed)
+  expect_printed(script, printed, just_settled)
 }
 
 test "a ring isn't correct while a crashed newcomer's answer is on its way" with scenarios {
@@ -153,7 +138,7 @@ test "a ring isn't correct while a crashed newcomer's answer is on its way" with
     [5.340s] end: the ring of 4 nodes is BROKEN, with 1 successor list to repair
       GAP: 60 points to 90, which has crashed
     """
-  expect_after_settling(script, 1, printed)
+  expect_printed(script, printed, just_settled, exit_code: 1)
 }
 
 test "a node that's already asking for another successor is flagged" with scenarios {
@@ -165,7 +150,7 @@ test "a node that's already asking for another successor is flagged" with scenar
       GAP: 60 is about to drop 120, which is its right successor
       GAP: 120 is about to drop 200, which is its right successor
     """
-  expect_after_settling(script, 1, printed)
+  expect_printed(script, printed, just_settled, exit_code: 1)
 }
 
 test "a script that ends with nodes about to drop their successors exits with 1" with scenarios {
@@ -179,7 +164,7 @@ test "a script that ends with nodes about to drop their successors exits with 1"
       GAP: 120 is about to drop 200, which is its right successor
       GAP: 200 is about to drop 10, which is its right successor
     """
-  expect_after_settling(script, 1, printed)
+  expect_printed(script, printed, just_settled, exit_code: 1)
 }
 
 test "a cut that's still set, or that the nodes will ride out, isn't flagged" with scenarios {
@@ -194,7 +179,7 @@ test "a cut that's still set, or that the nodes will ride out, isn't flagged" wi
           +0ms  owner 120 after 0 hops: right
     [6.250s] end: the ring of 4 nodes is correct
     """
-  expect_after_settling(script, 0, printed)
+  expect_printed(script, printed, just_settled)
 }
 
 test "a ring with another gap has only that gap flagged" with scenarios {
@@ -206,7 +191,7 @@ test "a ring with another gap has only that gap flagged" with scenarios {
     [6.000s] check: the ring of 3 nodes is BROKEN, with 3 successor lists and 8 shortcuts to repair
       GAP: 200 points to 10, which has crashed
     """
-  expect_after_settling(script, 1, printed)
+  expect_printed(script, printed, just_settled, exit_code: 1)
 }
 
 test "a scheduled crash isn't flagged" with scenarios {
@@ -215,7 +200,7 @@ test "a scheduled crash isn't flagged" with scenarios {
     [5.000s] crash 120 in 100ms
     [5.000s] check: the ring of 4 nodes is correct
     """
-  expect_after_settling(script, 0, printed)
+  expect_printed(script, printed, just_settled)
 }
 
 test "delays of 600ms or more that are still to come aren't flagged" with scenarios {
@@ -223,7 +208,7 @@ test "delays of 600ms or more that are still to come aren't flagged" with scenar
     [5.000s] delay 5s 5s
     [5.000s] check: the ring of 4 nodes is correct
     """
-  expect_after_settling("delay 5s 5s\ncheck", 0, printed)
+  expect_printed("delay 5s 5s\ncheck", printed, just_settled)
 }
 
 test "checks change nothing that happens afterward" (seed: u64) with scenarios {
@@ -335,18 +320,8 @@ test "more copies than a successor list can hold are refused" with scenarios {
   })
 }
 
-fn expect_printed(script: Str, lines: Str, exit_code: u8 = 0) {
-  with_tool(() => {
-    expect run_command("", input: script) == CommandResult { exit_code, stdout: "{lines}\n" }
-  })
-}
-
 test "entries are put, replaced and got" with scenarios {
   script = """
-    delay 0ms 0ms
-    start 10
-    join 60 120 200 via 10
-    wait 30100ms
     put 250 bob from 60
     put 100 ann from 10
     put 100 cy from 60
@@ -355,9 +330,6 @@ test "entries are put, replaced and got" with scenarios {
     entries
     """
   printed = """
-    [0.000s] delay 0s 0s
-    [0.000s] start 10
-    [0.000s] join 60 120 200 via 10
     [30.100s] put 250 bob from 60
           +0ms  60 -> 200 by successor #2, distance to the key 190 -> 50
           +0ms  200 names its successor 10, as 250 is in (200, 10]
@@ -386,15 +358,11 @@ test "entries are put, replaced and got" with scenarios {
       250 = bob, on 10 60
     [30.100s] end: the ring of 4 nodes is correct
     """
-  expect_printed(script, printed)
+  expect_printed(script, printed, instant_ring())
 }
 
 test "an entry is lost with both its holders" with scenarios {
   script = """
-    delay 0ms 0ms
-    start 10
-    join 60 120 200 via 10
-    wait 30100ms
     put 100 ann from 60
     put 250 bob from 200
     crash 120 200
@@ -404,9 +372,6 @@ test "an entry is lost with both its holders" with scenarios {
     settle
     """
   printed = """
-    [0.000s] delay 0s 0s
-    [0.000s] start 10
-    [0.000s] join 60 120 200 via 10
     [30.100s] put 100 ann from 60
           +0ms  60 names its successor 120, as 100 is in (60, 120]
           +0ms  owner 120 after 0 hops: right
@@ -426,7 +391,7 @@ test "an entry is lost with both its holders" with scenarios {
     [60.100s] settled after 0s: the ring of 2 nodes is correct
       ENTRIES: 0 to repair, 1 lost
     """
-  expect_printed(script, printed)
+  expect_printed(script, printed, instant_ring())
 }
 
 test "a node needs no network to reach itself, and comes back empty" with scenarios {
@@ -468,12 +433,6 @@ test "a node needs no network to reach itself, and comes back empty" with scenar
 
 test "a newcomer receives what it should hold, and a surplus copy goes" with scenarios {
   script = """
-    copies 3
-    successors 2
-    delay 0ms 0ms
-    start 10
-    join 60 120 200 via 10
-    wait 30100ms
     put 100 ann from 60
     join 110 via 10
     wait 30s
@@ -482,9 +441,6 @@ test "a newcomer receives what it should hold, and a surplus copy goes" with sce
     settle
     """
   printed = """
-    [0.000s] delay 0s 0s
-    [0.000s] start 10
-    [0.000s] join 60 120 200 via 10
     [30.100s] put 100 ann from 60
           +0ms  60 names its successor 120, as 100 is in (60, 120]
           +0ms  owner 120 after 0 hops: right
@@ -498,15 +454,11 @@ test "a newcomer receives what it should hold, and a surplus copy goes" with sce
           +0ms  110 has ann: right
     [60.100s] settled after 0s: the ring of 5 nodes is correct
     """
-  expect_printed(script, printed)
+  expect_printed(script, printed, instant_ring("copies 3\nsuccessors 2"))
 }
 
 test "a get outlasts a crashed owner, whose copy is replaced" with scenarios {
   script = """
-    delay 0ms 0ms
-    start 10
-    join 60 120 200 via 10
-    wait 30100ms
     put 100 ann from 60
     crash 120
     check
@@ -515,9 +467,6 @@ test "a get outlasts a crashed owner, whose copy is replaced" with scenarios {
     entries
     """
   printed = """
-    [0.000s] delay 0s 0s
-    [0.000s] start 10
-    [0.000s] join 60 120 200 via 10
     [30.100s] put 100 ann from 60
           +0ms  60 names its successor 120, as 100 is in (60, 120]
           +0ms  owner 120 after 0 hops: right
@@ -540,15 +489,11 @@ test "a get outlasts a crashed owner, whose copy is replaced" with scenarios {
       100 = ann, on 200 10
     [62.500s] end: the ring of 3 nodes is correct
     """
-  expect_printed(script, printed)
+  expect_printed(script, printed, instant_ring())
 }
 
 test "the later put wins when a split heals" with scenarios {
   script = """
-    delay 0ms 0ms
-    start 10
-    join 60 120 200 via 10
-    wait 30100ms
     partition 10 60
     wait 30s
     put 100 ann from 200
@@ -561,9 +506,6 @@ test "the later put wins when a split heals" with scenarios {
     get 100 from 60
     """
   printed = """
-    [0.000s] delay 0s 0s
-    [0.000s] start 10
-    [0.000s] join 60 120 200 via 10
     [30.100s] partition 10 60
     [60.100s] put 100 ann from 200
           +0ms  200 names its successor 120, as 100 is in (200, 120]
@@ -588,15 +530,11 @@ test "the later put wins when a split heals" with scenarios {
           +0ms  120 has bob: right
     [120.100s] end: the ring of 4 nodes is correct
     """
-  expect_printed(script, printed)
+  expect_printed(script, printed, instant_ring())
 }
 
 test "a silent successor is left out of a put, and replaced" with scenarios {
   script = """
-    delay 0ms 0ms
-    start 10
-    join 60 120 200 via 10
-    wait 30100ms
     crash 200
     put 100 ann from 60
     entries
@@ -604,9 +542,6 @@ test "a silent successor is left out of a put, and replaced" with scenarios {
     entries
     """
   printed = """
-    [0.000s] delay 0s 0s
-    [0.000s] start 10
-    [0.000s] join 60 120 200 via 10
     [30.100s] crash 200
     [30.100s] put 100 ann from 60
           +0ms  60 names its successor 120, as 100 is in (60, 120]
@@ -618,24 +553,17 @@ test "a silent successor is left out of a put, and replaced" with scenarios {
       100 = ann, on 120 10
     [61.300s] end: the ring of 3 nodes is correct
     """
-  expect_printed(script, printed)
+  expect_printed(script, printed, instant_ring())
 }
 
 test "a node leaves, and its predecessor moves on at once" with scenarios {
   script = """
-    delay 0ms 0ms
-    start 10
-    join 60 120 200 via 10
-    wait 30100ms
     leave 120
     wait 100ms
     lookup 100 from 60
     wait 30s
     """
   printed = """
-    [0.000s] delay 0s 0s
-    [0.000s] start 10
-    [0.000s] join 60 120 200 via 10
     [30.100s] leave 120
           +0ms  120 has left
     [30.200s] lookup 100 from 60
@@ -643,16 +571,11 @@ test "a node leaves, and its predecessor moves on at once" with scenarios {
           +0ms  owner 200 after 0 hops: right
     [60.200s] end: the ring of 3 nodes is correct
     """
-  expect_printed(script, printed)
+  expect_printed(script, printed, instant_ring())
 }
 
 test "a leave keeps the only copies of its entries" with scenarios {
   script = """
-    copies 1
-    delay 0ms 0ms
-    start 10
-    join 60 120 200 via 10
-    wait 30100ms
     put 100 ann from 60
     put 110 bob from 60
     leave 120
@@ -662,9 +585,6 @@ test "a leave keeps the only copies of its entries" with scenarios {
     entries
     """
   printed = """
-    [0.000s] delay 0s 0s
-    [0.000s] start 10
-    [0.000s] join 60 120 200 via 10
     [30.100s] put 100 ann from 60
           +0ms  60 names its successor 120, as 100 is in (60, 120]
           +0ms  owner 120 after 0 hops: right
@@ -684,25 +604,17 @@ test "a leave keeps the only copies of its entries" with scenarios {
       110 = bob, on 200
     [60.200s] end: the ring of 3 nodes is correct
     """
-  expect_printed(script, printed)
+  expect_printed(script, printed, instant_ring("copies 1"))
 }
 
 test "a leave closes the ring across zero, with lists of one" with scenarios {
   script = """
-    successors 1
-    delay 0ms 0ms
-    start 10
-    join 60 120 200 via 10
-    wait 30100ms
     leave 10
     wait 100ms
     lookup 5 from 200
     wait 30s
     """
   printed = """
-    [0.000s] delay 0s 0s
-    [0.000s] start 10
-    [0.000s] join 60 120 200 via 10
     [30.100s] leave 10
           +0ms  10 has left
     [30.200s] lookup 5 from 200
@@ -710,15 +622,11 @@ test "a leave closes the ring across zero, with lists of one" with scenarios {
           +0ms  owner 60 after 0 hops: right
     [60.200s] end: the ring of 3 nodes is correct
     """
-  expect_printed(script, printed)
+  expect_printed(script, printed, instant_ring("successors 1"))
 }
 
 test "a leave hands on its copies too, and repair puts them in place" with scenarios {
   script = """
-    delay 0ms 0ms
-    start 10
-    join 60 120 200 via 10
-    wait 30100ms
     put 100 ann from 60
     put 50 bob from 10
     leave 120
@@ -726,9 +634,6 @@ test "a leave hands on its copies too, and repair puts them in place" with scena
     entries
     """
   printed = """
-    [0.000s] delay 0s 0s
-    [0.000s] start 10
-    [0.000s] join 60 120 200 via 10
     [30.100s] put 100 ann from 60
           +0ms  60 names its successor 120, as 100 is in (60, 120]
           +0ms  owner 120 after 0 hops: right
@@ -744,16 +649,11 @@ test "a leave hands on its copies too, and repair puts them in place" with scena
       100 = ann, on 200 10
     [60.100s] end: the ring of 3 nodes is correct
     """
-  expect_printed(script, printed)
+  expect_printed(script, printed, instant_ring())
 }
 
 test "a node that has left joins again, and gets its entry back" with scenarios {
   script = """
-    copies 1
-    delay 0ms 0ms
-    start 10
-    join 60 120 200 via 10
-    wait 30100ms
     put 100 ann from 60
     leave 120
     wait 30s
@@ -763,9 +663,6 @@ test "a node that has left joins again, and gets its entry back" with scenarios 
     entries
     """
   printed = """
-    [0.000s] delay 0s 0s
-    [0.000s] start 10
-    [0.000s] join 60 120 200 via 10
     [30.100s] put 100 ann from 60
           +0ms  60 names its successor 120, as 100 is in (60, 120]
           +0ms  owner 120 after 0 hops: right
@@ -779,24 +676,17 @@ test "a node that has left joins again, and gets its entry back" with scenarios 
       100 = ann, on 120
     [90.100s] end: the ring of 4 nodes is correct
     """
-  expect_printed(script, printed)
+  expect_printed(script, printed, instant_ring("copies 1"))
 }
 
 test "the last two nodes can leave" with scenarios {
   script = """
-    delay 0ms 0ms
-    start 10
-    join 60 via 10
-    wait 30100ms
     leave 60
     wait 30s
     check
     leave 10
     """
   printed = """
-    [0.000s] delay 0s 0s
-    [0.000s] start 10
-    [0.000s] join 60 via 10
     [30.100s] leave 60
           +0ms  60 has left
     [60.100s] check: the ring of 1 node is correct
@@ -804,40 +694,25 @@ test "the last two nodes can leave" with scenarios {
           +0ms  10 has left
     [60.100s] end: no nodes are running
     """
-  expect_printed(script, printed)
+  expect_printed(script, printed, instant_ring(joiners: "60"))
 }
 
 test "a node that has left can't leave again" with scenarios {
   script = """
-    delay 0ms 0ms
-    start 10
-    join 60 120 200 via 10
-    wait 30100ms
     leave 120
     leave 120
     """
   printed = """
-    [0.000s] delay 0s 0s
-    [0.000s] start 10
-    [0.000s] join 60 120 200 via 10
     [30.100s] leave 120
           +0ms  120 has left
     """
   stderr = "ring: line 6: node 120 isn't running\n"
-  with_tool(() => {
-    expect run_command("", input: script)
-      == CommandResult { exit_code: 2, stdout: "{printed}\n", stderr }
-  })
+  expect_printed(script, printed, instant_ring(), exit_code: 2, stderr: stderr)
 }
 
 test "a get that was right stays right after a leave, though the latest put is lost"
     with scenarios {
   script = """
-    copies 1
-    delay 0ms 0ms
-    start 10
-    join 60 120 200 via 10
-    wait 30100ms
     put 100 ann from 60
     partition 120
     wait 30s
@@ -856,9 +731,6 @@ test "a get that was right stays right after a leave, though the latest put is l
     entries
     """
   printed = """
-    [0.000s] delay 0s 0s
-    [0.000s] start 10
-    [0.000s] join 60 120 200 via 10
     [30.100s] put 100 ann from 60
           +0ms  60 names its successor 120, as 100 is in (60, 120]
           +0ms  owner 120 after 0 hops: right
@@ -890,16 +762,11 @@ test "a get that was right stays right after a leave, though the latest put is l
     [180.600s] end: the ring of 3 nodes is correct
       ENTRIES: 0 to repair, 1 lost
     """
-  expect_printed(script, printed)
+  expect_printed(script, printed, instant_ring("copies 1"))
 }
 
 test "a leave hands on the older value of a lost entry, until a put replaces it" with scenarios {
   script = """
-    copies 1
-    delay 0ms 0ms
-    start 10
-    join 60 120 200 via 10
-    wait 30100ms
     put 100 ann from 60
     partition 120
     wait 30s
@@ -918,9 +785,6 @@ test "a leave hands on the older value of a lost entry, until a put replaces it"
     entries
     """
   printed = """
-    [0.000s] delay 0s 0s
-    [0.000s] start 10
-    [0.000s] join 60 120 200 via 10
     [30.100s] put 100 ann from 60
           +0ms  60 names its successor 120, as 100 is in (60, 120]
           +0ms  owner 120 after 0 hops: right
@@ -947,15 +811,11 @@ test "a leave hands on the older value of a lost entry, until a put replaces it"
       100 = cy, on 200
     [210.100s] end: the ring of 3 nodes is correct
     """
-  expect_printed(script, printed)
+  expect_printed(script, printed, instant_ring("copies 1"))
 }
 
 test "entries are on just their holders again after a spell of heavy loss" with scenarios {
   script = """
-    delay 0ms 0ms
-    start 10
-    join 60 120 200 via 10
-    wait 30100ms
     put 100 ann from 60
     put 50 bob from 10
     put 250 cy from 200
@@ -966,9 +826,6 @@ test "entries are on just their holders again after a spell of heavy loss" with 
     entries
     """
   printed = """
-    [0.000s] delay 0s 0s
-    [0.000s] start 10
-    [0.000s] join 60 120 200 via 10
     [30.100s] put 100 ann from 60
           +0ms  60 names its successor 120, as 100 is in (60, 120]
           +0ms  owner 120 after 0 hops: right
@@ -989,16 +846,12 @@ test "entries are on just their holders again after a spell of heavy loss" with 
       250 = cy, on 10 60
     [270.100s] end: the ring of 4 nodes is correct
     """
-  expect_printed(script, printed)
+  expect_printed(script, printed, instant_ring())
 }
 
 test "a leave reaches a predecessor whose farewell from an earlier life has just come"
     with scenarios {
   script = """
-    delay 0ms 0ms
-    start 10
-    join 60 120 200 via 10
-    wait 30100ms
     delay 20s 20s
     leave 60
     delay 20ms 20ms
@@ -1012,9 +865,6 @@ test "a leave reaches a predecessor whose farewell from an earlier life has just
     wait 30s
     """
   printed = """
-    [0.000s] delay 0s 0s
-    [0.000s] start 10
-    [0.000s] join 60 120 200 via 10
     [30.100s] delay 20s 20s
     [30.100s] leave 60
        +1200ms  60 has left
@@ -1029,15 +879,11 @@ test "a leave reaches a predecessor whose farewell from an earlier life has just
           +0ms  owner 200 after 0 hops: right
     [81.800s] end: the ring of 3 nodes is correct
     """
-  expect_printed(script, printed)
+  expect_printed(script, printed, instant_ring())
 }
 
 test "nodes that are due to crash together do, though the first ends a lookup" with scenarios {
   script = """
-    delay 0ms 0ms
-    start 10
-    join 60 120 200 via 10
-    wait 30100ms
     put 100 ann from 60
     delay 20ms 20ms
     crash 10 120 in 10ms
@@ -1045,9 +891,6 @@ test "nodes that are due to crash together do, though the first ends a lookup" w
     entries
     """
   printed = """
-    [0.000s] delay 0s 0s
-    [0.000s] start 10
-    [0.000s] join 60 120 200 via 10
     [30.100s] put 100 ann from 60
           +0ms  60 names its successor 120, as 100 is in (60, 120]
           +0ms  owner 120 after 0 hops: right
@@ -1064,17 +907,11 @@ test "nodes that are due to crash together do, though the first ends a lookup" w
       GAP: 200 points to 10, which has crashed
       ENTRIES: 1 to repair, 0 lost
     """
-  expect_printed(script, printed, exit_code: 1)
+  expect_printed(script, printed, instant_ring(), exit_code: 1)
 }
 
 test "leaves keep every copy when there are more than a list is long" with scenarios {
   script = """
-    successors 3
-    copies 4
-    delay 0ms 0ms
-    start 10
-    join 40 60 90 120 160 200 via 10
-    wait 30100ms
     put 100 ann from 90
     leave 120
     wait 500ms
@@ -1083,9 +920,6 @@ test "leaves keep every copy when there are more than a list is long" with scena
     entries
     """
   printed = """
-    [0.000s] delay 0s 0s
-    [0.000s] start 10
-    [0.000s] join 40 60 90 120 160 200 via 10
     [30.100s] put 100 ann from 90
           +0ms  90 names its successor 120, as 100 is in (90, 120]
           +0ms  owner 120 after 0 hops: right
@@ -1098,7 +932,11 @@ test "leaves keep every copy when there are more than a list is long" with scena
       100 = ann, on 200 10 40 60
     [60.600s] end: the ring of 5 nodes is correct
     """
-  expect_printed(script, printed)
+  expect_printed(
+    script,
+    printed,
+    instant_ring("successors 3\ncopies 4", joiners: "40 60 90 120 160 200"),
+  )
 }
 
 test "a leave fails as usual with more copies than any list could hold" with scenarios {

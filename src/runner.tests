@@ -1,6 +1,7 @@
 // These tests run whole scripts.
 import random
 import ./rings { pick }
+import ./transcripts { instant_ring }
 
 data Run { is_correct: Bool, output: Text }
 
@@ -10,11 +11,9 @@ fn run_script(text: Str) -> Run {
   Run { is_correct, output }
 }
 
-const four_nodes = "delay 0ms 0ms\nstart 10\njoin 60 120 200 via 10\nwait 30100ms\n"
-
 // The lines that come after the heading of the last of these commands, up to the next heading.
 fn last_lines(commands: Str, settings: Str = "") -> List<Text> {
-  output = run_script("{settings}\n{four_nodes}{commands}\ncheck").output
+  output = run_script("{instant_ring(settings).script}{commands}\ncheck").output
   blocks = output.split_text("\n[").list()
   blocks[blocks.size - 2].lines()[1..].map(line => "{line.trim()}")
 }
@@ -173,7 +172,7 @@ test "nodes can leave one straight after another, in any order" {
   second = each(ids.filter(id => id != first))
   third = each(ids.filter(id => id != first and id != second))
   leaves = "leave {first}\nleave {second}\nleave {third}\n"
-  result = run_script("copies 1\n{four_nodes}put 100 ann from 60\n{leaves}wait 1ms")
+  result = run_script("{instant_ring("copies 1").script}put 100 ann from 60\n{leaves}wait 1ms")
   expect result.output.count("has left") == 3 and not result.output.contains("ENTRIES")
   expect result.output.contains("[30.101s] end: the ring of 1 node is correct")
 }
@@ -214,7 +213,8 @@ test "a leave isn't upset by a farewell from an earlier life of the node that co
 
 test "a command that ends with its node's crash doesn't spare another that's due with it" {
   command = each("lookup 130 from 10", "put 130 ann from 10", "get 50 from 10", "leave 10")
-  output = run_script("{four_nodes}delay 20ms 20ms\ncrash 10 120 in 10ms\n{command}").output
+  output =
+    run_script("{instant_ring().script}delay 20ms 20ms\ncrash 10 120 in 10ms\n{command}").output
   expect output.contains("[30.110s] end: the ring of 2 nodes is BROKEN")
 }
 
