@@ -1,5 +1,5 @@
-// How far repair goes, when any node may be a contact and any may crash or leave. These tests judge
-// the nodes by walking round the circle, and then check that the survey agrees.
+// How far the pointers recover, when any node may be a contact and any may crash or leave. These
+// tests judge the nodes by walking round the circle, and then check that the survey agrees.
 import random
 import ./circle { Id }
 import ./health
