@@ -2,7 +2,7 @@
 // successor.
 import server/scenarios { run_command }
 import ./main { with_tool }
-import ./transcripts { expect_printed, just_settled }
+import ./transcripts { expect_printed, instant_ring, just_settled }
 
 test "a ring with another gap has only that gap flagged" with scenarios {
   script = "partition 120\nwait 1s\nheal\ncrash 10\ncheck"
@@ -183,4 +183,25 @@ test "checks change nothing that happens afterward" (seed: u64) with scenarios {
 fn without_checks(output: Str) -> List<Str> {
   output.lines()
     .filter(line => not ["] check: ", "GAP: ", "SPLIT "].any(mark => line.contains(mark)))
+}
+
+test "a later partition puts nodes that an earlier one parted on the same side" with scenarios {
+  script = """
+    partition 60
+    partition 120
+    wait 10s
+    partition 60 120
+    wait 30s
+    settle 5s
+    """
+  printed = """
+    [30.100s] partition 60
+    [30.100s] partition 120
+    [40.100s] partition 60 120
+    [75.100s] not settled after 5s: the ring of 4 nodes is BROKEN, with 4 successor lists and 18 shortcuts to repair
+      SPLIT into 2 rings: (10 200) (60 120)
+      GAP: 10 points to 200, skipping 60
+      GAP: 120 points to 60, skipping 200
+    """
+  expect_printed(script, printed, instant_ring(), exit_code: 1)
 }

@@ -272,3 +272,30 @@ test "entries are on just their holders again after a spell of heavy loss" with 
     """
   expect_printed(script, printed, instant_ring())
 }
+
+test "a put that fails can still replace the value" with scenarios {
+  script = """
+    put 100 ann from 60
+    delay 20ms 20ms
+    crash 60 in 5ms
+    put 100 bob from 60
+    wait 30s
+    entries
+    """
+  printed = """
+    [30.100s] put 100 ann from 60
+          +0ms  60 names its successor 120, as 100 is in (60, 120]
+          +0ms  owner 120 after 0 hops: right
+          +0ms  stored on 120 200
+    [30.100s] delay 20ms 20ms
+    [30.100s] crash 60 in 5ms
+    [30.100s] put 100 bob from 60
+          +0ms  60 names its successor 120, as 100 is in (60, 120]
+          +0ms  owner 120 after 0 hops: right
+          +5ms  FAILED: the node that asked has crashed
+    [60.105s] entries
+      100 = bob, on 120 200
+    [60.105s] end: the ring of 3 nodes is correct
+    """
+  expect_printed(script, printed, instant_ring())
+}

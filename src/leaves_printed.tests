@@ -342,3 +342,28 @@ test "a leave fails as usual with more copies than any list could hold" with sce
     """
   expect_printed(script, printed)
 }
+
+test "a leave fails if its silent predecessor is needed as an heir" with scenarios {
+  script = """
+    put 100 ann from 60
+    partition 60
+    leave 120
+    heal
+    wait 30s
+    entries
+    """
+  printed = """
+    [30.100s] put 100 ann from 60
+          +0ms  60 names its successor 120, as 100 is in (60, 120]
+          +0ms  owner 120 after 0 hops: right
+          +0ms  stored on 120 10
+    [30.100s] partition 60
+    [30.100s] leave 120
+       +1200ms  FAILED: 120 stays, as its entries need 2 other nodes, and it found 1
+    [31.300s] heal
+    [61.300s] entries
+      100 = ann, on 120 10
+    [61.300s] end: the ring of 3 nodes is correct
+    """
+  expect_printed(script, printed, instant_ring(joiners: "60 120"))
+}

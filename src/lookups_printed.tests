@@ -82,3 +82,62 @@ test "nodes that are due to crash together do, though the first ends a lookup" w
     """
   expect_printed(script, printed, instant_ring(), exit_code: 1)
 }
+
+test "a lookup takes a shortcut, and steps round a crashed node across zero" with scenarios {
+  script = """
+    bits 6
+    delay 20ms 20ms
+    start 8
+    join 1 14 21 32 38 42 48 51 56 via 8
+    wait 30100ms
+    lookup 54 from 8
+    crash 1
+    lookup 10 from 48
+    wait 30s
+    """
+  printed = """
+    [0.000s] delay 20ms 20ms
+    [0.000s] start 8
+    [0.000s] join 1 14 21 32 38 42 48 51 56 via 8
+    [30.100s] lookup 54 from 8
+          +0ms  8 -> 42 by shortcut +32, distance to the key 46 -> 12
+         +20ms  42 -> 51 by successor #2, distance to the key 12 -> 3
+         +40ms  51 names its successor 56, as 54 is in (51, 56]
+         +60ms  owner 56 after 2 hops: right
+    [30.160s] crash 1
+    [30.160s] lookup 10 from 48
+          +0ms  48 -> 1 by successor #3, distance to the key 26 -> 9
+       +1200ms  48 hears nothing from 1, and looks for another way
+       +1200ms  48 -> 56 by successor #2, distance to the key 26 -> 18
+       +1220ms  56 -> 8 by successor #2, distance to the key 18 -> 2
+       +1240ms  8 names its successor 14, as 10 is in (8, 14]
+       +1260ms  owner 14 after 2 hops: right
+    [61.420s] end: the ring of 9 nodes is correct
+    """
+  expect_printed(script, printed)
+}
+
+test "a joiner whose contact has crashed is stuck at every attempt" with scenarios {
+  script = """
+    join 90 via 120
+    crash 120
+    lookup 100 from 90
+    """
+  printed = """
+    [30.100s] join 90 via 120
+    [30.100s] crash 120
+    [30.100s] lookup 100 from 90
+          +0ms  90 is stuck, as it has no answering peer to name or to ask
+       +5000ms  90 has had no answer, and begins attempt 2
+       +5000ms  90 is stuck, as it has no answering peer to name or to ask
+      +15000ms  90 has had no answer, and begins attempt 3
+      +15000ms  90 is stuck, as it has no answering peer to name or to ask
+      +35000ms  90 has had no answer, and begins attempt 4
+      +35000ms  90 is stuck, as it has no answering peer to name or to ask
+      +75000ms  FAILED: no attempt got an answer
+    [105.100s] end: the ring of 4 nodes is BROKEN, with 4 successor lists and 15 shortcuts to repair
+      GAP: 60 points to 200, skipping 90
+      GAP: 90 is still joining, and has no successor
+    """
+  expect_printed(script, printed, instant_ring(), exit_code: 1)
+}

@@ -1,6 +1,7 @@
 // The command line and the exit codes. These tests run the real main on a simulated machine, as do
 // those in the files named *_printed.tests.
-import server/scenarios { CommandResult, run_command }
+import server/scenarios { CommandResult, run_command, write_file }
+import ./transcripts { expect_printed }
 
 pub fn with_tool(scene: fn()) {
   scenarios.run(main, autostart: false, files: [("one", "start 5\n")], scene)
@@ -19,6 +20,33 @@ test "a script comes from a file or from standard input" with scenarios {
   })
 }
 
+test "a file can have comments, and be run with a seed" with scenarios {
+  script = """
+    # Four nodes.
+    delay 0ms 0ms
+    start 10
+    join 60 120 200 via 10
+    wait 30100ms
+    show  # Each node's pointers.
+    """
+  printed = """
+    [0.000s] delay 0s 0s
+    [0.000s] start 10
+    [0.000s] join 60 120 200 via 10
+    [30.100s] show
+      node  state   predecessor  successors  shortcuts
+      10    linked  200          60 120 200  +1:60 +64:120 +128:200
+      60    linked  10           120 200 10  +1:120 +64:200
+      120   linked  60           200 10 60   +1:200 +128:10
+      200   linked  120          10 60 120   +1:10 +128:120
+    [30.100s] end: the ring of 4 nodes is correct
+    """
+  with_tool(() => {
+    write_file("four.ring", "{script}\n")
+    expect run_command("four.ring --seed 7") == CommandResult { stdout: "{printed}\n" }
+  })
+}
+
 test "a ring that ends up broken is flagged, and the exit code is 1" with scenarios {
   with_tool(() => {
     result = run_command("", input: "start 1\nstart 2\nwait 1m")
@@ -28,10 +56,42 @@ test "a ring that ends up broken is flagged, and the exit code is 1" with scenar
   })
 }
 
+test "a crash in 0ms waits for the next wait, and the exit code is 0 with no nodes left"
+    with scenarios {
+  script = """
+    start 10
+    wait 30100ms
+    put 5 ann from 10
+    crash 10 in 0ms
+    check
+    wait 0ms
+    """
+  printed = """
+    [0.000s] start 10
+    [30.100s] put 5 ann from 10
+          +0ms  10 names itself, as it's in touch with no other node
+          +0ms  owner 10 after 0 hops: right
+          +0ms  stored on 10
+    [30.100s] crash 10 in 0s
+    [30.100s] check: the ring of 1 node is correct
+    [30.100s] end: no nodes are running
+      ENTRIES: 0 to repair, 1 lost
+    """
+  expect_printed(script, printed)
+}
+
 test "a script that can't be parsed isn't started" with scenarios {
   with_tool(() => {
     expect run_command("", input: "start 1\nwait")
       == CommandResult { exit_code: 2, stderr: "ring: line 2: expected: wait TIME\n" }
+  })
+}
+
+test "a key that's off the circle is refused" with scenarios {
+  stderr = "ring: line 3: \"16\" isn't an identifier from 0 to 15\n"
+  with_tool(() => {
+    expect run_command("", input: "bits 4\nstart 10\nlookup 16 from 10\n")
+      == CommandResult { exit_code: 2, stderr }
   })
 }
 

@@ -52,6 +52,7 @@ test complaint {
   "wait -1s"         => `1: "-1s" isn't a time in whole milliseconds, such as 250ms, 5s or 2m`
   "wait 5us"         => `1: "5us" isn't a time in whole milliseconds, such as 250ms, 5s or 2m`
   "check now"        => "1: expected: check"
+  "check\rcheck"     => "1: expected: check"
 }
 
 fn copies(text: Str) -> Int { parse(text).settings.copies }
