@@ -49,7 +49,7 @@ test flagged_after_lag {
 test "the last survivor is flagged while a crashed peer's answer is on its way" {
   var simulation = ring_in_step([10])
   simulation.start(60, 10)
-  while simulation.node(60).predecessor is none { simulation.wait(1ms) }
+  while simulation.node(60).probers.predecessor is none { simulation.wait(1ms) }
   simulation.crash(60)
   expect simulation.node(10).successors.next() == 10 and flagged(simulation) == [10]
 }
@@ -123,7 +123,7 @@ test "a node that joins again at once is never called correct too soon" {
 test "a reply from a node's old life can't hide that its new one is still joining" {
   var simulation = ring_in_step([10])
   simulation.start(60, 10)
-  while simulation.node(60).predecessor is none { simulation.wait(1ms) }
+  while simulation.node(60).probers.predecessor is none { simulation.wait(1ms) }
   simulation.crash(60)
   simulation.start(60, 10)
   simulation.wait(20ms)

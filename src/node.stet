@@ -1,9 +1,10 @@
 // The rules that each node follows. A node knows only its own pointers and what it's told.
 part node_leaving, node_lookups
 
-import ./circle { Circle, Id, is_between, is_up_to }
+import ./circle { Circle, Id, is_up_to }
 import ./directory { Directory }
 import ./outbox { Outbox, Pending, max_sends }
+import ./probers { Probers }
 import ./protocol {
   Action, Errand, Event, Farewell, Lookup, Note, Purpose, Receipt, Reply, Request, Serial, Ticket,
 }
@@ -16,9 +17,6 @@ import ./unrest { Neighbors }
 
 // How often a node checks its pointers.
 pub const round = 1s
-
-// A predecessor probes every round, so one that misses this many is forgotten.
-const predecessor_patience = 3
 
 // A node in a ring checks its place once in this many rounds.
 const place_period = 4
@@ -36,10 +34,7 @@ pub data Settings {
 pub type Node {
   pub readonly successors: Successors,
   pub readonly shortcuts: Shortcuts,
-  pub readonly predecessor: Id? = none,
-  predecessor_heard_in: Int = 0,
-  probers: Map<Id, Int> = Map(),  // Who has probed the node lately, and in which round.
-  last_prober: Id? = none,
+  pub readonly probers: Probers,
   lives: Map<Id, Int> = Map(),  // The latest life of each peer, as probes and farewells tell it.
   unheeded: Farewell? = none,   // The node's own farewell, while it waits for a peer to move on.
   contact: Id?,
@@ -64,8 +59,14 @@ pub fn Node.new(settings: Settings, id: Id, life: Int, contact: Id?) -> Node {
 
   var outbox = Outbox.new(id, life)
   outbox.set_timer(0s, :round)
-  shortcuts = Shortcuts.new(settings.circle, id)
-  Node { successors, shortcuts, contact, directory: Directory.new(id, settings.copies), outbox }
+  Node {
+    successors,
+    shortcuts: Shortcuts.new(settings.circle, id),
+    probers: Probers.new(id),
+    contact,
+    directory: Directory.new(id, settings.copies),
+    outbox,
+  }
 }
 
 pub fn Node.id(self) -> Id { @successors.node }
@@ -258,8 +259,7 @@ fn Node.on_round(edit self) {
   @outbox.set_timer(round, :round)
   @rounds += 1
   @seen.age()
-  if @rounds - @predecessor_heard_in > predecessor_patience { @predecessor = none }
-  @probers.retain((_, heard_in) => @rounds - heard_in <= predecessor_patience)
+  @probers.on_round()
 
   if @is_joining() {
     if @contact is some(peer) { @find_place(peer) }
@@ -439,26 +439,16 @@ fn Node.probe(edit self, peer: Id) {
   if @probing.add(peer) { @outbox.request(peer, :probe) }
 }
 
-fn Node.remember_prober(edit self, peer: Id) {
-  @probers[peer] = @rounds
-  @last_prober = peer
-  known = @predecessor else peer
-  if peer == known or is_between(known, peer, @id()) {
-    @predecessor = peer
-    @predecessor_heard_in = @rounds
-  }
-}
-
 fn Node.answer_probe(edit self, from: Id, serial: Serial) {
-  @remember_prober(from)
+  @probers.on_probe(from)
   @remember_life(from, serial.life)
 
   // A list whose head has fallen silent isn't worth passing on.
   list: List<Id> = if @successors.standing is :linked { @successors.list } else { [] }
-  @outbox.reply(from, serial, :neighbors(@outbox.life, @predecessor, list))
+  @outbox.reply(from, serial, :neighbors(@outbox.life, @probers.predecessor, list))
 }
 
 // The peers that the node knows of, apart from its successors.
 fn Node.other_peers(self) -> List<Id> {
-  @shortcuts.peers() + @lost + [@predecessor, @contact].filter_map(peer => peer)
+  @shortcuts.peers() + @lost + [@probers.predecessor, @contact].filter_map(peer => peer)
 }

@@ -1,5 +1,6 @@
 // These tests play the part of the network for one node, whose identifier is 50.
 import ./outbox { max_sends }
+import ./probers { rounds_remembered }
 
 // The requests that the node has sent since its actions were last taken.
 fn Node.requests(edit self) -> List<(Id, Serial, Request)> {
@@ -45,7 +46,7 @@ fn Node.next_round(edit self, expected: Id) -> Serial {
 
 test "a founder takes its first peer as successor and predecessor" {
   node = linked_node()
-  expect node.successors.list == [60, 70, 80] and node.predecessor == 60
+  expect node.successors.list == [60, 70, 80] and node.probers.predecessor == 60
 }
 
 test "a newcomer that the successor mentions is adopted only once it answers" {
@@ -110,11 +111,11 @@ test "the closest prober is the predecessor, until it goes quiet" {
   node.hear(40, :probe)
   node.hear(30, :probe)
   for _ in 0..3 { node.handle(:timer(:round)) }
-  expect node.predecessor == 40
+  expect node.probers.predecessor == 40
 
   node.handle(:timer(:round))
   node.hear(30, :probe)
-  expect node.predecessor == 30
+  expect node.probers.predecessor == 30
 }
 
 test "a node that's still joining doesn't answer probes" {
@@ -127,7 +128,7 @@ test "a node that's still joining doesn't answer probes" {
 test "a leaving node tells any new prober too, until one has moved on or its time is up" {
   moves_on = each(true, false)
   var node = linked_node()
-  for _ in 0..=predecessor_patience { node.handle(:timer(:round)) }
+  for _ in 0..=rounds_remembered { node.handle(:timer(:round)) }
   node.handle(:hand_on)
   node.handle(:say_farewell)
   _ = node.take_actions()
@@ -249,7 +250,7 @@ test "a node is alone only once all that it knows have ignored it" (news: List<N
 
   expect node.successors.list.all(peer => silent.has(peer))
   expect node.shortcuts.peers().all(peer => silent.has(peer))
-  expect silent.has(node.predecessor else 50)
+  expect silent.has(node.probers.predecessor else 50)
 }
 
 test "the node that a farewell names is probed at once, and adopted only once it answers" {
@@ -257,7 +258,7 @@ test "the node that a farewell names is probed at once, and adopted only once it
   var node = linked_node()
   node.hear(60, :farewell(Farewell { next }))
   to_next = node.probe_of(next)
-  expect node.successors.list == [60, 70, 80] and node.predecessor is none
+  expect node.successors.list == [60, 70, 80] and node.probers.predecessor is none
 
   node.hear_neighbors(next, to_next, none, [90])
   expect node.successors.list == [next, 90] and node.lost.is_empty()
@@ -321,7 +322,7 @@ test "a farewell from an earlier life of the predecessor is ignored" {
   var node = linked_node()
   node.hear(40, :probe)
   node.handle(:message(40, :request(Serial { life, count: 1 }, :farewell(Farewell { next: 50 }))))
-  expect (node.predecessor == 40) == (life < 9) and node.probers.has(40) == (life < 9)
+  expect (node.probers.predecessor == 40) == (life < 9) and node.probers.has(40) == (life < 9)
 }
 
 test "a farewell doesn't pass on a predecessor that has left, whose last probe came late" {
@@ -332,7 +333,7 @@ test "a farewell doesn't pass on a predecessor that has left, whose last probe c
   node.handle(:hand_on)
   _ = node.take_actions()
   node.handle(:say_farewell)
-  expect node.predecessor == 40
+  expect node.probers.predecessor == 40
   expect node.requests()[0].2 == :farewell(Farewell { previous: 30, next: 60, next_life: 9 })
 }
 

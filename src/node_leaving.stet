@@ -15,12 +15,10 @@ fn Node.say_farewell(edit self) {
   next = @successors.awaited()
   var peers = Set<Id>()
   if next is some(successor) { peers.add(successor) }
-  peers.extend(@probers.keys())
+  peers.extend(@probers.all())
 
-  // If it named the predecessor on record, one that has gone would be passed from leaver to leaver.
-  previous = if @last_prober is some(peer) and @probers.has(peer) { peer } else { @predecessor }
   next_life = if next is some(successor) { @life_of(successor) } else { 0 }
-  farewell = Farewell { previous, next, next_life }
+  farewell = Farewell { previous: @probers.likeliest(), next, next_life }
   @outbox.say_farewell(peers.keys(), farewell)
 
   // A node that has a successor is probably someone's too.
@@ -64,13 +62,7 @@ fn Node.on_farewell(edit self, from: Id, farewell: Farewell) {
     if (old self).agrees_with(truth) { @agrees_with(truth) }
   }
 
-  @probers.swap_remove(from)
-  if @predecessor == from { @predecessor = none }
-
-  // This node may be the next to leave, before its new predecessor's first probe has arrived.
-  if farewell.next == @id() and farewell.previous is some(peer) and peer != @id() {
-    @remember_prober(peer)
-  }
+  @probers.on_farewell(from, farewell)
 
   // The peer answers no more probes, but an answer that's on its way would bring it back.
   @withdraw_probe(from)

@@ -70,7 +70,7 @@ fn Node.repair_entries(edit self) {
   }
 
   next = if @successors.standing is :linked { @successors.next() } else { none }
-  for key in @directory.on_round(Neighbors { previous: @predecessor, next }) {
+  for key in @directory.on_round(Neighbors { previous: @probers.predecessor, next }) {
     lookup = @new_lookup(key, :repair)
     @route(lookup, [])
   }

@@ -175,7 +175,7 @@ pub fn pointer_row(member: Node) -> List<Text> {
   [
     "{member.id()}",
     state,
-    id_or_dash(member.predecessor),
+    id_or_dash(member.probers.predecessor),
     if list.is_empty() { "-" } else { id_list(list) },
     shortcut_list(member.shortcuts.by_power),
   ]

@@ -12,7 +12,7 @@ test "nodes that join at once find their neighbors" {
   simulation = paper_ring()
   expect simulation.node(8).successors.list == [14, 21, 32]
   expect simulation.node(51).successors.list == [56, 1, 8]
-  expect simulation.node(1).predecessor == 56
+  expect simulation.node(1).probers.predecessor == 56
 }
 
 test "the ring closes over two neighbors that crash" {
@@ -22,7 +22,7 @@ test "the ring closes over two neighbors that crash" {
   simulation.wait(10s)
   expect simulation.node(51).successors.list == [8, 14, 21]
   expect simulation.node(42).successors.list == [48, 51, 8]
-  expect simulation.node(8).predecessor == 51
+  expect simulation.node(8).probers.predecessor == 51
 }
 
 test "a node that's cut off keeps its successors, and comes back with them" {
