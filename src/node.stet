@@ -3,6 +3,7 @@ part node_leaving, node_lookups
 
 import ./circle { Circle, Id, is_up_to }
 import ./directory { Directory }
+import ./lives { Lives }
 import ./outbox { Outbox, Pending, max_sends }
 import ./probers { Probers }
 import ./protocol {
@@ -35,8 +36,8 @@ pub type Node {
   pub readonly successors: Successors,
   pub readonly shortcuts: Shortcuts,
   pub readonly probers: Probers,
-  lives: Map<Id, Int> = Map(),  // The latest life of each peer, as probes and farewells tell it.
-  unheeded: Farewell? = none,   // The node's own farewell, while it waits for a peer to move on.
+  lives: Lives = Lives.new(),
+  unheeded: Farewell? = none,  // The node's own farewell, while it waits for a peer to move on.
   contact: Id?,
   // Successors that fell silent, in the order that they last did. They may just be cut off.
   pub readonly lost: List<Id> = [],
@@ -372,7 +373,7 @@ fn Node.on_reply(edit self, from: Id, request: Request, reply: Reply) {
   match reply {
     :neighbors(life, predecessor, theirs) => {
       @probing.swap_remove(from)
-      @remember_life(from, life)
+      @lives.remember(from, life)
       @successors.on_answer(from, theirs)
       if predecessor is some(peer) { @consider(peer) }
     }
@@ -441,7 +442,7 @@ fn Node.probe(edit self, peer: Id) {
 
 fn Node.answer_probe(edit self, from: Id, serial: Serial) {
   @probers.on_probe(from)
-  @remember_life(from, serial.life)
+  @lives.remember(from, serial.life)
 
   // A list whose head has fallen silent isn't worth passing on.
   list: List<Id> = if @successors.standing is :linked { @successors.list } else { [] }

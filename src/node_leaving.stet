@@ -17,7 +17,7 @@ fn Node.say_farewell(edit self) {
   if next is some(successor) { peers.add(successor) }
   peers.extend(@probers.all())
 
-  next_life = if next is some(successor) { @life_of(successor) } else { 0 }
+  next_life = if next is some(successor) { @lives.latest_of(successor) } else { none }
   farewell = Farewell { previous: @probers.likeliest(), next, next_life }
   @outbox.say_farewell(peers.keys(), farewell)
 
@@ -48,12 +48,10 @@ pub fn Node.is_saying_farewell(self) -> Bool {
     or @outbox.pending.any((_, each) => each.request is :farewell(_) and @probers.has(each.to))
 }
 
-fn Node.life_of(self, peer: Id) -> Int { @lives.get(peer) else 0 }
-
-fn Node.remember_life(edit self, peer: Id, life: Int) { @lives[peer] = max(@life_of(peer), life) }
-
 // A farewell can be so late that its sender has joined again, and is a neighbor once more.
-pub fn Node.heeds_farewell(self, from: Id, serial: Serial) -> Bool { serial.life >= @life_of(from) }
+pub fn Node.heeds_farewell(self, from: Id, serial: Serial) -> Bool {
+  not @lives.is_over(from, serial.life)
+}
 
 fn Node.on_farewell(edit self, from: Id, farewell: Farewell) {
   claim if (old @successors).awaited() != from { @successors == old @successors }
@@ -73,7 +71,7 @@ fn Node.on_farewell(edit self, from: Id, farewell: Farewell) {
 
   // Like any other successor, the one that's named has to answer a probe first.
   if farewell.next is some(peer) {
-    @remember_life(peer, farewell.next_life)
+    if farewell.next_life is some(life) { @lives.remember(peer, life) }
     @successors.move_on(peer)
   } else {
     @successors.on_silence(from, @other_peers())

@@ -46,8 +46,8 @@ pub type Errand =
 
 pub type Receipt = stored(successors: List<Id>) | fetched(value: Text?)
 
-// A leaving node's neighbors, as far as it knows them.
-pub data Farewell { previous: Id? = none, next: Id?, next_life: Int = 0 }
+// A leaving node's neighbors, and the life that the next one is in, as far as it knows them.
+pub data Farewell { previous: Id? = none, next: Id?, next_life: Int? = none }
 
 pub type Request =
   | probe                      // Asks for a peer's neighbors, and offers to be its predecessor.
