@@ -37,7 +37,7 @@ pub type Node {
   pub readonly shortcuts: Shortcuts,
   pub readonly probers: Probers,
   lives: Lives = Lives.new(),
-  unheeded: Farewell? = none,  // The node's own farewell, while it waits for a peer to move on.
+  own_farewell: Farewell? = none,  // It's kept for new probers, until a peer has moved on.
   contact: Id?,
   // Successors that fell silent, in the order that they last did. They may just be cut off.
   pub readonly lost: List<Id> = [],
@@ -77,6 +77,9 @@ fn Node.is_joining(self) -> Bool { @successors.standing is :joining }
 // Until it has a successor, a node mustn't become anyone else's, or the ring would end at it. Nor
 // may it once it has said farewell.
 fn Node.is_outside(self) -> Bool { @is_joining() or @outbox.is_parting }
+
+// A node that's outside takes nothing but the answers to its own lookups.
+fn Node.takes(self, request: Request) -> Bool { not @is_outside() or request is :answer(_, _) }
 
 // Whether nothing that the node is waiting for can cost it its successor, so long as that one
 // replies within `round_trip` from now on. A node that has said farewell isn't steady.
@@ -208,7 +211,11 @@ pub fn Node.handle(edit self, event: Event) {
   claim if old @successors.list.size > 0 { @successors.list.size > 0 }
 
   match event {
-    :message(from, :request(serial, request)) => @on_request(from, serial, request)
+    :message(from, :request(serial, request)) => if @takes(request) {
+      @on_request(from, serial, request)
+    } else if request is :probe and @outbox.is_parting {
+      @repeat_farewell(from)
+    }
     :message(from, :reply(serial, reply)) => {
       request = @outbox.accept_reply(from, serial, reply) else return
       @on_reply(from, request, reply)
@@ -218,7 +225,7 @@ pub fn Node.handle(edit self, event: Event) {
       @on_silence(ignored)
     }
     :timer(:answer_due(ticket)) => @on_answer_due(ticket)
-    :timer(:predecessor_due) => @unheeded = none
+    :timer(:predecessor_due) => @own_farewell = none
     :look_up(key, ticket) => @attempt(ticket, Asked { key })
     :order(owner, order, ticket) => @directory.on_order(owner, order, ticket)
     :hand_on => @directory.hand_on(@successors.prospects())
@@ -304,7 +311,7 @@ fn Node.on_request(edit self, from: Id, serial: Serial, request: Request) {
   claim @successors == old @successors
     or (request is :farewell(_) and (old @successors).awaited() == from)
 
-  claim if request is :probe and not (old self).is_outside() { @has_answered_probe(from, serial) }
+  claim if request is :probe { @has_answered_probe(from, serial) }
   claim if request is :answer(lookup, owner)
       and lookup.purpose is :user(ticket)
       and (old @asked).has(ticket) {
@@ -314,9 +321,6 @@ fn Node.on_request(edit self, from: Id, serial: Serial, request: Request) {
   claim every truth: Truth {
     if (old self).is_reliable(truth) and truth.allows_request(request) { @agrees_with(truth) }
   }
-
-  if @outbox.is_parting and request is :probe { @repeat_farewell(from) }
-  if @is_outside() and request is not :answer(_, _) { return }
 
   match request {
     :probe => @answer_probe(from, serial)
@@ -336,13 +340,7 @@ fn Node.on_request(edit self, from: Id, serial: Serial, request: Request) {
       @outbox.reply(from, serial, :received)
       @on_progress(ticket)
     }
-    :farewell(farewell) => {
-      is_heeded = @heeds_farewell(from, serial)
-      moves_on = is_heeded and @successors.awaited() == from
-      @outbox.reply(from, serial, if moves_on { :moved_on } else { :received })
-      if is_heeded { @on_farewell(from, farewell) }
-      return
-    }
+    :farewell(farewell) => @on_farewell(from, serial, farewell)
     :errand(errand) => if @serve(errand) is some(receipt) {
       @outbox.reply(from, serial, :receipt(receipt))
     }
@@ -352,7 +350,7 @@ fn Node.on_request(edit self, from: Id, serial: Serial, request: Request) {
     if (old self).is_reliable(truth) and truth.allows_request(request) { @agrees_with(truth) }
   }
 
-  if not request.is_for_entries() { @notice(from) }
+  if request.introduces_sender() { @notice(from) }
 }
 
 fn Node.serve(edit self, errand: Errand) -> Receipt? {
@@ -378,7 +376,7 @@ fn Node.on_reply(edit self, from: Id, request: Request, reply: Reply) {
       if predecessor is some(peer) { @consider(peer) }
     }
     :received => if not request.is_for_entries() { @notice(from) }
-    :moved_on => { @unheeded = none }
+    :moved_on => { @own_farewell = none }
     :receipt(receipt) => if request is :errand(errand) {
       @directory.on_receipt(from, errand, receipt)
     }

@@ -23,7 +23,7 @@ fn Node.say_farewell(edit self) {
 
   // A node that has a successor is probably someone's too.
   if next is not none {
-    @unheeded = farewell
+    @own_farewell = farewell
     @outbox.set_timer(outbox.patience, :predecessor_due)
   }
 }
@@ -36,7 +36,7 @@ fn Node.repeat_farewell(edit self, prober: Id) {
     if (old self).agrees_with(truth) { @agrees_with(truth) }
   }
 
-  if @unheeded is some(farewell) and not @probers.has(prober) {
+  if @own_farewell is some(farewell) and not @probers.has(prober) {
     @outbox.request(prober, :farewell(farewell))
   }
 }
@@ -44,29 +44,40 @@ fn Node.repeat_farewell(edit self, prober: Id) {
 // Whether the node is still waiting for a peer to move on, or for one that may be the predecessor
 // to confirm the farewell or fall silent.
 pub fn Node.is_saying_farewell(self) -> Bool {
-  @unheeded is not none
+  @own_farewell is not none
     or @outbox.pending.any((_, each) => each.request is :farewell(_) and @probers.has(each.to))
 }
 
-// A farewell can be so late that its sender has joined again, and is a neighbor once more.
-pub fn Node.heeds_farewell(self, from: Id, serial: Serial) -> Bool {
-  not @lives.is_over(from, serial.life)
+// A node moves on when its successor says farewell. But a farewell can be so late that its sender
+// has joined again, and is a neighbor once more.
+pub fn Node.moves_on_at_farewell(self, from: Id, serial: Serial) -> Bool {
+  @successors.awaited() == from and not @lives.is_over(from, serial.life)
 }
 
-fn Node.on_farewell(edit self, from: Id, farewell: Farewell) {
+fn Node.on_farewell(edit self, from: Id, serial: Serial, farewell: Farewell) {
   claim if (old @successors).awaited() != from { @successors == old @successors }
+  claim @outbox.follows(old @outbox, Event.message(from, :request(serial, :farewell(farewell))))
+  claim every truth: Truth {
+    if (old self).agrees_with(truth) { @agrees_with(truth) }
+  }
+
+  moves_on = @moves_on_at_farewell(from, serial)
+  @outbox.reply(from, serial, if moves_on { :moved_on } else { :received })
+  if @lives.is_over(from, serial.life) { return }
+  @probers.on_farewell(from, farewell)
+
+  // The peer answers no more probes, but an answer that's on its way would bring it back.
+  @withdraw_probe(from)
+  if moves_on { @move_on(from, farewell) }
+}
+
+fn Node.move_on(edit self, leaver: Id, farewell: Farewell) {
   claim @outbox.follows(old @outbox, none)
   claim every truth: Truth {
     if (old self).agrees_with(truth) { @agrees_with(truth) }
   }
 
-  @probers.on_farewell(from, farewell)
-
-  // The peer answers no more probes, but an answer that's on its way would bring it back.
-  @withdraw_probe(from)
-  if @successors.awaited() != from { return }
-
-  // Any other that's out may be about to run out of time, or to bring in a peer that has crashed.
+  // Any probe that's out may be about to run out of time, or to bring in a peer that has crashed.
   for peer in @probing.keys() { @withdraw_probe(peer) }
 
   // Like any other successor, the one that's named has to answer a probe first.
@@ -74,7 +85,7 @@ fn Node.on_farewell(edit self, from: Id, farewell: Farewell) {
     if farewell.next_life is some(life) { @lives.remember(peer, life) }
     @successors.move_on(peer)
   } else {
-    @successors.on_silence(from, @other_peers())
+    @successors.on_silence(leaver, @other_peers())
   }
 
   @probe_ahead()

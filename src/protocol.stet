@@ -68,6 +68,11 @@ pub fn Request.is_for_entries(self) -> Bool {
   }
 }
 
+// Whether the node that gets this request should consider its sender as a successor.
+pub fn Request.introduces_sender(self) -> Bool {
+  self is not :farewell(_) and not @is_for_entries()
+}
+
 pub type Reply =
   | neighbors(life: Int, predecessor: Id?, successors: List<Id>)
   | received

@@ -153,18 +153,14 @@ pub fn Simulation.has_farewell_ahead(self) -> Bool {
   @agenda.unordered().any(each => each.occurrence is :delivery(_, :request(_, :farewell(_))))
 }
 
-// The nodes that would heed a farewell from their successor that's on its way, if it came now.
+// The nodes that would move on at a farewell that's on its way, if it came now.
 pub fn Simulation.due_to_move_on(self) -> List<Id> {
   claim if @is_secure() { result.is_empty() }
 
   @agenda.unordered().filter_map(each => {
     :delivery(from, :request(serial, :farewell(_))) = each.occurrence else return none
     node = (try @running.get(each.node)).node
-    if node.successors.awaited() == from and node.heeds_farewell(from, serial) {
-      each.node
-    } else {
-      none
-    }
+    if node.moves_on_at_farewell(from, serial) { each.node } else { none }
   })
 }
 
