@@ -1,28 +1,17 @@
 // A node's part in keeping the directory's entries. It's told the node's pointers, but has no way
 // to change them.
 //
-// Repair is a put that's done again. Each round, an owner hands its entries to its successors. Any
-// other copy that nobody has handed to its node lately is a stray: either it's surplus, or the
-// owner lacks it. The node looks that key up, and hands the entry to the holders that are nearer to
-// the key than it is. So only an owner's copies move away from their key.
+// A put and a repair both hand entries over: first to their owner, and then to the successors that
+// it names. src/repair.stet decides which entries need that again.
 //
 // A node that's leaving bequeaths all its entries to as many other nodes as there should be copies.
 // It takes no more meanwhile, since nobody may come to rely on it.
-//
-// For the same reason, a node keeps a surplus copy if it has confirmed it since it began to hand it
-// over. So of all who give a value up or leave with it, the last to have begun was confirmed by
-// nodes that still have it, however late any receipt is.
-import ./circle { Id, clockwise_rank, is_between, is_up_to }
+import ./circle { Id, is_between }
 import ./heirs { Heirs }
 import ./protocol { Batch, Ending, Errand, Order, Receipt, Ticket }
+import ./repair { Repair, Work }
 import ./store { Copies, Entry, Store }
-import ./unrest { Neighbors, Unrest }
-
-// How many rounds an entry may go without being handed to its node, before it's a stray.
-const stray_after = 3
-
-// How many strays a node looks up in a round, until it gets answers.
-const first_lookups = 2
+import ./unrest { Neighbors }
 
 // What the directory wants its node to do.
 pub type Chore = ask(peer: Id, Errand) | tell(Ticket, Ending) | took(Entry)
@@ -38,25 +27,12 @@ data Handover {
   silent: Set<Id> = Set(),
 }
 
-// What a node knows about its copy of an entry. It begins afresh each time that it confirms the
-// copy.
-data Custody {
-  holders: Frozen<List<Id>>,  // As the last batch named them.
-  strays_in: Int,             // The round from which it's a stray.
-  handover: Int? = none,      // The one that it's in as a stray.
-}
-
-fn Custody.is_stray(self, round: Int) -> Bool { @handover is none and round >= @strays_in }
-
 pub type Directory {
   pub readonly store: Store,
-  custody: Map<Id, Custody> = Map(),  // For each key in the store.
-  rounds: Int = 0,
-  answers: Size = 0,  // How many lookups of strays have been of use in this round.
+  pub readonly repair: Repair = Repair.new(),
   handovers: Map<Int, Handover> = Map(),
   handover_count: Int = 0,
   chores: Deque<Chore> = Deque(),
-  unrest: Unrest = Unrest.new(),
   bequests: List<Heirs>? = none,  // From the node's last attempt to leave.
 }
 
@@ -87,7 +63,7 @@ pub fn Directory.on_order(edit self, owner: Id, order: Order, ticket: Ticket) {
 // place among them. So there's a bequest for each set of holders that come before this node.
 pub fn Directory.hand_on(edit self, successors: [Id]) {
   var bequests = List<Heirs>()
-  groups = @store.entries.values().group_by(entry => @nearer_holders(entry.key))
+  groups = @store.entries.values().group_by(entry => @repair.holders_before(@store.node, entry.key))
   for nearer, entries in groups {
     var heirs = Heirs.new(@store.node, @store.copies, nearer, successors)
     holders = copy (nearer + successors).first_items(@store.copies)
@@ -97,11 +73,6 @@ pub fn Directory.hand_on(edit self, successors: [Id]) {
   }
 
   @bequests = bequests
-}
-
-fn Directory.nearer_holders(self, key: Id) -> List<Id> {
-  own_rank = clockwise_rank(key, @store.node)
-  @custody[key].holders.value.filter(peer => clockwise_rank(key, peer) < own_rank)
 }
 
 pub fn Directory.is_handing_on(self) -> Bool {
@@ -135,54 +106,17 @@ fn Directory.on_bequeathed(edit self, peer: Id, number: Size, batch: Batch, rece
   ask_heirs(edit heirs, :bequeath(number, batch), edit @chores)
 }
 
-// The node takes itself for the owner of the keys from just after its predecessor up to its own
-// identifier. Returns the keys that it should look up.
+// Returns the keys of the strays that the node should look up.
 pub fn Directory.on_round(edit self, neighbors: Neighbors) -> List<Id> {
-  @rounds += 1
-  @unrest.on_round(neighbors)
-  if not @unrest.allows_repair() { return [] }
-
-  var owned = List<Entry>(), strays = List<Id>()
-  for key, entry in @store.entries {
-    if neighbors.previous is some(start) and is_up_to(start, key, @store.node) {
-      owned.push(entry)
-    } else if @custody[key].is_stray(@rounds) {
-      strays.push(key)
-    }
-  }
-
+  Work { owned, to_look_up } = @repair.on_round(@store, neighbors)
   if not owned.is_empty() { @hand_over(@store.node, owned, :owned) }
-  @pick_strays(strays)
+  to_look_up
 }
 
-// One answer places all the strays that have the same owner, and there are usually few owners. So
-// the node begins with a few lookups, spread over the keys, and doubles them while they're
-// answered.
-fn Directory.pick_strays(edit self, strays: [Id]) -> List<Id> {
-  wanted = 2 * replace(edit @answers, 0) + first_lookups
-  count = min(wanted, strays.size)
-  sorted = strays.sorted()
-  picked = List.filled_by(count, at => sorted[at * sorted.size / count])
-  for key in picked { @custody[key].strays_in = @rounds + stray_after }
-  picked
-}
-
-// The lookup of a stray's key has named `owner`, which then owns all the keys from there to itself.
+// One of those lookups has named `owner`.
 pub fn Directory.on_found(edit self, key: Id, owner: Id) {
-  // The answer is of no use if this node comes first itself.
-  if clockwise_rank(key, owner) >= clockwise_rank(key, @store.node) { return }
-
-  var entries = List<Entry>()
-  for other, entry in @store.entries {
-    if clockwise_rank(key, other) <= clockwise_rank(key, owner)
-        and @custody[other].handover is none {
-      entries.push(entry)
-    }
-  }
-
-  if entries.is_empty() { return }
-  @answers += 1
-  @hand_over(owner, entries, :strays)
+  strays = @repair.strays_for(@store, key, owner)
+  if not strays.is_empty() { @hand_over(owner, strays, :strays) }
 }
 
 // Returns none if the node should stay silent.
@@ -210,7 +144,7 @@ pub fn Directory.serve(edit self, errand: Errand, successors: [Id]) -> Receipt? 
 
         // A node that's handed an earlier value has to go on and pass its own to the owner.
         if entry.version == @store.version(entry.key) {
-          @custody[entry.key] = Custody { holders: batch.holders, strays_in: @rounds + stray_after }
+          @repair.on_confirmed(entry.key, batch.holders)
         }
       }
 
@@ -239,10 +173,7 @@ pub fn Directory.on_receipt(edit self, peer: Id, errand: Errand, receipt: Receip
 
 fn Directory.hand_over(edit self, owner: Id, take entries: List<Entry>, cause: Cause) {
   @handover_count += 1
-  if cause is :strays {
-    for entry in entries { @custody[entry.key].handover = @handover_count }
-  }
-
+  if cause is :strays { @repair.on_handover_begun(@handover_count, entries) }
   @handovers[@handover_count] = Handover { cause, holders: [owner] }
   @chores.push_back(:ask(owner, :store(@handover_count, Batch { entries: Frozen.of(entries) })))
 }
@@ -277,18 +208,6 @@ fn Directory.end_handover(edit self, number: Int, batch: Batch) {
       @chores.push_back(:tell(ticket, ending))
     }
     :owned => {}
-    :strays => for entry in batch.entries.value {
-      if @custody.get(entry.key)?.handover == number { @end_straying(entry, ended.confirmed) }
-    }
-  }
-}
-
-fn Directory.end_straying(edit self, entry: Entry, keepers: Set<Id>) {
-  @store.release(entry, keepers)
-  if @store.entries.has(entry.key) {
-    @custody[entry.key].handover = none
-    @custody[entry.key].strays_in = @rounds + stray_after
-  } else {
-    @custody.swap_remove(entry.key)
+    :strays => @repair.on_handover_ended(edit @store, number, batch.entries.value, ended.confirmed)
   }
 }
