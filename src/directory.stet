@@ -2,19 +2,14 @@
 // to change them.
 //
 // A put and a repair both hand entries over: first to their owner, and then to the successors that
-// it names. src/repair.stet decides which entries need that again.
-//
-// A node that's leaving bequeaths all its entries to as many other nodes as there should be copies.
-// It takes no more meanwhile, since nobody may come to rely on it.
+// it names. src/repair.stet decides which entries need that again, and src/leave.stet finds
+// heirs for them all when the node is to leave.
 import ./circle { Id, is_between }
-import ./heirs { Heirs }
-import ./protocol { Batch, Ending, Errand, Order, Receipt, Ticket }
+import ./leave { Leave }
+import ./protocol { Batch, Chore, Ending, Errand, Order, Receipt, Ticket }
 import ./repair { Repair, Work }
 import ./store { Copies, Entry, Store }
 import ./unrest { Neighbors }
-
-// What the directory wants its node to do.
-pub type Chore = ask(peer: Id, Errand) | tell(Ticket, Ending) | took(Entry)
 
 // Why entries are being handed over.
 type Cause = put(Ticket) | owned | strays
@@ -30,10 +25,10 @@ data Handover {
 pub type Directory {
   pub readonly store: Store,
   pub readonly repair: Repair = Repair.new(),
+  pub readonly leave: Leave = :not_begun,
   handovers: Map<Int, Handover> = Map(),
   handover_count: Int = 0,
   chores: Deque<Chore> = Deque(),
-  bequests: List<Heirs>? = none,  // From the node's last attempt to leave.
 }
 
 pub fn Directory.new(node: Id, copies: Copies) -> Directory {
@@ -59,51 +54,9 @@ pub fn Directory.on_order(edit self, owner: Id, order: Order, ticket: Ticket) {
   }
 }
 
-// Begins to leave. Each entry goes to its other holders, and to the node that will take this one's
-// place among them. So there's a bequest for each set of holders that come before this node.
-pub fn Directory.hand_on(edit self, successors: [Id]) {
-  var bequests = List<Heirs>()
-  groups = @store.entries.values().group_by(entry => @repair.holders_before(@store.node, entry.key))
-  for nearer, entries in groups {
-    var heirs = Heirs.new(@store.node, @store.copies, nearer, successors)
-    holders = copy (nearer + successors).first_items(@store.copies)
-    batch = Batch { entries: Frozen.of(entries), holders: Frozen.of(holders) }
-    ask_heirs(edit heirs, :bequeath(bequests.size, batch), edit @chores)
-    bequests.push(heirs)
-  }
-
-  @bequests = bequests
-}
-
-pub fn Directory.is_handing_on(self) -> Bool {
-  @bequests is some(all) and all.any(heirs => heirs.is_waiting()) and not @has_handed_on()
-}
-
-pub fn Directory.has_handed_on(self) -> Bool {
-  @bequests is some(all) and all.all(heirs => heirs.are_enough())
-}
-
-// The fewest that have confirmed any bequest, or none if there were no bequests.
-pub fn Directory.heirs_found(self) -> Size? {
-  (try @bequests).map(heirs => heirs.confirmed.size).min()
-}
-
-fn Directory.is_leaving(self) -> Bool { @is_handing_on() or @has_handed_on() }
-
-fn ask_heirs(edit heirs: Heirs, bequest: Errand, edit chores: Deque<Chore>) {
-  while heirs.next_to_ask() is some(peer) { chores.push_back(:ask(peer, bequest)) }
-}
-
-fn Directory.on_bequeathed(edit self, peer: Id, number: Size, batch: Batch, receipt: Receipt?) {
-  edit bequests = @bequests else panic("only a leaving node has heirs to ask")
-  edit heirs = bequests[number]
-  if receipt is some(:stored(successors)) {
-    heirs.on_confirmed(peer, successors)
-  } else {
-    heirs.on_silence(peer)
-  }
-
-  ask_heirs(edit heirs, :bequeath(number, batch), edit @chores)
+// Begins to leave.
+pub fn Directory.bequeath(edit self, successors: [Id]) {
+  @leave = Leave.begin(@store, @repair, successors, edit @chores)
 }
 
 // Returns the keys of the strays that the node should look up.
@@ -132,13 +85,13 @@ pub fn Directory.serve(edit self, errand: Errand, successors: [Id]) -> Receipt? 
   claim every key: Id { @store.version(key) >= (old @store).version(key) }
 
   // While it's leaving, it takes nothing and confirms nothing.
-  claim if (old self).is_leaving() {
+  claim if (old @leave).is_under_way() {
     identical(@store, old @store) and result is not some(:stored(_))
   }
 
   match errand {
     :store(_, batch) | :bequeath(_, batch) => {
-      if @is_leaving() { return none }
+      if @leave.is_under_way() { return none }
       for entry in batch.entries.value {
         if @store.accept(entry) { @chores.push_back(:took(entry)) }
 
@@ -158,7 +111,7 @@ pub fn Directory.serve(edit self, errand: Errand, successors: [Id]) -> Receipt? 
 pub fn Directory.on_receipt(edit self, peer: Id, errand: Errand, receipt: Receipt?) {
   match errand {
     :store(number, batch) => @on_stored(peer, number, batch, receipt)
-    :bequeath(number, batch) => @on_bequeathed(peer, number, batch, receipt)
+    :bequeath(number, batch) => @leave.on_receipt(peer, number, batch, receipt, edit @chores)
     :fetch(_, ticket) => {
       ending: Ending = if receipt is some(:fetched(value)) {
         :fetched(value)

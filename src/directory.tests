@@ -55,26 +55,3 @@ test "a surplus copy goes only once the owner and its successor have both confir
   expect directory.store.entries.has(5) == (last_receipt is none)
   expect directory.handovers.is_empty()
 }
-
-test "a leaving node hands each entry to those that should hold it afterward" {
-  var directory = directory_with([45])
-  copy_of_40 = Entry { key: 35, value: "bob", version: 1 }
-  batch = Batch { entries: Frozen.of([copy_of_40]), holders: Frozen.of([40, 50]) }
-  _ = directory.serve(:store(0, batch), [])
-  directory.hand_on([60, 70, 80])
-  expect handed_keys(edit directory) == [(60, [45]), (70, [45]), (40, [35]), (60, [35])]
-}
-
-test "a node confirms nothing while it's leaving, and does again if it has to stay" {
-  receipt = each<Receipt?>(:stored([]), none)
-  entry = Entry { key: 6, value: "bob", version: 1 }
-  late = Errand.store(0, Batch { entries: Frozen.of([entry]) })
-  var directory = directory_with([5])
-  directory.hand_on([60, 70])
-  asked = errands(edit directory)
-  expect directory.serve(late, []) is none and not directory.store.entries.has(6)
-
-  for (peer, errand) in asked { directory.on_receipt(peer, errand, receipt) }
-  expect directory.has_handed_on() == (receipt is not none)
-  expect (directory.serve(late, []) is none) == directory.has_handed_on()
-}

@@ -25,13 +25,13 @@ fn Relay.new(size: Size, copies: Copies) -> Relay {
 
 fn Relay.copy_count(self) -> Int { @nodes.count(node => node.store.entries.has(entry.key)) }
 
-// A node that has handed on its entries leaves, and an empty one takes its place.
+// A node that has bequeathed its entries leaves, and an empty one takes its place.
 fn Relay.do_chores(edit self, id: Id) {
   while @nodes[Int(id)].next_chore([]) is some(chore) {
     if chore is :ask(to, errand) { @exchanges.push(Exchange { from: id, to, errand }) }
   }
 
-  if @nodes[Int(id)].has_handed_on() {
+  if @nodes[Int(id)].leave is :bequeathed {
     @nodes[Int(id)] = Directory.new(id, @copies)
     @exchanges.retain(exchange => exchange.from != id)
   }
@@ -43,7 +43,7 @@ fn Relay.find_owner(edit self, id: Id, owner: Id) {
 }
 
 fn Relay.leave(edit self, id: Id, successors: [Id]) {
-  @nodes[Int(id)].hand_on(successors)
+  @nodes[Int(id)].bequeath(successors)
   @do_chores(id)
 }
 
@@ -99,7 +99,7 @@ fn Relay.take_turn(edit self, edit rng: random.Rng) {
   others = @others(id, edit rng)
   turn = rng.below(10)
   if turn == 0 {
-    if not @nodes[Int(id)].is_handing_on() { @leave(id, others) }
+    if @nodes[Int(id)].leave is not :bequeathing(_) { @leave(id, others) }
   } else if turn <= 2 or @exchanges.is_empty() {
     @find_owner(id, others[0])
   } else {

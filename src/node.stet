@@ -228,7 +228,7 @@ pub fn Node.handle(edit self, event: Event) {
     :timer(:predecessor_due) => @own_farewell = none
     :look_up(key, ticket) => @attempt(ticket, Asked { key })
     :order(owner, order, ticket) => @directory.on_order(owner, order, ticket)
-    :hand_on => @directory.hand_on(@successors.prospects())
+    :bequeath => @directory.bequeath(@successors.prospects())
     :say_farewell => @say_farewell()
   }
 

@@ -129,7 +129,7 @@ test "a leaving node tells any new prober too, until one has moved on or its tim
   moves_on = each(true, false)
   var node = linked_node()
   for _ in 0..=rounds_remembered { node.handle(:timer(:round)) }
-  node.handle(:hand_on)
+  node.handle(:bequeath)
   node.handle(:say_farewell)
   _ = node.take_actions()
   node.hear(40, :probe)
@@ -300,7 +300,7 @@ test "a node says farewell to its successor and its recent probers, and then ans
   node.hear(30, :probe)
   for _ in 0..3 { node.handle(:timer(:round)) }
   _ = node.take_actions()
-  node.handle(:hand_on)
+  node.handle(:bequeath)
   node.handle(:say_farewell)
   expect node.requests().map(sent => (sent.0, sent.2)) == [Id(60), 40, 30].map(
     peer => (peer, Request.farewell(Farewell { previous: 30, next: 60, next_life: 9 }))
@@ -330,7 +330,7 @@ test "a farewell doesn't pass on a predecessor that has left, whose last probe c
   node.hear(40, :farewell(Farewell { previous: 30, next: 50 }))
   node.hear(40, :probe)
   node.hear(30, :probe)
-  node.handle(:hand_on)
+  node.handle(:bequeath)
   _ = node.take_actions()
   node.handle(:say_farewell)
   expect node.probers.predecessor == 40

@@ -1,4 +1,4 @@
-// Saying farewell, which a leaving node does once it has handed on its entries, and hearing one.
+// Saying farewell, which a leaving node does once it has bequeathed its entries, and hearing one.
 part of node
 
 // The predecessor that the node has on record may have gone, or may just have been forgotten. The
@@ -6,7 +6,7 @@ part of node
 // which would otherwise go on taking it for its predecessor.
 // allow(slow-guard): it's only called once.
 fn Node.say_farewell(edit self) {
-  require @directory.has_handed_on()
+  require @directory.leave is :bequeathed
   claim @outbox.follows(old @outbox, Event.say_farewell)
   claim every truth: Truth {
     if (old self).agrees_with(truth) { @agrees_with(truth) }

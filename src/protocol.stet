@@ -46,6 +46,9 @@ pub type Errand =
 
 pub type Receipt = stored(successors: List<Id>) | fetched(value: Text?)
 
+// What a directory wants its node to do.
+pub type Chore = ask(peer: Id, Errand) | tell(Ticket, Ending) | took(Entry)
+
 // A leaving node's neighbors, and the life that the next one is in, as far as it knows them.
 pub data Farewell { previous: Id? = none, next: Id?, next_life: Int? = none }
 
@@ -97,7 +100,7 @@ pub type Event =
   | timer(Timer)
   | look_up(key: Id, Ticket)
   | order(owner: Id, Order, Ticket)
-  | hand_on       // The node is to leave, and first has to find heirs for its entries.
+  | bequeath      // The node is to leave, and first has to find heirs for its entries.
   | say_farewell  // It has found them, and stops once its predecessor has been told.
 
 // What a node says about its part in a user's lookup or order.

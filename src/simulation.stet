@@ -301,17 +301,15 @@ pub fn Simulation.leave(edit self, id: Id) -> Departure {
   claim if result is not :stayed(_) { not @is_running(id) }
 
   entries = @node(id).directory.store.entries.size
-  @deliver(id, :hand_on)
-  while @is_running(id) and @node(id).directory.is_handing_on() {
+  @deliver(id, :bequeath)
+  while @is_running(id) and @node(id).directory.leave is :bequeathing(_) {
     invariant @keeps_promise_of(old self)
 
     @advance()
   }
 
   if not @is_running(id) { return :crashed }
-  if not @node(id).directory.has_handed_on() {
-    return :stayed(@node(id).directory.heirs_found() else panic("a node with no entries can leave"))
-  }
+  if @node(id).directory.leave is :failed(heirs) { return :stayed(heirs) }
 
   @deliver(id, :say_farewell)
   while @is_running(id) and @node(id).is_saying_farewell() { @advance() }

@@ -106,7 +106,7 @@ spec fn Scheduled.is_event(self, at: Duration, id: Id, event: Event) -> Bool {
 
 // Whether the event is a user's, or has just come off `agenda`, and nothing else has.
 spec fn Simulation.has_taken(self, agenda: [Scheduled], id: Id, event: Event) -> Bool {
-  (event is :look_up(_, _) | :order(_, _, _) | :hand_on
+  (event is :look_up(_, _) | :order(_, _, _) | :bequeath
       or any each in agenda { each.is_event(@now, id, event) })
     and (every each in @agenda.items() { agenda.has(each) })
     and every each in agenda { @agenda.items().has(each) or each.is_event(@now, id, event) }

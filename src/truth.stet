@@ -36,7 +36,7 @@ pub spec fn Truth.allows_event(self, event: Event) -> Bool {
   match event {
     :message(_, :request(_, request)) => @allows_request(request)
     :look_up(key, ticket) => @allows_key(ticket, key)
-    :message(_, :reply(_, _)) | :timer(_) | :order(_, _, _) | :hand_on | :say_farewell => true
+    :message(_, :reply(_, _)) | :timer(_) | :order(_, _, _) | :bequeath | :say_farewell => true
   }
 }
 
