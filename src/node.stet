@@ -1,5 +1,5 @@
 // The rules that each node follows. A node knows only its own pointers and what it's told.
-part node_leaving, node_lookups
+part node_entries, node_leaving, node_lookups
 
 import ./circle { Circle, Id, is_up_to }
 import ./directory { Directory }
@@ -241,22 +241,6 @@ pub fn Node.handle(edit self, event: Event) {
   @do_chores()
 }
 
-fn Node.do_chores(edit self) {
-  claim @successors == old @successors
-  claim @outbox.follows(old @outbox, none)
-  claim every truth: Truth {
-    if (old self).agrees_with(truth) { @agrees_with(truth) }
-  }
-
-  while @directory.next_chore(@successors.list) is some(chore) {
-    match chore {
-      :ask(peer, errand) => @outbox.request(peer, :errand(errand))
-      :tell(ticket, ending) => @outbox.note(ticket, :ended(ending))
-      :took(entry) => @outbox.took(entry)
-    }
-  }
-}
-
 fn Node.on_round(edit self) {
   claim @outbox.follows(old @outbox, none)
   claim every truth: Truth {
@@ -351,15 +335,6 @@ fn Node.on_request(edit self, from: Id, serial: Serial, request: Request) {
   }
 
   if request.introduces_sender() { @notice(from) }
-}
-
-fn Node.serve(edit self, errand: Errand) -> Receipt? {
-  // A leaver needs to know whom this node has passed over, which its list doesn't show yet.
-  if errand is :bequeath(_, _) and @successors.is_searching() {
-    @directory.serve(errand, @successors.prospects())
-  } else {
-    @directory.serve(errand, @successors.list)
-  }
 }
 
 fn Node.on_reply(edit self, from: Id, request: Request, reply: Reply) {

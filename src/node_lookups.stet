@@ -62,20 +62,6 @@ fn Node.refresh_shortcut(edit self) {
   @route(lookup, [])
 }
 
-// If one of these lookups is lost, the entry is soon a stray again.
-fn Node.repair_entries(edit self) {
-  claim @outbox.follows(old @outbox, none)
-  claim every truth: Truth {
-    if (old self).is_reliable(truth) { @agrees_with(truth) }
-  }
-
-  next = if @successors.standing is :linked { @successors.next() } else { none }
-  for key in @directory.on_round(Neighbors { previous: @probers.predecessor, next }) {
-    lookup = @new_lookup(key, :repair)
-    @route(lookup, [])
-  }
-}
-
 // The lookup ends at the node that `guide`'s ring has before this one. That node names a successor
 // for this one, and hears of it by doing so.
 fn Node.find_place(edit self, guide: Id) {
