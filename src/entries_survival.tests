@@ -95,7 +95,7 @@ fn EntryTrial.expect_enough_copies(self) {
 
 fn EntryTrial.wait(edit self, length: Duration) {
   until = @simulation.now + length
-  while @simulation.step_until(until) is some(id) {
+  while @simulation.run_next_by(until) is some(id) {
     if @simulation.is_running(id) and @observe(id) { @expect_enough_copies() }
   }
 

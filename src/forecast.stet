@@ -64,7 +64,7 @@ fn run_ahead(take future: Simulation, members: Members) -> Forecast {
   // By then, each probe that's out has ended. A later one to a node's successor is answered, and
   // one to a crashed peer isn't, so neither does any harm.
   horizon = future.now + patience
-  while future.step_until(horizon) is some(id) {
+  while future.run_next_by(horizon) is some(id) {
     invariant future.keeps_promise_of(old future) and future.now <= horizon
 
     if future.is_running(id) { forecast.observe(future, members, id) }
@@ -85,7 +85,7 @@ fn misled_by_farewells(take future: Simulation) -> Set<Id> {
   var misled = Set<Id>()
   if exposed.is_empty() { return misled }
   horizon = future.now + round + patience
-  while future.step_until(horizon) is some(id) {
+  while future.run_next_by(horizon) is some(id) {
     if exposed.has(id) and future.node(id).successors.standing is not :linked { misled.add(id) }
   }
 

@@ -80,7 +80,7 @@ test "a node that's sure to win its successor back isn't flagged" {
 
   var has_searched = false
   until = simulation.now + 5s
-  while simulation.step_until(until) is not none {
+  while simulation.run_next_by(until) is not none {
     expect simulation.node(120).successors.next() == 200
     if simulation.node(120).successors.is_searching() { has_searched = true }
   }
@@ -109,7 +109,7 @@ test "a node that joins again at once is never called correct too soon" {
     simulation.start(120, contact)
     var was_called_correct = false
     until = simulation.now + 15s
-    while simulation.step_until(until) is not none {
+    while simulation.run_next_by(until) is not none {
       is_right =
         simulation.live_ids().map(id => simulation.node(id).successors.next()) == [60, 120, 200, 10]
       expect is_right or not was_called_correct

@@ -301,7 +301,7 @@ test "every node that goes on to drop its successor is flagged, and none that ri
     loop {
       dropped.extend(ids.filter(id => not has_right_successor(simulation, id)))
       searched.extend(ids.filter(id => simulation.node(id).successors.is_searching()))
-      if simulation.step_until(until) is none { break }
+      if simulation.run_next_by(until) is none { break }
     }
 
     for id in ids {

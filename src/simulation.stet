@@ -194,7 +194,7 @@ pub fn Simulation.wait(edit self, length: Duration) {
   claim @keeps_promise_of(old self)
 
   until = @now + length
-  while @step_until(until) is not none {
+  while @run_next_by(until) is not none {
     invariant @keeps_promise_of(old self) and @now <= max(until, old @now)
   }
 
@@ -202,13 +202,13 @@ pub fn Simulation.wait(edit self, length: Duration) {
 }
 
 // Lets the next thing happen, unless it's due after `until`, and returns the node that it was for.
-pub fn Simulation.step_until(edit self, until: Duration) -> Id? {
+pub fn Simulation.run_next_by(edit self, until: Duration) -> Id? {
   claim @keeps_promise_of(old self) and @now <= max(until, old @now)
 
   next = try @agenda.peek()
   if next.at > until { return none }
   id = next.node
-  @step()
+  @run_next()
   id
 }
 
@@ -261,7 +261,7 @@ pub fn Simulation.look_up(edit self, origin: Id, key: Id) -> Trace {
 
     spec ring_held = ring_held and @live() == live and @is_one_ring()
     proof one_ring_is_reliable(self, truth)
-    @advance()
+    @run_next_and_due_crashes()
     spec ring_held = ring_held and @live() == live
   }
 
@@ -286,7 +286,7 @@ pub fn Simulation.order(edit self, origin: Id, owner: Id, order: Order) -> Endin
   while @is_running(origin) and @watch?.ending is none {
     invariant @keeps_promise_of(old self)
 
-    @advance()
+    @run_next_and_due_crashes()
   }
 
   @watch.take()?.ending
@@ -305,14 +305,14 @@ pub fn Simulation.leave(edit self, id: Id) -> Departure {
   while @is_running(id) and @node(id).directory.leave is :bequeathing(_) {
     invariant @keeps_promise_of(old self)
 
-    @advance()
+    @run_next_and_due_crashes()
   }
 
   if not @is_running(id) { return :crashed }
   if @node(id).directory.leave is :failed(heirs) { return :stayed(heirs) }
 
   @deliver(id, :say_farewell)
-  while @is_running(id) and @node(id).is_saying_farewell() { @advance() }
+  while @is_running(id) and @node(id).is_saying_farewell() { @run_next_and_due_crashes() }
   if not @is_running(id) { return :crashed }
   @running.swap_remove(id)
   @departed.add(id)
@@ -363,8 +363,9 @@ fn Simulation.schedule(edit self, after: Duration, node: Id, take occurrence: Oc
   )
 }
 
-// A command may end after any of these. So a crash brings with it all the others that are due.
-fn Simulation.advance(edit self) {
+// A command may end after any call of this. So if the next thing is a crash, it goes on until all
+// the others that are due have happened too.
+fn Simulation.run_next_and_due_crashes(edit self) {
   claim @keeps_promise_of(old self)
   claim @tickets == old @tickets and @watch?.ticket == (old @watch)?.ticket
   claim every truth: Truth {
@@ -372,12 +373,12 @@ fn Simulation.advance(edit self) {
   }
 
   running = @running.size
-  @step()
+  @run_next()
   if @running.size == running { return }
   while @has_crash_due() {
     invariant @keeps_promise_of(old self) and @running.size < running
 
-    @step()
+    @run_next()
   }
 }
 
@@ -387,7 +388,8 @@ fn Simulation.has_crash_due(self) -> Bool {
   })
 }
 
-fn Simulation.step(edit self) {
+// Lets just the next thing on the agenda happen.
+fn Simulation.run_next(edit self) {
   claim @now == (old @agenda).peek()?.at
   claim @keeps_promise_of(old self)
   claim @tickets == old @tickets and @watch?.ticket == (old @watch)?.ticket
@@ -395,7 +397,7 @@ fn Simulation.step(edit self) {
     if (old self).is_reliable(truth) { @agrees_with(truth) }
   }
 
-  next = @agenda.pop(is_earlier) else panic("a step is only taken when something is scheduled")
+  next = @agenda.pop(is_earlier) else panic("this is only called when something is scheduled")
   @now = next.at
   prove if @has_crash_ahead() { (old self).has_crash_ahead() }
   proof needs_only_messages(old self, @agenda.items())
