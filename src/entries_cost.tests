@@ -24,7 +24,7 @@ fn fill(edit simulation: Simulation) {
   for at in 0..entry_count {
     key = Id(at * 17)
     entry = simulation.ledger.stamp(key, "ann")
-    :found(owner, _) = simulation.look_up(0, key).outcome else panic("the ring is settled")
+    some(:found(owner, _)) = simulation.look_up(0, key).outcome else panic("the ring is settled")
     expect simulation.order(0, owner, :put(entry)) is some(:stored(_))
   }
 
@@ -81,7 +81,7 @@ test "leaves make few surplus copies, and cost about as much as crashes" (seed: 
 
   var leaving = copy ring, crashing = copy ring
   for id in ids[..20] {
-    expect leaving.leave(id) is :left(_)
+    expect leaving.leave(id) is some(:left(_))
     expect copy_count(leaving) <= copies * entry_count * 11 / 10
     crashing.crash(id)
     crashing.wait(200ms)

@@ -140,7 +140,7 @@ fn flagged_by_late_farewell(delay: Duration, later_delay: Duration) -> List<Id> 
   simulation.wait(100ms)
   simulation.network.delay = fixed_delay(delay)
   simulation.crash_later(120, 0s)
-  expect simulation.leave(120) == :crashed
+  expect simulation.leave(120) is none
   simulation.network.delay = fixed_delay(0s)
   simulation.start(120, none)
   _ = simulation.look_up(10, 150)

@@ -67,7 +67,7 @@ fn expect_right_lookups(edit simulation: Simulation) {
   origins = simulation.live_ids()
   for key in Id(0)..32 {
     trace = simulation.look_up(origins[Int(key) % origins.size], key)
-    expect trace.outcome is :found(owner, _) and owner == first_live(simulation, key)
+    expect trace.outcome is some(:found(owner, _)) and owner == first_live(simulation, key)
     for step in trace.steps {
       if step.note is :decided(:forward(to, _)) {
         expect (key + 32 - to) % 32 < (key + 32 - step.node) % 32
@@ -273,7 +273,7 @@ test "a ring that's called correct stays so, and its lookups are right" (seed: u
       if rng.below(8) == 0 {
         key = Id(rng.below(32))
         trace = simulation.look_up(random_owner(edit rng, simulation), key)
-        expect trace.outcome is :found(owner, _) and owner == first_live(simulation, key)
+        expect trace.outcome is some(:found(owner, _)) and owner == first_live(simulation, key)
       } else {
         simulation.wait(random_time(edit rng, 100ms))
       }

@@ -175,7 +175,7 @@ test "a leave from a ring that's too small fails just if there are entries, and 
   while trial.simulation.live_ids().size > trial.simulation.settings.copies {
     trial.settle()
     id = someone(edit trial.rng, trial.simulation)
-    expect trial.simulation.leave(id) is :left(_)
+    expect trial.simulation.leave(id) is some(:left(_))
   }
 
   trial.settle()
@@ -183,7 +183,7 @@ test "a leave from a ring that's too small fails just if there are entries, and 
   others = trial.simulation.live_ids().size - 1
   departure = trial.simulation.leave(id)
   expect departure == if trial.keys.is_empty() { :left(0) } else { :stayed(others) }
-  if departure is :left(_) { return }
+  if departure is some(:left(_)) { return }
   for _ in 0..20 {
     expect health.survey(trial.simulation).is_settled()
     trial.pause(500ms)
@@ -209,8 +209,8 @@ test "a leave ends in time, whoever crashes during it" (seed: u64) {
   began = simulation.now
   id = live[rng.below(live.size)]
   departure = simulation.leave(id)
-  expect simulation.is_running(id) == (departure is :stayed(_))
-  expect simulation.departed.has(id) == (departure is :left(_))
+  expect simulation.is_running(id) == (departure is some(:stayed(_)))
+  expect simulation.departed.has(id) == (departure is some(:left(_)))
 
   // At worst, it waits for each other node in turn, and then for its predecessor.
   expect simulation.now - began <= 1200ms * live.size

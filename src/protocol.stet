@@ -114,6 +114,8 @@ pub type Note =
   | gave_up
   | ended(Ending)
 
+pub fn Note.is_conclusion(self) -> Bool { self is :found(_, _) | :gave_up | :ended(_) }
+
 pub type Action =
   | send(to: Id, Message)
   | set_timer(after: Duration, Timer)

@@ -7,8 +7,10 @@ import ./health { Health }
 import ./node { Node }
 import ./protocol { Ending }
 import ./routing { Decision, Pointer }
-import ./simulation { Departure, Outcome, Step, Trace }
+import ./simulation { Departure, Outcome, Step, Trace, UnlessCrashed }
 import ./store { Copies, Entry }
+
+const origin_crashed = "FAILED: the node that asked has crashed"
 
 pub fn id_list(ids: [Id]) -> Text { ids.map(id => "{id}").join(" ") }
 
@@ -59,8 +61,9 @@ fn pointer_name(pointer: Pointer) -> Text {
   }
 }
 
-fn verdict(outcome: Outcome, true_owner: Id?) -> Text {
-  match outcome {
+fn verdict(outcome: UnlessCrashed<Outcome>, true_owner: Id?) -> Text {
+  ended = outcome else return origin_crashed
+  match ended {
     :found(owner, hops) => {
       expected = true_owner else panic("the node that got the answer is alive")
       judgment = if owner == expected {
@@ -72,17 +75,16 @@ fn verdict(outcome: Outcome, true_owner: Id?) -> Text {
       "owner {owner} after {hops.with_noun("hop", "hops")}: {judgment}"
     }
     :gave_up => "FAILED: no attempt got an answer"
-    :origin_crashed => "FAILED: the node that asked has crashed"
   }
 }
 
-// The last line of a put or a get. `ending` is none if the node that asked has crashed.
-pub fn order(owner: Id, ending: Ending?, latest: Entry?) -> Text {
-  match ending {
-    some(:stored(holders)) => "stored on {id_list(holders)}"
-    some(:fetched(value)) => "{owner} has {value else "no entry"}: {judge_value(value, latest)}"
-    some(:owner_silent) => "FAILED: no owner answered"
-    none => verdict(:origin_crashed, none)
+// The last line of a put or a get.
+pub fn order(owner: Id, ending: UnlessCrashed<Ending>, latest: Entry?) -> Text {
+  ended = ending else return origin_crashed
+  match ended {
+    :stored(holders) => "stored on {id_list(holders)}"
+    :fetched(value) => "{owner} has {value else "no entry"}: {judge_value(value, latest)}"
+    :owner_silent => "FAILED: no owner answered"
   }
 }
 
@@ -97,15 +99,15 @@ pub fn silent_owner(origin: Id, owner: Id) -> Text {
 }
 
 // The last line of a leave.
-pub fn departure(node: Id, outcome: Departure, copies: Copies) -> Text {
-  match outcome {
+pub fn departure(node: Id, outcome: UnlessCrashed<Departure>, copies: Copies) -> Text {
+  ended = outcome else return origin_crashed
+  match ended {
     :left(0) => "{node} has left"
     :left(entries) => "{node} has left, handing on {entries.with_noun("entry", "entries")}"
     :stayed(heirs) => {
       needed = copies.with_noun("other node", "other nodes")
       "FAILED: {node} stays, as its entries need {needed}, and it found {heirs.with_commas()}"
     }
-    :crashed => verdict(:origin_crashed, none)
   }
 }
 

@@ -24,9 +24,9 @@ expect explain(Circle { bits: 6 }, 10, Step { after: 75s, node: 48, note: :kept_
   == "48 has heard that the lookup is still on its way, and waits on"
 
 test verdict {
-  :found(14, 2), 14     => "owner 14 after 2 hops: right"
-  :gave_up, 14          => "FAILED: no attempt got an answer"
-  :origin_crashed, none => "FAILED: the node that asked has crashed"
+  :found(14, 2), 14 => "owner 14 after 2 hops: right"
+  :gave_up, 14      => "FAILED: no attempt got an answer"
+  none, none        => "FAILED: the node that asked has crashed"
 }
 
 test "splits and gaps are flagged" {

@@ -57,7 +57,7 @@ pub fn someone(edit rng: random.Rng, simulation: Simulation) -> Id {
 
 // Looks the key up, and takes the order to the owner that's named. Returns none if nobody is.
 pub fn ask(edit simulation: Simulation, origin: Id, key: Id, order: Order) -> Ending? {
-  :found(owner, _) = simulation.look_up(origin, key).outcome else return none
+  some(:found(owner, _)) = simulation.look_up(origin, key).outcome else return none
   began = simulation.now
   ending = simulation.order(origin, owner, order)
   expect simulation.now - began <= 2400ms

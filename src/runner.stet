@@ -149,7 +149,7 @@ fn ask_owner(edit world: Simulation, key: Id, origin: Id, order: Order) -> Text 
     elapsed = world.now - began
     trace = world.look_up(origin, key)
     text.add(report.lookup(world.settings.circle, key, trace, true_owner(world, key), elapsed))
-    :found(owner, _) = trace.outcome else return text
+    some(:found(owner, _)) = trace.outcome else return text
 
     ending = world.order(origin, owner, order)
     if ending == :owner_silent { silences += 1 }

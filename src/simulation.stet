@@ -29,25 +29,35 @@ data Process { life: Int, node: Node }
 // What a node said about a lookup, and how long after the lookup began.
 pub data Step { after: Duration, node: Id, note: Note }
 
-pub type Outcome = found(owner: Id, hops: Int) | gave_up | origin_crashed
+// How a lookup, an order or a leave has ended. It's none if the node that asked crashed first.
+pub type UnlessCrashed<T> = T?
+
+pub type Outcome = found(owner: Id, hops: Int) | gave_up
 
 pub data Trace {
   steps: List<Step>,
-  outcome: Outcome,
+  outcome: UnlessCrashed<Outcome>,
   took: Duration,
   // Whether the same nodes ran all through the lookup, each with its right successor.
   ring_held: ProofOnly<Bool> = proof_only(false),
 }
 
-pub type Departure = left(entries: Size) | stayed(heirs: Size) | crashed
+pub type Departure = left(entries: Size) | stayed(heirs: Size)
 
 // The lookup or the order that's being followed.
-data Watch {
-  ticket: Ticket,
-  began: Duration,
-  steps: List<Step> = [],
-  outcome: Outcome? = none,
-  ending: Ending? = none,
+data Watch { ticket: Ticket, began: Duration, steps: List<Step> = [], conclusion: Note? = none }
+
+fn Watch.outcome(self) -> UnlessCrashed<Outcome> {
+  match try @conclusion {
+    :found(owner, hops) => :found(owner, hops)
+    :gave_up => :gave_up
+    else => panic("only an order ends in any other way")
+  }
+}
+
+fn Watch.ending(self) -> UnlessCrashed<Ending> {
+  :ended(ending) = try @conclusion else panic("only a lookup ends in any other way")
+  ending
 }
 
 pub type Simulation {
@@ -230,7 +240,7 @@ pub fn Simulation.look_up(edit self, origin: Id, key: Id) -> Trace {
   require @is_running(origin), @settings.circle.has(key)
 
   // Whatever is lost, late, duplicated or left over from earlier, the owner is the right one.
-  claim if result.ring_held and result.outcome is :found(owner, _) {
+  claim if result.ring_held and result.outcome is some(:found(owner, _)) {
     is_owner((old self).live(), key, owner)
   }
 
@@ -253,7 +263,7 @@ pub fn Simulation.look_up(edit self, origin: Id, key: Id) -> Trace {
   prove @has_taken(@agenda.items(), origin, :look_up(key, @tickets))
   prove if (old self).is_secure() { @is_secure() }
   @deliver(origin, :look_up(key, @tickets))
-  while @is_running(origin) and @watch?.outcome is none {
+  while @is_running(origin) and @watch?.conclusion is none {
     invariant @watch?.ticket == truth.latest
     invariant @keeps_promise_of(old self)
     invariant if (old self).is_secure() and @live() == live and @now <= end_of_time { ring_held }
@@ -265,40 +275,43 @@ pub fn Simulation.look_up(edit self, origin: Id, key: Id) -> Trace {
     spec ring_held = ring_held and @live() == live
   }
 
-  watch = @watch.take() else panic("only the function that begins a watch ends it")
+  watch = @end_watch()
   Trace {
+    outcome: watch.outcome(),
     steps: watch.steps,
-    outcome: watch.outcome else :origin_crashed,
     took: @now - watch.began,
     ring_held: proof_only(ring_held),
   }
 }
 
-// Has `origin` take the order to `owner`, and runs everything until that has ended. Returns none if
-// `origin` crashes first.
-pub fn Simulation.order(edit self, origin: Id, owner: Id, order: Order) -> Ending? {
+// Has `origin` take the order to `owner`, and runs everything until that has ended.
+pub fn Simulation.order(edit self, origin: Id, owner: Id, order: Order) -> UnlessCrashed<Ending> {
   require @is_running(origin)
   claim @keeps_promise_of(old self)
 
   @tickets += 1
   @watch = Watch { ticket: @tickets, began: @now }
   @deliver(origin, :order(owner, order, @tickets))
-  while @is_running(origin) and @watch?.ending is none {
+  while @is_running(origin) and @watch?.conclusion is none {
     invariant @keeps_promise_of(old self)
 
     @run_next_and_due_crashes()
   }
 
-  @watch.take()?.ending
+  @end_watch().ending()
+}
+
+fn Simulation.end_watch(edit self) -> Watch {
+  @watch.take() else panic("only the function that begins a watch ends it")
 }
 
 // Runs everything until the node has left, or can't.
-pub fn Simulation.leave(edit self, id: Id) -> Departure {
+pub fn Simulation.leave(edit self, id: Id) -> UnlessCrashed<Departure> {
   require @is_running(id)
 
   // A leave that fails upsets nothing.
-  claim if result is :stayed(_) { @keeps_promise_of(old self) and @is_running(id) }
-  claim if result is not :stayed(_) { not @is_running(id) }
+  claim if result is some(:stayed(_)) { @keeps_promise_of(old self) and @is_running(id) }
+  claim if result is not some(:stayed(_)) { not @is_running(id) }
 
   entries = @node(id).directory.store.entries.size
   @deliver(id, :bequeath)
@@ -308,12 +321,12 @@ pub fn Simulation.leave(edit self, id: Id) -> Departure {
     @run_next_and_due_crashes()
   }
 
-  if not @is_running(id) { return :crashed }
+  if not @is_running(id) { return none }
   if @node(id).directory.leave is :failed(heirs) { return :stayed(heirs) }
 
   @deliver(id, :say_farewell)
   while @is_running(id) and @node(id).is_saying_farewell() { @run_next_and_due_crashes() }
-  if not @is_running(id) { return :crashed }
+  if not @is_running(id) { return none }
   @running.swap_remove(id)
   @departed.add(id)
   :left(entries)
@@ -329,9 +342,7 @@ fn Simulation.record(edit self, node: Id, ticket: Ticket, note: Note) {
   // Stray copies of earlier lookups may still be about.
   if edit @watch is some(watch) and watch.ticket == ticket {
     watch.steps.push(Step { after: @now - watch.began, node, note })
-    if note is :found(owner, hops) { watch.outcome = :found(owner, hops) }
-    if note is :gave_up { watch.outcome = :gave_up }
-    if note is :ended(ending) { watch.ending = ending }
+    if note.is_conclusion() { watch.conclusion = note }
   }
 }
 

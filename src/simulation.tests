@@ -98,13 +98,13 @@ test "a lookup that's lost with a node is tried again" {
   simulation.crash_later(1, 100ms)  // By then it has taken the lookup, and is waiting for 8.
   trace = simulation.look_up(48, 10)
   expect trace.steps.any(step => step.note == :retried(2))
-  expect trace.outcome is :found(14, _)
+  expect trace.outcome is some(:found(14, _))
 }
 
 test "a lookup ends if its origin crashes, or never gets into the ring" {
   var simulation = paper_ring()
   simulation.crash_later(48, 1ms)
-  expect simulation.look_up(48, 10).outcome == :origin_crashed
+  expect simulation.look_up(48, 10).outcome is none
 
   simulation.network.partition([60])
   simulation.start(60, 8)
@@ -132,11 +132,11 @@ test "an answer to a node's old life isn't taken for the answer to its new looku
   simulation.network.delay = fixed_delay(500ms)
   simulation.crash_later(8, 600ms)
   first = simulation.look_up(8, 20)
-  expect first.outcome == :origin_crashed
+  expect first.outcome is none
   expect first.steps.any(step => step.note == :decided(:successor_owns(21)))
 
   simulation.start(8, 32)
-  expect simulation.look_up(8, 40).outcome is :found(42, _)
+  expect simulation.look_up(8, 40).outcome is some(:found(42, _))
 }
 
 // Gives a node its pointers by the messages that would have, and drops what it sends in return.
@@ -188,7 +188,7 @@ test "right first successors are enough for an answer, however long the way" (se
   key = rng.below(65536)
   first_live = Id(if key > (size - 1) * 256 { 0 } else { key.round_up(256) })
   trace = simulation.look_up(Id(rng.below(size) * 256), Id(key))
-  expect trace.outcome is :found(owner, _) and owner == first_live
+  expect trace.outcome is some(:found(owner, _)) and owner == first_live
 }
 
 // Its nodes know only their successors, and each hop takes half a second.

@@ -5,7 +5,7 @@ part of simulation
 spec fn Simulation.agrees_with(self, truth: Truth) -> Bool {
   (every _, process in @running { process.node.agrees_with(truth) })
     and (every each in @agenda.items() { each.occurrence.agrees_with(truth) })
-    and if @watch is some(watch) and watch.outcome is some(:found(owner, _)) {
+    and if @watch is some(watch) and watch.conclusion is some(:found(owner, _)) {
       truth.allows_owner(watch.ticket, owner)
     }
 }
