@@ -1,5 +1,6 @@
 // The rules that each node follows. A node knows only its own pointers and what it's told.
-part node_entries, node_leaving, node_lookups
+// src/node_claims.stet explains the claims that most of its methods have.
+part node_claims, node_entries, node_leaving, node_lookups
 
 import ./circle { Circle, Id, is_up_to }
 import ./directory { Directory }
@@ -92,54 +93,6 @@ pub fn Node.is_steady(self, round_trip: Duration) -> Bool {
       not @successors.would_adopt(request.to)
     }
   })
-}
-
-// Whether the node has no lookup with a wrong key, and no wrong answer to send or to report.
-pub spec fn Node.agrees_with(self, truth: Truth) -> Bool {
-  (every ticket, asked in @asked { truth.allows_key(ticket, asked.key) })
-    and (every _, each in @outbox.pending { truth.allows_request(each.request) })
-    and truth.allows_actions(@outbox.actions)
-}
-
-pub spec fn Node.is_reliable(self, truth: Truth) -> Bool {
-  @agrees_with(truth) and truth.allows_successors(@successors)
-}
-
-// Whether the event is one of the three that can cost a node its successor: a nearer peer answers a
-// probe, the successor's time to answer one runs out, or it says farewell.
-pub spec fn Node.is_upset_by(self, event: Event) -> Bool {
-  match event {
-    :message(from, :reply(serial, _)) => @outbox.is_probing(from, serial)
-      and @successors.would_adopt(from)
-      and @successors.awaited() != from
-    :message(from, :request(_, :farewell(_))) => @successors.awaited() == from
-    :timer(:reply_due(serial)) => @successors.awaited() is some(peer)
-      and @outbox.is_probing(peer, serial)
-      and @outbox.pending[serial].sends >= max_sends
-    else => false
-  }
-}
-
-// What the other nodes rely on. A node that's in a ring answers every probe, an answer ends its
-// probe, and only an upset costs a node its successor.
-pub spec fn Node.has_handled(self, before: Node, event: Event) -> Bool {
-  @outbox.follows(before.outbox, event)
-    and match event {
-      :message(from, :request(serial, :probe)) =>
-        before.is_outside() or @has_answered_probe(from, serial)
-      :message(from, :reply(serial, :neighbors(_, _, _))) => not @outbox.is_probing(from, serial)
-      else => true
-    }
-    and if before.successors.standing is :linked | :alone and not before.is_upset_by(event) {
-      @successors.standing == before.successors.standing
-        and @successors.next() == before.successors.next()
-    }
-}
-
-spec fn Node.has_answered_probe(self, from: Id, serial: Serial) -> Bool {
-  any action in @outbox.actions {
-    action is :send(to, :reply(answered, :neighbors(_, _, _))) and to == from and answered == serial
-  }
 }
 
 // Returns what the node wants done, since this was last called.
@@ -242,10 +195,7 @@ pub fn Node.handle(edit self, event: Event) {
 }
 
 fn Node.on_round(edit self) {
-  claim @outbox.follows(old @outbox, none)
-  claim every truth: Truth {
-    if (old self).is_reliable(truth) { @agrees_with(truth) }
-  }
+  claim @is_sound_routing(old self)
 
   if @outbox.is_parting { return }
   @outbox.set_timer(round, :round)
@@ -266,10 +216,7 @@ fn Node.on_round(edit self) {
 
 // Probes the peer that the node is waiting for, or if it's alone, all that it knows.
 fn Node.probe_ahead(edit self) {
-  claim @outbox.follows(old @outbox, none)
-  claim every truth: Truth {
-    if (old self).agrees_with(truth) { @agrees_with(truth) }
-  }
+  claim @is_sound_step(old self)
 
   if @successors.awaited() is some(peer) {
     @probe(peer)
@@ -281,10 +228,7 @@ fn Node.probe_ahead(edit self) {
 // Probing can't mend a ring that has split, or that goes twice round the circle, since each node's
 // neighbors look right to it. So a node keeps joining again, through each of these peers in turn.
 fn Node.check_place(edit self) {
-  claim @outbox.follows(old @outbox, none)
-  claim every truth: Truth {
-    if (old self).agrees_with(truth) { @agrees_with(truth) }
-  }
+  claim @is_sound_step(old self)
 
   guides = @lost + [@contact, @successors.list.first()].filter_map(peer => peer)
   if not guides.is_empty() { @find_place(guides[@rounds / place_period % guides.size]) }
@@ -338,10 +282,7 @@ fn Node.on_request(edit self, from: Id, serial: Serial, request: Request) {
 }
 
 fn Node.on_reply(edit self, from: Id, request: Request, reply: Reply) {
-  claim @outbox.follows(old @outbox, none)
-  claim every truth: Truth {
-    if (old self).agrees_with(truth) { @agrees_with(truth) }
-  }
+  claim @is_sound_step(old self)
 
   match reply {
     :neighbors(life, predecessor, theirs) => {
@@ -359,7 +300,7 @@ fn Node.on_reply(edit self, from: Id, request: Request, reply: Reply) {
 }
 
 fn Node.on_silence(edit self, ignored: Pending) {
-  claim @outbox.follows(old @outbox, none)
+  claim @only_asks(old self)
   claim every truth: Truth {
     if (old self).is_reliable(truth) and truth.allows_request(ignored.request) {
       @agrees_with(truth)
@@ -391,10 +332,7 @@ fn Node.remember_lost(edit self, peer: Id) {
 // Any sender may be a neighbor that the node has missed. But a node that's joining would take
 // anyone at all, so it waits to be told where it belongs.
 fn Node.notice(edit self, sender: Id) {
-  claim @outbox.follows(old @outbox, none)
-  claim every truth: Truth {
-    if (old self).agrees_with(truth) { @agrees_with(truth) }
-  }
+  claim @is_sound_step(old self)
 
   if not @is_joining() { @consider(sender) }
 }
@@ -405,10 +343,7 @@ fn Node.consider(edit self, peer: Id) {
 }
 
 fn Node.probe(edit self, peer: Id) {
-  claim @outbox.follows(old @outbox, none)
-  claim every truth: Truth {
-    if (old self).agrees_with(truth) { @agrees_with(truth) }
-  }
+  claim @is_sound_step(old self)
 
   if @probing.add(peer) { @outbox.request(peer, :probe) }
 }

@@ -12,10 +12,7 @@ fn Node.serve(edit self, errand: Errand) -> Receipt? {
 
 // If one of these lookups is lost, the entry is soon a stray again.
 fn Node.repair_entries(edit self) {
-  claim @outbox.follows(old @outbox, none)
-  claim every truth: Truth {
-    if (old self).is_reliable(truth) { @agrees_with(truth) }
-  }
+  claim @is_sound_routing(old self)
 
   next = if @successors.standing is :linked { @successors.next() } else { none }
   for key in @directory.on_round(Neighbors { previous: @probers.predecessor, next }) {
@@ -26,10 +23,7 @@ fn Node.repair_entries(edit self) {
 
 fn Node.do_chores(edit self) {
   claim @successors == old @successors
-  claim @outbox.follows(old @outbox, none)
-  claim every truth: Truth {
-    if (old self).agrees_with(truth) { @agrees_with(truth) }
-  }
+  claim @is_sound_step(old self)
 
   while @directory.next_chore(@successors.list) is some(chore) {
     match chore {

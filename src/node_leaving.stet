@@ -31,10 +31,7 @@ fn Node.say_farewell(edit self) {
 // The predecessor may not have got through lately, but its next probe is less than a round away.
 fn Node.repeat_farewell(edit self, prober: Id) {
   proved require @outbox.is_parting
-  claim @outbox.follows(old @outbox, none)
-  claim every truth: Truth {
-    if (old self).agrees_with(truth) { @agrees_with(truth) }
-  }
+  claim @is_sound_step(old self)
 
   if @own_farewell is some(farewell) and not @probers.has(prober) {
     @outbox.request(prober, :farewell(farewell))
@@ -72,10 +69,7 @@ fn Node.on_farewell(edit self, from: Id, serial: Serial, farewell: Farewell) {
 }
 
 fn Node.move_on(edit self, leaver: Id, farewell: Farewell) {
-  claim @outbox.follows(old @outbox, none)
-  claim every truth: Truth {
-    if (old self).agrees_with(truth) { @agrees_with(truth) }
-  }
+  claim @is_sound_step(old self)
 
   // Any probe that's out may be about to run out of time, or to bring in a peer that has crashed.
   for peer in @probing.keys() { @withdraw_probe(peer) }
@@ -92,10 +86,7 @@ fn Node.move_on(edit self, leaver: Id, farewell: Farewell) {
 }
 
 fn Node.withdraw_probe(edit self, peer: Id) {
-  claim @outbox.follows(old @outbox, none)
-  claim every truth: Truth {
-    if (old self).agrees_with(truth) { @agrees_with(truth) }
-  }
+  claim @is_sound_step(old self)
 
   @probing.swap_remove(peer)
   @outbox.withdraw_probe(peer)

@@ -40,7 +40,7 @@ fn Seen.age(edit self) {
 }
 
 fn Node.attempt(edit self, ticket: Ticket, asked: Asked) {
-  claim @outbox.follows(old @outbox, none)
+  claim @only_asks(old self)
   claim every truth: Truth {
     if (old self).is_reliable(truth) and truth.allows_key(ticket, asked.key) { @agrees_with(truth) }
   }
@@ -74,10 +74,7 @@ fn Node.new_lookup(edit self, key: Id, purpose: Purpose) -> Lookup {
 }
 
 fn Node.on_answer_due(edit self, ticket: Ticket) {
-  claim @outbox.follows(old @outbox, none)
-  claim every truth: Truth {
-    if (old self).is_reliable(truth) { @agrees_with(truth) }
-  }
+  claim @is_sound_routing(old self)
 
   asked = @asked.swap_remove(ticket) else return
   if asked.attempt < max_attempts {
@@ -97,7 +94,7 @@ fn Node.on_progress(edit self, ticket: Ticket) {
 
 // Answers a lookup or hands it on. If the node is stuck, it leaves the origin to try again.
 fn Node.route(edit self, lookup: Lookup, passed_over: [Id]) {
-  claim @outbox.follows(old @outbox, none)
+  claim @only_asks(old self)
 
   // The node before the key does answer, and to the node that asked.
   claim if @successors.standing is :linked
