@@ -274,6 +274,7 @@ fn Node.on_request(edit self, from: Id, serial: Serial, request: Request) {
     }
   }
 
+  prove @outbox.follows(old @outbox, Event.message(from, :request(serial, request)))
   prove every truth: Truth {
     if (old self).is_reliable(truth) and truth.allows_request(request) { @agrees_with(truth) }
   }

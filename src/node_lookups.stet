@@ -111,6 +111,13 @@ fn Node.route(edit self, lookup: Lookup, passed_over: [Id]) {
 
   decision = decide(@successors, @shortcuts.by_power, lookup.key, passed_over)
   @note(lookup, :decided(decision))
+  prove every truth: Truth {
+    if (old self).is_reliable(truth) and truth.allows_lookup(lookup) {
+      @agrees_with(truth)
+        and if decision.owner(@id()) is some(owner) { truth.allows_request(:answer(lookup, owner)) }
+    }
+  }
+
   if decision is :forward(to, _) {
     offered = Lookup { ..lookup, offers: lookup.offers + 1 }
     @outbox.request(to, :forward(offered), passed_over)

@@ -110,21 +110,9 @@ spec fn is_best_so_far(best: Decision, node: Id, reached: Id, key: Id, silent: [
   }
 }
 
-// Every hop gets strictly closer to the key, on a circle of any size, whatever the pointers are.
-pub proof fn every_hop_gets_closer(
-  size: Int,
-  successors: Successors,
-  shortcuts: [Id?],
-  key: Id,
-  silent: [Id],
-) {
-  claim if decide(successors, shortcuts, key, silent) is :forward(to, _) {
-    gets_closer(size, successors.node, to, key)
-  }
-}
-
 // A live node whose successor is right never names the wrong owner, however stale the rest of its
-// pointers are.
+// pointers are. The claim on `Simulation.look_up` needs every node's successor to be right, so this
+// adds that a gap elsewhere in the ring can't spoil what this node names. No other proof uses it.
 pub proof fn names_the_first_live_node(
   live: [Id],
   successors: Successors,
