@@ -35,16 +35,17 @@
 12. No number that a script accepts causes a panic.
 13. With two copies of 10,000 entries on 1,000 nodes, a minute or two of heavy loss, or of delays of
     up to 3s, takes seconds and a few hundred MB at most. More copies or longer delays can take
-    minutes. However many copies there are, leaves cost about as much as crashes.
+    minutes, and far more memory. However many copies there are, leaves cost about as much as crashes.
 
 ## Other rules
+A *round* is the second between one of a node's probes of its successor and the next.
 
 ### Pointers and lookups
 - A node can't tell a crash from a cut cable. When nobody that it knows answers, it keeps its
   successors and goes on probing them, and meanwhile answers lookups as a ring of one.
 - The last step of a lookup isn't a hop. The node before the key names the owner, and nothing is
   sent to the owner.
-- A request is sent up to 6 times, 200ms apart, and then the peer counts as silent. So where a round
+- A request is sent up to 6 times, 200ms apart, before the peer counts as silent. So where a round
   trip takes over 1.2s, live nodes look dead.
 - A lookup is tried 4 times, with waits of 5s, 10s, 20s and 40s. It reports to the node that asked
   once for every 30 peers that it's offered to, and a last wait that brings a report is repeated.
@@ -64,7 +65,7 @@
   remembers.
 
 ### Checks
-- A split is flagged when the successors form more than one closed ring. Any other fault is a gap.
+- Only closed rings count toward a split. Any other fault is a gap.
 - A node that would drop its successor only for an instant is flagged too.
 - A node that takes its successor for silent is flagged, unless delays don't vary, the peer is back
   within 1.2s, the node has passed over no live peer that a lookup could bring in, and the ring

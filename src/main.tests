@@ -133,6 +133,8 @@ test "the seed decides the run" with scenarios {
   })
 }
 
+const first_script: [u8] = embed "../examples/first.ring"
+const first_output: [u8] = embed "../examples/first.out"
 const tour: [u8] = embed "../examples/tour.ring"
 const tour_output: [u8] = embed "../examples/tour.out"
 const split: [u8] = embed "../examples/split.ring"
@@ -140,9 +142,20 @@ const split_output: [u8] = embed "../examples/split.out"
 
 test "the examples print what's kept beside them" with scenarios {
   with_tool(() => {
+    expect run_command("", input: first_script.utf8_lossy())
+      == CommandResult { stdout: first_output.utf8_lossy() }
     expect run_command("", input: tour.utf8_lossy())
       == CommandResult { stdout: tour_output.utf8_lossy() }
     expect run_command("", input: split.utf8_lossy())
       == CommandResult { stdout: split_output.utf8_lossy() }
   })
+}
+
+const readme: [u8] = embed "../README.md"
+
+test "README.md shows the whole of the first example, and of what it prints" {
+  for shown in [first_script, first_output] {
+    block = shown.utf8_lossy().lines().map(line => "    {line}\n").join("")
+    expect readme.contains("\n\n{block}\n")
+  }
 }
